@@ -1,0 +1,14 @@
+# Notes
+
+## Open questions
+- **How small is "small-degree"?** The package takes 1 to 32 degrees of freedom.
+- **Is an infinite score, or a negative chi-squared, an error or a result?** Here it's an error that names the score. An infinite score usually comes from a standard error of zero, and would top the list of discoveries. A negative one usually means that z-scores were passed as chi-squared. A caller whose tool writes -1e-12 for 0 has to mend that first.
+- **Which correction, and which plot?** The spec names neither. The caller chooses among four corrections, and the plot is a Q-Q plot.
+
+## Rules that must always hold
+1. Every log probability is within the stated error of a slow, careful reference, across the documented range.
+2. A missing score never counts toward the number of tests, and is never a discovery.
+3. Equal scores always get the same verdict, wherever they are in the list.
+4. A stricter threshold never adds a discovery.
+5. The discoveries are those of the textbook procedure, so a test is never passed over for one with a larger probability.
+6. A score that can't be handled is refused, and never turned into a probability.
