@@ -1,0 +1,69 @@
+// The vector loops. They work on a row of scores at a time, and choose an approximation for each
+// lane by its own score alone, so a result never depends on a score's position or neighbors.
+import arrays
+import ./approximations { Curve, central_normal, far_from, far_tail }
+
+// A row is several vectors long, so that their chains of multiplications overlap.
+const lanes = 32
+
+type Row = [F64; lanes]
+
+const one_degree = Curve.new(1)
+
+pub simd fn two_sided(scores: [F64], edit log_ps: [F64]) {
+  require scores.size == log_ps.size
+
+  map_rows(scores, edit log_ps, zs => two_sided_row(zs))
+}
+
+// Returns the position of the first score that's outside low..=high. A NaN isn't outside.
+pub simd fn find_outside(scores: [F64], low: F64, high: F64) -> Int? {
+  claim result == scores.find_where(score => score < low or score > high)
+
+  var outside = 0
+  for score in scores { outside += Int((score < low) | (score > high)) }
+  if outside == 0 { none } else { scores.find_where(score => score < low or score > high) }
+}
+
+inline fn two_sided_row(zs: Row) -> Row {
+  central = arrays.map(zs, z => central_normal(z.abs()))
+  with_far_tails(one_degree, arrays.map(zs, z => z * z), central)
+}
+
+// Replaces the central results of the lanes that are in the far tail. Most rows have none.
+inline fn with_far_tails(curve: Curve, chi_squares: Row, central: Row) -> Row {
+  var far_lanes: u64 = 0
+  for k in 0..lanes {
+    far_lanes |= if chi_squares[k] >= far_from { 1 } else { 0 }
+  }
+
+  var chosen = central
+  if far_lanes != 0 {
+    far = arrays.map(chi_squares, score => far_tail(curve, score))
+    for k in 0..lanes {
+      chosen[k] = if chi_squares[k] >= far_from { far[k] } else { central[k] }
+    }
+  }
+
+  chosen
+}
+
+// The last few scores are padded to a whole row, so that they go through the same code.
+inline fn map_rows(scores: [F64], edit log_ps: [F64], work: fn(Row) -> Row) {
+  require scores.size == log_ps.size
+
+  var row = [0.0; lanes], at: Size = 0
+  while at + lanes <= scores.size {
+    for k in 0..lanes { row[k] = scores[at + k] }
+    results = work(row)
+    for k in 0..lanes { log_ps[at + k] = results[k] }
+    at += lanes
+  }
+
+  if at < scores.size {
+    var padded = [0.0; lanes]
+    padded[..scores.size - at].copy_from(scores[at..])
+    results = work(padded)
+    log_ps[at..].copy_from(results[..scores.size - at])
+  }
+}

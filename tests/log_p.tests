@@ -1,0 +1,87 @@
+import random
+import sim
+import tails { ScoreOutOfRange, Statistic, log_p_values, missing }
+import ./reference
+
+// The error that README.md states.
+const stated_error = 1e-14
+
+const statistics: List<Statistic> = [:normal(:two_sided)]
+
+fn expected_log_p(score: F64, statistic: Statistic) -> F64 {
+  match statistic {
+    :normal(:two_sided) => reference.two_sided(score)
+  }
+}
+
+fn expect_accurate(scores: [F64], statistic: Statistic) {
+  for i, log_p in log_p_values(scores, statistic) {
+    expect reference.error(log_p, expected_log_p(scores[i], statistic)) <= stated_error
+    expect log_p <= 0.0
+  }
+}
+
+// Most are central or near the switch to the far tail, and the rest are of any size in the range.
+fn random_scores(edit rng: random.Rng, count: Size) -> List<F64> {
+  var scores = List<F64>()
+  for _ in 0..count {
+    size = if rng.chance(0.8) { 12.0 * rng.float() } else { 10.0.pow(174.0 * rng.float() - 20.0) }
+    scores.push(if rng.chance(0.5) { size } else { -size })
+  }
+
+  scores
+}
+
+fn log_p(score: F64, statistic: Statistic) -> F64 { log_p_values([score], statistic)[0] }
+
+expect log_p(0.0, :normal(:two_sided)) == 0.0
+expect log_p(1.959963984540054, :normal(:two_sided)).exp().is_near(0.05, 1e-15)
+expect log_p(-40.0, :normal(:two_sided)).is_near(-803.9152948331938, 1e-12)
+expect log_p_values([], :normal(:two_sided)).is_empty()
+
+test "results are within the stated error" (seed: u32) {
+  var rng = random.new(seed)
+  for statistic in statistics { expect_accurate(random_scores(edit rng, 100), statistic) }
+}
+
+test "normal results are within the stated error at the seams and the ends of the range" {
+  sizes = [0.0, 5e-324, 1e-170, 10.0.nextafter(0.0), 10.0, 10.0.nextafter(11.0), 38.5, 1e154]
+  expect_accurate(sizes.flat_map(size => [size, -size]), :normal(:two_sided))
+}
+
+test "a result doesn't depend on the score's position or neighbors" (seed: u32, count: u8) {
+  var rng = random.new(seed)
+  statistic = sim.one_of(statistics)
+  var scores = random_scores(edit rng, count)
+  for edit score in scores {
+    if rng.chance(0.1) { score = missing }
+  }
+
+  for i, found in log_p_values(scores, statistic) {
+    expect found.bits() == log_p(scores[i], statistic).bits()
+    expect found.is_nan() == scores[i].is_nan()
+  }
+}
+
+test "0 and -0 get the same result" {
+  statistic = each(statistics)
+  expect log_p(0.0, statistic) == log_p(-0.0, statistic)
+}
+
+test "a normal score that's out of range is refused" {
+  score = each(1e154.nextafter(1e155), F64.infinity()) * each(1.0, -1.0)
+  expect log_p_values([1.0, missing, score], :normal(:two_sided)) fails ScoreOutOfRange {
+    index: 2,
+    score,
+  }
+}
+
+test "a long list's results and first failure keep their positions" {
+  var scores = List.filled_by(40_001, i => F64(i % 13))
+  short = log_p_values(scores[..13], :normal(:two_sided))
+  expect log_p_values(scores, :normal(:two_sided)) == List.filled_by(40_001, i => short[i % 13])
+
+  scores[20_000] = F64.infinity()
+  scores[40_000] = F64.infinity()
+  expect log_p_values(scores, :normal(:two_sided)) fails ScoreOutOfRange { index: 20_000, .. }
+}
