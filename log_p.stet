@@ -2,8 +2,8 @@
 
 part of tails
 
-// Which scores count as at least as extreme as z.
-pub type Side = two_sided
+// Which scores count as at least as extreme as z: those as far from 0, those above, or those below.
+pub type Side = two_sided | upper | lower
 
 // How the scores are distributed when there's nothing to discover.
 pub type Statistic = normal(Side)
@@ -42,6 +42,8 @@ pub fn write_log_p_values(scores: [F64], statistic: Statistic, edit log_ps: [F64
 
     match statistic {
       :normal(:two_sided) => rows.two_sided(piece, edit results)
+      :normal(:upper) => rows.one_sided(1.0, piece, edit results)
+      :normal(:lower) => rows.one_sided(-1.0, piece, edit results)
     }
   })
 }

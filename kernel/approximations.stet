@@ -2,7 +2,7 @@
 // them on whole vectors. Each returns the logarithm of a tail probability, and NaN for a NaN.
 import math { pi }
 import ./fitted
-import ./vector_math { ln, polynomial }
+import ./vector_math { exp, ln, ln_2, polynomial }
 
 // A chi-squared score, or the square of a normal one, is in the far tail from here up.
 pub const far_from = 100.0
@@ -37,4 +37,12 @@ pub inline fn central_normal(size: F64) -> F64 {
 pub inline fn far_tail(curve: Curve, score: F64) -> F64 {
   series = polynomial(curve.far_series, 1.0 / score)
   score.mul_add(-0.5, curve.far_power.mul_add(ln(score), ln(series)))
+}
+
+// The upper tail at z, given both tails. Below zero it's all but the other tail.
+pub inline fn upper_normal(z: F64, two_sided: F64) -> F64 {
+  // Past e^-40 the other tail is too small to change a 1, so `exp` needn't go further.
+  other_tail = 0.5 * exp(if two_sided < -40.0 { -40.0 } else { two_sided })
+  all_but_other = ln(1.0 - other_tail)
+  if z < 0.0 { all_but_other } else { two_sided - ln_2 }
 }

@@ -1,7 +1,7 @@
 // The vector loops. They work on a row of scores at a time, and choose an approximation for each
 // lane by its own score alone, so a result never depends on a score's position or neighbors.
 import arrays
-import ./approximations { Curve, central_normal, far_from, far_tail }
+import ./approximations { Curve, central_normal, far_from, far_tail, upper_normal }
 
 // A row is several vectors long, so that their chains of multiplications overlap.
 const lanes = 32
@@ -14,6 +14,17 @@ pub simd fn two_sided(scores: [F64], edit log_ps: [F64]) {
   require scores.size == log_ps.size
 
   map_rows(scores, edit log_ps, zs => two_sided_row(zs))
+}
+
+// `direction` is 1 for the upper tail, and -1 for the lower.
+pub simd fn one_sided(direction: F64, scores: [F64], edit log_ps: [F64]) {
+  require scores.size == log_ps.size
+
+  map_rows(scores, edit log_ps, zs => {
+    var results = two_sided_row(zs)
+    for k in 0..lanes { results[k] = upper_normal(direction * zs[k], results[k]) }
+    results
+  })
 }
 
 // Returns the position of the first score that's outside low..=high. A NaN isn't outside.

@@ -1,16 +1,18 @@
 import random
 import sim
-import tails { ScoreOutOfRange, Statistic, log_p_values, missing }
+import tails { ScoreOutOfRange, Side, Statistic, log_p_values, missing }
 import ./reference
 
 // The error that README.md states.
 const stated_error = 1e-14
 
-const statistics: List<Statistic> = [:normal(:two_sided)]
+const statistics: List<Statistic> = Side.all.map(side => :normal(side))
 
 fn expected_log_p(score: F64, statistic: Statistic) -> F64 {
   match statistic {
     :normal(:two_sided) => reference.two_sided(score)
+    :normal(:upper) => reference.upper(score)
+    :normal(:lower) => reference.upper(-score)
   }
 }
 
@@ -37,6 +39,8 @@ fn log_p(score: F64, statistic: Statistic) -> F64 { log_p_values([score], statis
 expect log_p(0.0, :normal(:two_sided)) == 0.0
 expect log_p(1.959963984540054, :normal(:two_sided)).exp().is_near(0.05, 1e-15)
 expect log_p(-40.0, :normal(:two_sided)).is_near(-803.9152948331938, 1e-12)
+expect log_p(1.6448536269514722, :normal(:upper)).exp().is_near(0.05, 1e-15)
+expect log_p(1.6448536269514722, :normal(:lower)).exp().is_near(0.95, 1e-15)
 expect log_p_values([], :normal(:two_sided)).is_empty()
 
 test "results are within the stated error" (seed: u32) {
@@ -46,7 +50,7 @@ test "results are within the stated error" (seed: u32) {
 
 test "normal results are within the stated error at the seams and the ends of the range" {
   sizes = [0.0, 5e-324, 1e-170, 10.0.nextafter(0.0), 10.0, 10.0.nextafter(11.0), 38.5, 1e154]
-  expect_accurate(sizes.flat_map(size => [size, -size]), :normal(:two_sided))
+  expect_accurate(sizes.flat_map(size => [size, -size]), :normal(each(Side.all)))
 }
 
 test "a result doesn't depend on the score's position or neighbors" (seed: u32, count: u8) {
