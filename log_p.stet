@@ -5,18 +5,25 @@ part of tails
 // Which scores count as at least as extreme as z: those as far from 0, those above, or those below.
 pub type Side = two_sided | upper | lower
 
-// How the scores are distributed when there's nothing to discover.
-pub type Statistic = normal(Side)
+// Degrees of freedom, from 1 to 32. `Degrees.of(n)` checks a number that comes from input.
+pub type Degrees = approximations.Degrees
 
-// The score at `index` is infinite or too large for its logarithm to be a float.
+// How the scores are distributed when there's nothing to discover.
+pub type Statistic = normal(Side) | chi_squared(Degrees)
+
+// The score at `index` is infinite, a normal score beyond ±1e154, or a negative chi-squared one.
 pub data ScoreOutOfRange { index: Int, score: F64 }
 
 ScoreOutOfRange is Shown {
   fn text(self) -> Text { "the score at index {@index} is out of range: {@score}" }
 }
 
-// The square of a larger score could overflow.
-const largest_z = 1e154
+fn Statistic.range(self) -> (F64, F64) {
+  match self {
+    :normal(_) => (-1e154, 1e154)  // The square of a larger score could overflow.
+    :chi_squared(_) => (0.0, F64.max_value())
+  }
+}
 
 // A piece stays in a core's cache between the check of its range and the work on it.
 const piece_size = 16_384
@@ -34,9 +41,10 @@ pub fn write_log_p_values(scores: [F64], statistic: Statistic, edit log_ps: [F64
     fails ScoreOutOfRange {
   require scores.size == log_ps.size
 
+  (low, high) = statistic.range()
   log_ps.parallel_chunks(piece_size, (start, edit results) => {
     piece = scores[start..start + results.size]
-    if rows.find_outside(piece, -largest_z, largest_z) is some(at) {
+    if rows.find_outside(piece, low, high) is some(at) {
       fail ScoreOutOfRange { index: start + at, score: piece[at] }
     }
 
@@ -44,6 +52,7 @@ pub fn write_log_p_values(scores: [F64], statistic: Statistic, edit log_ps: [F64
       :normal(:two_sided) => rows.two_sided(piece, edit results)
       :normal(:upper) => rows.one_sided(1.0, piece, edit results)
       :normal(:lower) => rows.one_sided(-1.0, piece, edit results)
+      :chi_squared(degrees) => rows.chi_squared(degrees, piece, edit results)
     }
   })
 }

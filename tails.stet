@@ -4,6 +4,7 @@ pub module
 
 part log_p
 
+import ./kernel/approximations
 import ./kernel/rows
 
 // Stands for a test with no result, in a list of scores or of log probabilities. Any NaN does.

@@ -7,30 +7,64 @@ import ./vector_math { exp, ln, ln_2, polynomial }
 // A chi-squared score, or the square of a normal one, is in the far tail from here up.
 pub const far_from = 100.0
 
+// Enough for the finite sums of 32 degrees of freedom, and for the far series from `far_from` up.
 const terms = 16
+
+pub type Degrees = Int where 1 <= it <= 2 * terms
 
 // The coefficients for one number of degrees of freedom. A normal score's square has one degree.
 pub type Curve {
+  // The polynomial in the exact formula that `central_even` or `central_odd` uses.
+  central_sum: [F64; terms],
+
   // Far out, the tail is e^(-score / 2) * score^far_power * (a series in 1 / score).
   far_power: F64,
   far_series: [F64; terms],
 }
 
-// Abramowitz and Stegun, 26.4.12.
-pub fn Curve.new(degrees: Int) -> Curve {
-  var far_series = [0.0; terms], term = (2.0 / pi).sqrt()
+// Abramowitz and Stegun, 26.4.4, 26.4.5 and 26.4.12.
+pub fn Curve.new(degrees: Degrees) -> Curve {
+  parity = degrees % 2
+  var central_sum = [0.0; terms], term = if parity == 1 { (2.0 / pi).sqrt() } else { 1.0 }
+  for j in 0..degrees / 2 {
+    if j > 0 { term /= F64(2 * j + parity) }
+    central_sum[j] = term
+  }
+
+  // The sum's highest term is the one that dominates far out, so the series starts from it.
+  var far_series = [0.0; terms]
   for j in 0..terms {
     far_series[j] = term
     term *= F64(degrees - 2 * (j + 1))
   }
 
-  Curve { far_power: F64(degrees) / 2.0 - 1.0, far_series }
+  Curve { central_sum, far_power: F64(degrees) / 2.0 - 1.0, far_series }
 }
 
 // Both tails of a normal score, whose absolute value is `size`.
 pub inline fn central_normal(size: F64) -> F64 {
   slope = polynomial(fitted.slope_numerator, size) / polynomial(fitted.slope_denominator, size)
   0.0 - size * size.mul_add(0.5, slope)  // A plain minus sign would give -0 for a score of 0.
+}
+
+// With even degrees of freedom, the tail is e^(-score / 2) times a polynomial.
+pub inline fn central_even(curve: Curve, score: F64) -> F64 {
+  unscale(score, polynomial(curve.central_sum, score))
+}
+
+// With odd degrees, it's the normal tails at the score's square root, plus a similar term.
+pub inline fn central_odd(curve: Curve, score: F64) -> F64 {
+  z = score.sqrt()
+  normal_part =
+    polynomial(fitted.scaled_tail_numerator, z) / polynomial(fitted.scaled_tail_denominator, z)
+  unscale(score, z.mul_add(polynomial(curve.central_sum, score), normal_part))
+}
+
+// Returns ln(e^(-score / 2) * scaled_tail). Where the tail is nearly 1 the two parts cancel, and
+// rounding mustn't leave a probability above 1.
+inline fn unscale(score: F64, scaled_tail: F64) -> F64 {
+  log_p = score.mul_add(-0.5, ln(scaled_tail))
+  if log_p > 0.0 { 0.0 } else { log_p }
 }
 
 // The probability itself is never formed, so nothing underflows.

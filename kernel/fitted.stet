@@ -26,3 +26,29 @@ pub const slope_denominator: [F64; 10] = [
   6.764083671794797e-07,
   2.234937088419851e-09,
 ]
+
+// p * e^(z^2 / 2). The fit adds at most 2.8e-17 to a result's error.
+pub const scaled_tail_numerator: [F64; 9] = [
+  1.0,
+  1.3404567778747332,
+  0.8945159125940167,
+  0.3748683486170595,
+  0.10651392988578504,
+  0.020898619695053872,
+  0.0027643381033492886,
+  0.0002263112419216655,
+  8.865473712575067e-06,
+]
+
+pub const scaled_tail_denominator: [F64; 10] = [
+  1.0,
+  2.138341338677604,
+  2.100665452451226,
+  1.2477477314710026,
+  0.49545636764780715,
+  0.13693755434872978,
+  0.02647618584484088,
+  0.003475694841109612,
+  0.00028363908829258204,
+  1.1111223435938895e-05,
+]

@@ -1,7 +1,9 @@
 // The vector loops. They work on a row of scores at a time, and choose an approximation for each
 // lane by its own score alone, so a result never depends on a score's position or neighbors.
 import arrays
-import ./approximations { Curve, central_normal, far_from, far_tail, upper_normal }
+import ./approximations {
+  Curve, Degrees, central_even, central_normal, central_odd, far_from, far_tail, upper_normal,
+}
 
 // A row is several vectors long, so that their chains of multiplications overlap.
 const lanes = 32
@@ -24,6 +26,23 @@ pub simd fn one_sided(direction: F64, scores: [F64], edit log_ps: [F64]) {
     var results = two_sided_row(zs)
     for k in 0..lanes { results[k] = upper_normal(direction * zs[k], results[k]) }
     results
+  })
+}
+
+pub simd fn chi_squared(degrees: Degrees, scores: [F64], edit log_ps: [F64]) {
+  require scores.size == log_ps.size
+
+  curve = Curve.new(degrees)
+  map_rows(scores, edit log_ps, row => {
+    central = if degrees == 1 {
+      arrays.map(row, score => central_normal(score.sqrt()))
+    } else if degrees % 2 == 0 {
+      arrays.map(row, score => central_even(curve, score))
+    } else {
+      arrays.map(row, score => central_odd(curve, score))
+    }
+
+    with_far_tails(curve, row, central)
   })
 }
 

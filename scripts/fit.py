@@ -38,9 +38,9 @@ def fit(function, weight):
 
 def show(name, formula, function, weight):
     numerator, denominator, error = fit(function, weight)
-    print(f"\n// {formula}. The fit adds at most {nstr(error, 2)} to a result's error.")
+    print(f"\n// {formula}. The fit adds at most {nstr(error, 2)} to a result's error.", end="")
     for part, coefficients in [("numerator", numerator), ("denominator", denominator)]:
-        print(f"pub const {name}_{part}: [F64; {len(coefficients)}] = [")
+        print(f"\npub const {name}_{part}: [F64; {len(coefficients)}] = [")
         for coefficient in coefficients:
             print(f"  {float(coefficient)!r},")
         print("]")
@@ -53,4 +53,10 @@ show(
     "-ln(p) / z - z / 2",
     lambda z: -log(two_sided(z)) / z - z / 2,
     lambda z: z / max(1, -log(two_sided(z))),
+)
+show(
+    "scaled_tail",
+    "p * e^(z^2 / 2)",
+    lambda z: two_sided(z) * exp(z * z / 2),
+    lambda z: 1 / (two_sided(z) * exp(z * z / 2)),
 )

@@ -1,18 +1,25 @@
 import random
 import sim
-import tails { ScoreOutOfRange, Side, Statistic, log_p_values, missing }
+import tails { Degrees, ScoreOutOfRange, Side, Statistic, log_p_values, missing }
 import ./reference
 
 // The error that README.md states.
 const stated_error = 1e-14
 
-const statistics: List<Statistic> = Side.all.map(side => :normal(side))
+const statistics: List<Statistic> = all_statistics()
+
+fn all_statistics() -> List<Statistic> {
+  var all = Side.all.map(side => Statistic.normal(side))
+  for degrees in 1..=32 { all.push(:chi_squared(degrees)) }
+  all
+}
 
 fn expected_log_p(score: F64, statistic: Statistic) -> F64 {
   match statistic {
     :normal(:two_sided) => reference.two_sided(score)
     :normal(:upper) => reference.upper(score)
     :normal(:lower) => reference.upper(-score)
+    :chi_squared(degrees) => reference.chi_squared(score, degrees)
   }
 }
 
@@ -24,11 +31,14 @@ fn expect_accurate(scores: [F64], statistic: Statistic) {
 }
 
 // Most are central or near the switch to the far tail, and the rest are of any size in the range.
-fn random_scores(edit rng: random.Rng, count: Size) -> List<F64> {
+fn random_scores(edit rng: random.Rng, statistic: Statistic, count: Size) -> List<F64> {
   var scores = List<F64>()
   for _ in 0..count {
     size = if rng.chance(0.8) { 12.0 * rng.float() } else { 10.0.pow(174.0 * rng.float() - 20.0) }
-    scores.push(if rng.chance(0.5) { size } else { -size })
+    scores.push(match statistic {
+      :normal(_) => if rng.chance(0.5) { size } else { -size }
+      :chi_squared(_) => size * size
+    })
   }
 
   scores
@@ -41,11 +51,16 @@ expect log_p(1.959963984540054, :normal(:two_sided)).exp().is_near(0.05, 1e-15)
 expect log_p(-40.0, :normal(:two_sided)).is_near(-803.9152948331938, 1e-12)
 expect log_p(1.6448536269514722, :normal(:upper)).exp().is_near(0.05, 1e-15)
 expect log_p(1.6448536269514722, :normal(:lower)).exp().is_near(0.95, 1e-15)
+expect log_p(7.814727903251179, :chi_squared(3)).exp().is_near(0.05, 1e-15)
+expect log_p(3000.0, :chi_squared(2)) == -1500.0
+expect Degrees.of(0) is none and Degrees.of(33) is none
 expect log_p_values([], :normal(:two_sided)).is_empty()
 
 test "results are within the stated error" (seed: u32) {
   var rng = random.new(seed)
-  for statistic in statistics { expect_accurate(random_scores(edit rng, 100), statistic) }
+  for statistic in statistics {
+    expect_accurate(random_scores(edit rng, statistic, 100), statistic)
+  }
 }
 
 test "normal results are within the stated error at the seams and the ends of the range" {
@@ -53,10 +68,15 @@ test "normal results are within the stated error at the seams and the ends of th
   expect_accurate(sizes.flat_map(size => [size, -size]), :normal(each(Side.all)))
 }
 
+test "chi-squared results are within the stated error at the seams and the ends of the range" {
+  scores = [0.0, 5e-324, 1e-30, 100.0.nextafter(0.0), 100.0, 1490.0, 1e300, F64.max_value()]
+  expect_accurate(scores, :chi_squared(each(1..=32)))
+}
+
 test "a result doesn't depend on the score's position or neighbors" (seed: u32, count: u8) {
   var rng = random.new(seed)
   statistic = sim.one_of(statistics)
-  var scores = random_scores(edit rng, count)
+  var scores = random_scores(edit rng, statistic, count)
   for edit score in scores {
     if rng.chance(0.1) { score = missing }
   }
@@ -74,7 +94,15 @@ test "0 and -0 get the same result" {
 
 test "a normal score that's out of range is refused" {
   score = each(1e154.nextafter(1e155), F64.infinity()) * each(1.0, -1.0)
-  expect log_p_values([1.0, missing, score], :normal(:two_sided)) fails ScoreOutOfRange {
+  expect log_p_values([1.0, missing, score], :normal(each(Side.all))) fails ScoreOutOfRange {
+    index: 2,
+    score,
+  }
+}
+
+test "a chi-squared score that's out of range is refused" {
+  score = each(-5e-324, -2.0, F64.infinity(), -F64.infinity())
+  expect log_p_values([1.0, missing, score], :chi_squared(each(1, 2, 3))) fails ScoreOutOfRange {
     index: 2,
     score,
   }
