@@ -1,5 +1,6 @@
 // The approximations, for one score at a time. None has a branch or a call, so rows.stet can run
-// them on whole vectors. Each returns the logarithm of a tail probability, and NaN for a NaN.
+// them on whole vectors. Each gives NaN for a NaN, and all but `one_tail` return a logarithm.
+
 import math { pi }
 import ./fitted
 import ./vector_math { exp, ln, ln_2, polynomial }
@@ -73,10 +74,14 @@ pub inline fn far_tail(curve: Curve, score: F64) -> F64 {
   score.mul_add(-0.5, curve.far_power.mul_add(ln(score), ln(series)))
 }
 
-// The upper tail at z, given both tails. Below zero it's all but the other tail.
-pub inline fn upper_normal(z: F64, two_sided: F64) -> F64 {
-  // Past e^-40 the other tail is too small to change a 1, so `exp` needn't go further.
-  other_tail = 0.5 * exp(if two_sided < -40.0 { -40.0 } else { two_sided })
-  all_but_other = ln(1.0 - other_tail)
-  if z < 0.0 { all_but_other } else { two_sided - ln_2 }
+// The probability in one tail of a normal score, given the logarithm of that in both.
+pub inline fn one_tail(two_sided: F64) -> F64 {
+  // Past e^-40 the tail is too small to change a 1, so `exp` needn't go further.
+  0.5 * exp(if two_sided < -40.0 { -40.0 } else { two_sided })
+}
+
+// The upper tail at z, from the results above. Below zero, it's all but the other tail.
+pub inline fn upper_normal(z: F64, two_sided: F64, tail: F64) -> F64 {
+  all_but_tail = ln(1.0 - tail)
+  if z < 0.0 { all_but_tail } else { two_sided - ln_2 }
 }

@@ -1,9 +1,6 @@
 // The vector loops. They work on a row of scores at a time, and choose an approximation for each
 // lane by its own score alone, so a result never depends on a score's position or neighbors.
-import arrays
-import ./approximations {
-  Curve, Degrees, central_even, central_normal, central_odd, far_from, far_tail, upper_normal,
-}
+import ./approximations as lane { Curve, Degrees, far_from }
 
 // A row is several vectors long, so that their chains of multiplications overlap.
 const lanes = 32
@@ -23,8 +20,14 @@ pub simd fn one_sided(direction: F64, scores: [F64], edit log_ps: [F64]) {
   require scores.size == log_ps.size
 
   map_rows(scores, edit log_ps, zs => {
-    var results = two_sided_row(zs)
-    for k in 0..lanes { results[k] = upper_normal(direction * zs[k], results[k]) }
+    both = two_sided_row(zs)
+
+    // These are two loops because the compiler leaves one that does both steps scalar.
+    var results = map_lanes(both, log_p => lane.one_tail(log_p))
+    for k in 0..lanes {
+      results[k] = lane.upper_normal(direction * zs[k], both[k], results[k])
+    }
+
     results
   })
 }
@@ -35,11 +38,11 @@ pub simd fn chi_squared(degrees: Degrees, scores: [F64], edit log_ps: [F64]) {
   curve = Curve.new(degrees)
   map_rows(scores, edit log_ps, row => {
     central = if degrees == 1 {
-      arrays.map(row, score => central_normal(score.sqrt()))
+      map_lanes(row, score => lane.central_normal(score.sqrt()))
     } else if degrees % 2 == 0 {
-      arrays.map(row, score => central_even(curve, score))
+      map_lanes(row, score => lane.central_even(curve, score))
     } else {
-      arrays.map(row, score => central_odd(curve, score))
+      map_lanes(row, score => lane.central_odd(curve, score))
     }
 
     with_far_tails(curve, row, central)
@@ -56,8 +59,8 @@ pub simd fn find_outside(scores: [F64], low: F64, high: F64) -> Int? {
 }
 
 inline fn two_sided_row(zs: Row) -> Row {
-  central = arrays.map(zs, z => central_normal(z.abs()))
-  with_far_tails(one_degree, arrays.map(zs, z => z * z), central)
+  central = map_lanes(zs, z => lane.central_normal(z.abs()))
+  with_far_tails(one_degree, map_lanes(zs, z => z * z), central)
 }
 
 // Replaces the central results of the lanes that are in the far tail. Most rows have none.
@@ -69,7 +72,7 @@ inline fn with_far_tails(curve: Curve, chi_squares: Row, central: Row) -> Row {
 
   var chosen = central
   if far_lanes != 0 {
-    far = arrays.map(chi_squares, score => far_tail(curve, score))
+    far = map_lanes(chi_squares, score => lane.far_tail(curve, score))
     for k in 0..lanes {
       chosen[k] = if chi_squares[k] >= far_from { far[k] } else { central[k] }
     }
@@ -96,4 +99,11 @@ inline fn map_rows(scores: [F64], edit log_ps: [F64], work: fn(Row) -> Row) {
     results = work(padded)
     log_ps[at..].copy_from(results[..scores.size - at])
   }
+}
+
+// `arrays.map` would do the same, but it works out one lane with scalar instructions.
+inline fn map_lanes(row: Row, work: fn(F64) -> F64) -> Row {
+  var results = [0.0; lanes]
+  for k in 0..lanes { results[k] = work(row[k]) }
+  results
 }
