@@ -1,8 +1,8 @@
-// Turns test statistics into the logarithms of their tail probabilities.
+// Turns test statistics into the logarithms of their tail probabilities, and selects discoveries.
 
 pub module
 
-part log_p
+part log_p, corrections, discoveries
 
 import ./kernel/approximations
 import ./kernel/rows

@@ -1,0 +1,51 @@
+// The corrections for the number of tests.
+
+part of tails
+
+// The first two bound the chance of any false discovery, and Holm's finds at least as much as
+// Bonferroni's. The last two bound the expected share of discoveries that are false:
+// Benjamini-Hochberg for independent or positively dependent tests, and the other for any tests.
+pub type Correction = bonferroni | holm | benjamini_hochberg | benjamini_yekutieli
+
+// A correction for a known number of tests.
+type Penalties { correction: Correction, test_count: Size, harmonic: F64 }
+
+fn Penalties.new(correction: Correction, test_count: Size) -> Penalties {
+  Penalties { correction, test_count, harmonic: harmonic_number(test_count) }
+}
+
+// The logarithm of what the probability at `rank` is multiplied by, where the smallest has rank 1.
+// It never grows with the rank.
+fn Penalties.at(self, rank: Int) -> F64 {
+  require 1 <= rank <= @test_count
+
+  factor = match @correction {
+    :bonferroni => F64(@test_count)
+    :holm => F64(@test_count - rank + 1)
+    :benjamini_hochberg => F64(@test_count) / F64(rank)
+    :benjamini_yekutieli => @harmonic * F64(@test_count) / F64(rank)
+  }
+
+  factor.ln()
+}
+
+// A corrected probability is at most 1.
+inline fn penalized(log_p: F64, penalty: F64) -> F64 {
+  sum = log_p + penalty
+  if sum > 0.0 { 0.0 } else { sum }
+}
+
+const euler_gamma = 0.5772156649015329
+
+// 1 + 1/2 + … + 1/n.
+fn harmonic_number(n: Size) -> F64 {
+  // From here up, the terms that this expansion leaves out are below a float's last digit.
+  if n >= 256 {
+    x = F64(n)
+    return x.ln() + euler_gamma + (0.5 - (1.0 / 12.0 - 1.0 / (120.0 * x * x)) / x) / x
+  }
+
+  var sum = 0.0
+  for k in reverse 1..n + 1 { sum += 1.0 / F64(k) }
+  sum
+}
