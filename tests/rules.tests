@@ -1,0 +1,120 @@
+// The rules in NOTES.md, from scores all the way to verdicts.
+import random
+import sim
+import tails { Correction, Selection, Statistic, Threshold, discover, log_p_values, missing }
+
+const statistics: List<Statistic> = [
+  :normal(:two_sided),
+  :normal(:upper),
+  :normal(:lower),
+  :chi_squared(1),
+  :chi_squared(4),
+  :chi_squared(7),
+]
+
+type Study { scores: List<F64>, statistic: Statistic, correction: Correction }
+
+// The scores are rounded, as they are in published results, so many of them tie.
+fn Study.random(edit rng: random.Rng, size: Size) -> Study {
+  statistic = sim.one_of(statistics)
+  spread = 1.0 + 5.0 * rng.float()
+  var scores = List<F64>()
+  for _ in 0..size {
+    z = (spread * rng.normal()).round_to(1)
+    scores.push(if statistic is :normal(_) { z } else { z * z })
+  }
+
+  Study { scores, statistic, correction: sim.one_of(Correction.all) }
+}
+
+fn Study.select(self, threshold: Threshold) -> Selection {
+  discover(log_p_values(@scores, @statistic), @correction, threshold)
+}
+
+// Each test's adjusted log probability, or none if it isn't a discovery.
+fn Study.verdicts(self, threshold: Threshold) -> List<F64?> {
+  var verdicts = List<F64?>.filled(@scores.size, none)
+  for discovery in @select(threshold).discoveries {
+    verdicts[discovery.index] = discovery.adjusted_log_p
+  }
+
+  verdicts
+}
+
+// A loose threshold, and those at which a verdict is about to change, from the strictest up.
+fn Study.close_thresholds(self, edit rng: random.Rng) -> List<F64> {
+  var thresholds: List<F64> = [0.0, 0.05, 1.0]
+  for discovery in rng.sample(@select(1.0).discoveries, min(4, @scores.size)) {
+    edge = discovery.adjusted_log_p.exp()
+    thresholds.extend([edge.nextafter(0.0), edge, edge.nextafter(1.0)])
+  }
+
+  thresholds.sorted()
+}
+
+test "missing scores change nothing but positions" (seed: u32, size: u8) {
+  var rng = random.new(seed)
+  study = Study.random(edit rng, size)
+  var gaps = List<F64>(), moved_to = List<Int>()
+  for score in study.scores {
+    while rng.chance(0.4) { gaps.push(missing) }
+    moved_to.push(gaps.size)
+    gaps.push(score)
+  }
+
+  gaps.push(-missing)
+  for threshold in study.close_thresholds(edit rng) {
+    var expected = study.select(threshold)
+    for edit discovery in expected.discoveries { discovery.index = moved_to[discovery.index] }
+    expect expected.test_count == size
+    expect Study { ..study, scores: gaps }.select(threshold) == expected
+  }
+}
+
+test "equal scores get the same verdict" (seed: u32, size: u8) {
+  var rng = random.new(seed)
+  study = Study.random(edit rng, size)
+  firsts = study.scores.map(score => study.scores.find(score) else panic("it's from that list"))
+  for threshold in study.close_thresholds(edit rng) {
+    verdicts = study.verdicts(threshold)
+    for i, first in firsts { expect verdicts[i] == verdicts[first] }
+  }
+}
+
+test "the order of the scores doesn't matter" (seed: u32, size: u8) {
+  var rng = random.new(seed)
+  study = Study.random(edit rng, size)
+  backward = Study { ..study, scores: study.scores.reversed() }
+  for threshold in study.close_thresholds(edit rng) {
+    expect backward.verdicts(threshold) == study.verdicts(threshold).reversed()
+  }
+}
+
+test "a stricter threshold only drops discoveries from the end" (seed: u32, size: u8) {
+  var rng = random.new(seed)
+  study = Study.random(edit rng, size)
+  lists = study.close_thresholds(edit rng).map(threshold => study.select(threshold).discoveries)
+  for i in 1..lists.size {
+    expect lists[i].first_items(lists[i - 1].size) == lists[i - 1]
+  }
+}
+
+// `discover` compares logarithms, so the rule above depends on this. The prelude doesn't promise
+// it.
+test "the next float up never has a smaller logarithm" (seed: u32) {
+  var rng = random.new(seed)
+  for _ in 0..5000 {
+    threshold = rng.float().ldexp(-rng.below(30))
+    expect threshold.ln() <= threshold.nextafter(1.0).ln()
+  }
+}
+
+test "tied scores that straddle the threshold stand or fall together" {
+  // Each has p = 0.0278, which passes at rank 2 of 3 but not at rank 1.
+  scores: List<F64> = [2.2, 0.0, -2.2]
+  study = Study { scores, statistic: :normal(:two_sided), correction: :benjamini_hochberg }
+  expect study.select(0.05).discoveries.map(discovery => discovery.index) == [0, 2]
+
+  // Holm would pass the second at this threshold, if it got past the first.
+  expect Study { ..study, correction: :holm }.select(0.06).discoveries.is_empty()
+}
