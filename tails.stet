@@ -2,8 +2,9 @@
 
 pub module
 
-part log_p, corrections, discoveries
+part log_p, corrections, discoveries, qq_plot
 
+import parallel
 import ./kernel/approximations
 import ./kernel/rows
 
