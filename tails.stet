@@ -1,4 +1,5 @@
-// Turns test statistics into the logarithms of their tail probabilities, and selects discoveries.
+// Turns test statistics into the logarithms of their tail probabilities, and selects discoveries,
+// even where the probabilities are too small for a float. `analyze` does all of it in one call.
 
 pub module
 
@@ -10,3 +11,41 @@ import ./kernel/rows
 
 // Stands for a test with no result, in a list of scores or of log probabilities. Any NaN does.
 pub const missing: F64 = F64.nan()
+
+pub data Analysis {
+  // One for each score, in the same order.
+  log_ps: List<F64>,
+
+  // These two are as in `Selection`.
+  test_count: Size,
+  discoveries: List<Discovery>,
+  qq_points: List<QqPoint>,
+}
+
+// Runs `log_p_values`, `discover` and `qq_plot`.
+pub fn analyze(
+  scores: [F64],
+  statistic: Statistic,
+  correction: Correction,
+  threshold: Threshold,
+) -> Analysis fails ScoreOutOfRange {
+  log_ps = log_p_values(scores, statistic)
+  (selection, qq_points) = (discover(log_ps, correction, threshold), qq_plot(log_ps)) catch _ {
+    panic("`log_p_values` returned a probability above 1")
+  }
+
+  Selection { test_count, discoveries } = take selection
+  Analysis { log_ps, test_count, discoveries, qq_points }
+}
+
+// Writes a probability to three digits, such as "7.31e-350", given its natural logarithm. Below
+// 1e-1000000000 the error comes close to those digits, so it writes a power, such as "10^-2.5e+20".
+pub fn probability_text(log_p: F64) -> Text {
+  if log_p.is_nan() { return "missing" }
+  if log_p == -F64.infinity() { return "0" }
+
+  log10_p = log_p / ln_10
+  exponent = log10_p.floor().to_int(-1_000_000_000, 1_000_000_000) else return "10^{log10_p}"
+  digits = 10.0.pow(log10_p - F64(exponent)).to_fixed(2)
+  if digits == "10.00" { "1.00e{exponent + 1}" } else { "{digits}e{exponent}" }
+}

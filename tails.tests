@@ -1,0 +1,41 @@
+test "analyze goes from scores to discoveries and a plot" {
+  scores: List<F64> = [0.3, -40.0, missing, 1.1, 5.6]
+  analysis = analyze(scores, :normal(:two_sided), :benjamini_hochberg, 0.05)
+  expect analysis.test_count == 4
+  expect analysis.log_ps.map(probability_text)
+    == ["7.64e-1", "7.31e-350", "missing", "2.71e-1", "2.14e-8"]
+  expect analysis.discoveries.map(discovery => discovery.index) == [1, 4]
+  expect probability_text(analysis.discoveries[0].adjusted_log_p) == "2.92e-349"
+  expect analysis.qq_points.map(point => point.rank) == [1, 2, 3, 4]
+}
+
+test "any scores are analyzed or refused" (
+  scores: [F64],
+  statistic: Statistic,
+  correction: Correction,
+  threshold: Threshold,
+) {
+  analysis = analyze(scores, statistic, correction, threshold) catch e {
+    expect scores[e.index] == e.score
+    expect e.score.abs() > 1e154 or (e.score < 0.0 and statistic is :chi_squared(_))
+    return
+  }
+
+  expect analysis.test_count == scores.count(score => not score.is_nan())
+}
+
+test "a failure says where the value is" {
+  expect "{ScoreOutOfRange { index: 3, score: -2.5 }}"
+    == "the score at index 3 is out of range: -2.5"
+  expect "{NotLogProbability { index: 0, value: 0.5 }}"
+    == "the log probability at index 0 is above 0: 0.5"
+}
+
+test probability_text {
+  0.0               => "1.00e0"
+  0.05.ln()         => "5.00e-2"
+  0.009999.ln()     => "1.00e-2"
+  -1e6              => "3.30e-434295"
+  -1e22 * 10.0.ln() => "10^-1e+22"
+  -F64.infinity()   => "0"
+}
