@@ -1,31 +1,11 @@
 import random
 import sim
 import tails { Degrees, ScoreOutOfRange, Side, Statistic, log_p_values, missing }
-import ./reference
-
-// The error that README.md states.
-const stated_error = 1e-14
-
-const statistics: List<Statistic> = all_statistics()
-
-fn all_statistics() -> List<Statistic> {
-  var all = Side.all.map(side => Statistic.normal(side))
-  for degrees in 1..=32 { all.push(:chi_squared(degrees)) }
-  all
-}
-
-fn expected_log_p(score: F64, statistic: Statistic) -> F64 {
-  match statistic {
-    :normal(:two_sided) => reference.two_sided(score)
-    :normal(:upper) => reference.upper(score)
-    :normal(:lower) => reference.upper(-score)
-    :chi_squared(degrees) => reference.chi_squared(score, degrees)
-  }
-}
+import ./reference { statistics, stated_error }
 
 fn expect_accurate(scores: [F64], statistic: Statistic) {
   for i, log_p in log_p_values(scores, statistic) {
-    expect reference.error(log_p, expected_log_p(scores[i], statistic)) <= stated_error
+    expect reference.error(log_p, reference.log_p(scores[i], statistic)) <= stated_error
     expect log_p <= 0.0
   }
 }

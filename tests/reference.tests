@@ -1,63 +1,3 @@
-// The slow, careful reference for tail probabilities. It shares no code or formula with the
-// package: it works out the incomplete gamma function by a power series and a continued fraction.
-import math { pi }
-
-// The logarithm of the chance that a chi-squared variable is at least `score`.
-pub fn chi_squared(score: F64, degrees: Int) -> F64 {
-  a = F64(degrees) / 2.0
-  x = score / 2.0
-  if x < a + 0.5 { return (-lower_tail(a, x)).log1p() }
-
-  // The product is more accurate than a sum of logarithms, for as long as a float can hold it.
-  fraction = a * continued_fraction(a, x)
-  if x < 500.0 {
-    return (power_over_factorial(a, x) * (-x).exp() * fraction).ln()
-  }
-
-  a * x.ln() - (a + 1.0).ln_gamma() + fraction.ln() - x
-}
-
-pub fn two_sided(z: F64) -> F64 { chi_squared(z * z, 1) }
-
-pub fn upper(z: F64) -> F64 {
-  if z >= 0.0 { return two_sided(z) - 2.0.ln() }
-
-  (-two_sided(z).exp() / 2.0).log1p()
-}
-
-// The error in the README's terms: absolute down to a logarithm of -1, and relative below that.
-pub fn error(found: F64, expected: F64) -> F64 {
-  (found - expected).abs() / max(1.0, expected.abs())
-}
-
-// Abramowitz and Stegun, 6.5.29.
-fn lower_tail(a: F64, x: F64) -> F64 {
-  var sum = 1.0
-  for n in reverse 1..100 { sum = 1.0 + sum * x / (a + F64(n)) }
-  power_over_factorial(a, x) * (-x).exp() * sum
-}
-
-// Abramowitz and Stegun, 6.5.31, in its even form. Working from the far end keeps it stable.
-fn continued_fraction(a: F64, x: F64) -> F64 {
-  var rest = 0.0
-  for n in reverse 1..150 {
-    rest = F64(n) * (a - F64(n)) / (x + F64(2 * n + 1) - a + rest)
-  }
-
-  1.0 / (x + 1.0 - a + rest)
-}
-
-// Returns x^a / a!, for a whole or half-whole a.
-fn power_over_factorial(a: F64, x: F64) -> F64 {
-  var product = 1.0, factor = a
-  while factor >= 1.0 {
-    product *= x / factor
-    factor -= 1.0
-  }
-
-  if factor == 0.0 { product } else { product * 2.0 * (x / pi).sqrt() }
-}
-
 const exact_values: [u8] = embed "exact_values.txt"
 
 test "the reference agrees with 60-digit arithmetic" {
