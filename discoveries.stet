@@ -41,7 +41,7 @@ pub fn discover(log_ps: [F64], correction: Correction, threshold: Threshold) -> 
   // its penalty is at least that rank's. That usually leaves few enough tests to sort in no time.
   penalties = Penalties.new(correction, test_count)
   var ranked = candidates(log_ps, penalties.at(hopefuls), limit)
-  ranked.sort_by(test => test.log_p)
+  parallel.sort_by(edit ranked, test => test.log_p)
 
   match correction {
     :bonferroni | :holm => step_down(edit ranked, penalties)
@@ -68,14 +68,30 @@ simd fn count_tests(log_ps: [F64], limit: F64) -> (Size, Size) fails NotLogProba
   (present, within)
 }
 
+const block_size = 64
+
 // The tests that are within the limit after the given penalty. They aren't adjusted yet.
 simd fn candidates(log_ps: [F64], penalty: F64, limit: F64) -> List<Discovery> {
-  var indexes = List<Size>()
-  for index, log_p in log_ps {
-    if penalized(log_p, penalty) <= limit { indexes.push(index) }
+  var found = List<Discovery>(), start: Size = 0
+  while start < log_ps.size {
+    end = min(start + block_size, log_ps.size)
+
+    // Most blocks have none, and counting is vectorized while collecting isn't.
+    var count = 0
+    for index in start..end { count += Int(penalized(log_ps[index], penalty) <= limit) }
+    if count > 0 {
+      for index in start..end {
+        log_p = log_ps[index]
+        if penalized(log_p, penalty) <= limit {
+          found.push(Discovery { index, log_p, adjusted_log_p: 0.0 })
+        }
+      }
+    }
+
+    start = end
   }
 
-  indexes.map(index => Discovery { index, log_p: log_ps[index], adjusted_log_p: 0.0 })
+  found
 }
 
 // A test passes only if all those before it do, so it takes the largest corrected value so far.
