@@ -7,6 +7,9 @@ part of tails
 // Benjamini-Hochberg for independent or positively dependent tests, and the other for any tests.
 pub type Correction = bonferroni | holm | benjamini_hochberg | benjamini_yekutieli
 
+// The logarithm of what a correction multiplies a probability by.
+type Penalty = F64 where 0.0 <= it < F64.infinity()
+
 // A correction for a known number of tests.
 type Penalties { correction: Correction, test_count: Size, harmonic: F64 }
 
@@ -14,9 +17,8 @@ fn Penalties.new(correction: Correction, test_count: Size) -> Penalties {
   Penalties { correction, test_count, harmonic: harmonic_number(test_count) }
 }
 
-// The logarithm of what the probability at `rank` is multiplied by, where the smallest has rank 1.
-// It never grows with the rank.
-fn Penalties.at(self, rank: Int) -> F64 {
+// The smallest probability has rank 1. The penalty never grows with the rank.
+fn Penalties.at(self, rank: Int) -> Penalty {
   require 1 <= rank <= @test_count
 
   factor = match @correction {
@@ -30,7 +32,7 @@ fn Penalties.at(self, rank: Int) -> F64 {
 }
 
 // A corrected probability is at most 1.
-inline fn penalized(log_p: F64, penalty: F64) -> F64 {
+inline fn penalized(log_p: F64, penalty: Penalty) -> F64 {
   sum = log_p + penalty
   if sum > 0.0 { 0.0 } else { sum }
 }

@@ -33,6 +33,26 @@ NotLogProbability is Shown {
 // The natural logarithms may come from different statistics, or from elsewhere.
 pub fn discover(log_ps: [F64], correction: Correction, threshold: Threshold) -> Selection
     fails NotLogProbability {
+  claim fails == log_ps.any(log_p => log_p > 0.0)
+
+  // A missing test isn't counted, and isn't discovered.
+  claim if succeeds {
+    result.test_count == log_ps.count(log_p => not log_p.is_nan())
+  }
+
+  claim if succeeds {
+    every found in result.discoveries { is_present_in(log_ps, found) }
+  }
+
+  // Any test whose probability is as small as a discovery's is a discovery too.
+  claim if succeeds {
+    every found in result.discoveries {
+      every index, log_p in log_ps {
+        if log_p <= found.log_p { has_test(result.discoveries, index) }
+      }
+    }
+  }
+
   limit = threshold.ln()
   (test_count, hopefuls) = count_tests(log_ps, limit)
   if hopefuls == 0 { return Selection { test_count, discoveries: [] } }
@@ -40,20 +60,50 @@ pub fn discover(log_ps: [F64], correction: Correction, threshold: Threshold) -> 
   // A discovery is within the limit before it's corrected, so its rank is at most `hopefuls`, and
   // its penalty is at least that rank's. That usually leaves few enough tests to sort in no time.
   penalties = Penalties.new(correction, test_count)
-  var ranked = candidates(log_ps, penalties.at(hopefuls), limit)
+  least_penalty = penalties.at(hopefuls)
+  var ranked = candidates(log_ps, least_penalty, limit)
   parallel.sort_by(edit ranked, test => test.log_p)
+  prove are_candidates(ranked, log_ps, least_penalty, limit)
 
   match correction {
     :bonferroni | :holm => step_down(edit ranked, penalties)
     :benjamini_hochberg | :benjamini_yekutieli => step_up(edit ranked, penalties)
   }
 
-  ranked.retain(test => test.adjusted_log_p <= limit)
+  prove are_candidates(ranked, log_ps, least_penalty, limit)
+
+  // The verdict goes by a cutoff on the probability, so that it can't come between equal ones.
+  last = ranked.last_where(test => test.adjusted_log_p <= limit)
+    else return Selection { test_count, discoveries: [] }
+  cutoff = last.log_p
+  prove penalized(cutoff, least_penalty) <= limit
+  prove every index, log_p in log_ps {
+    if log_p <= cutoff { has_test(ranked, index) }
+  } by {
+    if log_p <= cutoff { penalty_keeps_order(log_p, cutoff, least_penalty, limit) }
+  }
+
+  ranked.retain(test => test.log_p <= cutoff)
+  prove every index, log_p in log_ps {
+    if log_p <= cutoff { has_test(ranked, index) }
+  }
+
   Selection { test_count, discoveries: ranked }
+}
+
+spec fn is_present_in(log_ps: [F64], test: Discovery) -> Bool {
+  test.index < log_ps.size and log_ps[test.index] == test.log_p
+}
+
+spec fn has_test(tests: [Discovery], index: Int) -> Bool {
+  any test in tests { test.index == index }
 }
 
 // Returns how many tests aren't missing, and how many are within the limit.
 simd fn count_tests(log_ps: [F64], limit: F64) -> (Size, Size) fails NotLogProbability {
+  claim fails == log_ps.any(log_p => log_p > 0.0)
+  claim if succeeds { result.0 == log_ps.count(log_p => not log_p.is_nan()) }
+
   var present = 0, within = 0, positive = 0
   for log_p in log_ps {
     present += Int(not log_p.is_nan())
@@ -71,7 +121,9 @@ simd fn count_tests(log_ps: [F64], limit: F64) -> (Size, Size) fails NotLogProba
 const block_size = 64
 
 // The tests that are within the limit after the given penalty. They aren't adjusted yet.
-simd fn candidates(log_ps: [F64], penalty: F64, limit: F64) -> List<Discovery> {
+simd fn candidates(log_ps: [F64], penalty: Penalty, limit: F64) -> List<Discovery> {
+  claim are_candidates(result, log_ps, penalty, limit)
+
   var found = List<Discovery>(), start: Size = 0
   while start < log_ps.size {
     end = min(start + block_size, log_ps.size)
@@ -96,6 +148,11 @@ simd fn candidates(log_ps: [F64], penalty: F64, limit: F64) -> List<Discovery> {
 
 // A test passes only if all those before it do, so it takes the largest corrected value so far.
 fn step_down(edit ranked: [Discovery], penalties: Penalties) {
+  claim every at in 0..ranked.size {
+    ranked[at].index == (old ranked)[at].index
+      and identical(ranked[at].log_p, (old ranked)[at].log_p)
+  }
+
   var largest = -F64.infinity()
   for at in 0..ranked.size {
     largest = max(largest, penalized(ranked[at].log_p, penalties.at(at + 1)))
@@ -105,9 +162,28 @@ fn step_down(edit ranked: [Discovery], penalties: Penalties) {
 
 // A test passes if any after it does, so it takes the smallest corrected value from there on.
 fn step_up(edit ranked: [Discovery], penalties: Penalties) {
+  claim every at in 0..ranked.size {
+    ranked[at].index == (old ranked)[at].index
+      and identical(ranked[at].log_p, (old ranked)[at].log_p)
+  }
+
   var smallest = 0.0
   for at in reverse 0..ranked.size {
     smallest = min(smallest, penalized(ranked[at].log_p, penalties.at(at + 1)))
     ranked[at].adjusted_log_p = smallest
   }
+}
+
+proof fn penalty_keeps_order(smaller: F64, larger: F64, penalty: Penalty, limit: F64) {
+  require smaller <= larger, penalized(larger, penalty) <= limit
+  claim penalized(smaller, penalty) <= limit
+}
+
+spec fn are_candidates(tests: [Discovery], log_ps: [F64], penalty: Penalty, limit: F64) -> Bool {
+  (every test in tests {
+    is_present_in(log_ps, test) and penalized(test.log_p, penalty) <= limit
+  })
+    and every index, log_p in log_ps {
+      if penalized(log_p, penalty) <= limit { has_test(tests, index) }
+    }
 }
