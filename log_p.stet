@@ -25,34 +25,47 @@ fn Statistic.range(self) -> (F64, F64) {
   }
 }
 
-// A piece stays in a core's cache between the check of its range and the work on it.
+// How many scores a thread takes at a time.
 const piece_size = 16_384
 
 // Returns ln(p) for each score, where p is the chance of a score at least that extreme. A missing
 // score gives a missing result. It fails at the first score that's out of range.
 pub fn log_p_values(scores: [F64], statistic: Statistic) -> List<F64> fails ScoreOutOfRange {
+  claim fails == scores.any(score => is_out_of_range(score, statistic))
+  claim if succeeds { result.size == scores.size }
+  claim if succeeds {
+    every i, score in scores { identical(result[i], rows.log_p_alone(score, statistic)) }
+  }
+
   var log_ps = List.filled(scores.size, 0.0)
   write_log_p_values(scores, statistic, edit log_ps)
   log_ps
 }
 
-// The same, into a list that the caller can reuse. If it fails, only some of that is overwritten.
+// The same, into a list that the caller can reuse. If it fails, that list is left as it was.
 pub fn write_log_p_values(scores: [F64], statistic: Statistic, edit log_ps: [F64])
     fails ScoreOutOfRange {
   require scores.size == log_ps.size
 
-  (low, high) = statistic.range()
-  log_ps.parallel_chunks(piece_size, (start, edit results) => {
-    piece = scores[start..start + results.size]
-    if rows.find_outside(piece, low, high) is some(at) {
-      fail ScoreOutOfRange { index: start + at, score: piece[at] }
-    }
+  claim fails == scores.any(score => is_out_of_range(score, statistic))
+  claim if fails { identical(log_ps, old log_ps) }
+  claim if succeeds {
+    every i, score in scores { identical(log_ps[i], rows.log_p_alone(score, statistic)) }
+  }
 
-    match statistic {
-      :normal(:two_sided) => rows.two_sided(piece, edit results)
-      :normal(:upper) => rows.one_sided(1.0, piece, edit results)
-      :normal(:lower) => rows.one_sided(-1.0, piece, edit results)
-      :chi_squared(degrees) => rows.chi_squared(degrees, piece, edit results)
-    }
+  (low, high) = statistic.range()
+  if rows.find_outside(scores, low, high) is some(index) {
+    fail ScoreOutOfRange { index, score: scores[index] }
+  }
+
+  log_ps.parallel_chunks(piece_size, (start, edit results) => {
+    rows.write_log_ps(scores[start..start + results.size], statistic, edit results)
   })
+}
+
+spec fn is_out_of_range(score: F64, statistic: Statistic) -> Bool {
+  match statistic {
+    :normal(_) => score.abs() > 1e154
+    :chi_squared(_) => score < 0.0 or score == F64.infinity()
+  }
 }

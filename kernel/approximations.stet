@@ -44,17 +44,23 @@ pub fn Curve.new(degrees: Degrees) -> Curve {
 
 // Both tails of a normal score, whose absolute value is `size`.
 pub inline fn central_normal(size: F64) -> F64 {
+  claim if size.is_nan() { result.is_nan() }
+
   slope = polynomial(fitted.slope_numerator, size) / polynomial(fitted.slope_denominator, size)
   0.0 - size * size.mul_add(0.5, slope)  // A plain minus sign would give -0 for a score of 0.
 }
 
 // With even degrees of freedom, the tail is e^(-score / 2) times a polynomial.
 pub inline fn central_even(curve: Curve, score: F64) -> F64 {
+  claim if score.is_nan() { result.is_nan() }
+
   unscale(score, polynomial(curve.central_sum, score))
 }
 
 // With odd degrees, it's the normal tails at the score's square root, plus a similar term.
 pub inline fn central_odd(curve: Curve, score: F64) -> F64 {
+  claim if score.is_nan() { result.is_nan() }
+
   z = score.sqrt()
   normal_part =
     polynomial(fitted.scaled_tail_numerator, z) / polynomial(fitted.scaled_tail_denominator, z)
@@ -64,7 +70,9 @@ pub inline fn central_odd(curve: Curve, score: F64) -> F64 {
 // Returns ln(e^(-score / 2) * scaled_tail). Where the tail is nearly 1 the two parts cancel, and
 // rounding mustn't leave a probability above 1.
 inline fn unscale(score: F64, scaled_tail: F64) -> F64 {
-  log_p = score.mul_add(-0.5, ln(scaled_tail))
+  claim if score.is_nan() { result.is_nan() }
+
+  log_p = ln(scaled_tail) - 0.5 * score
   if log_p > 0.0 { 0.0 } else { log_p }
 }
 
@@ -82,6 +90,8 @@ pub inline fn one_tail(two_sided: F64) -> F64 {
 
 // The upper tail at z, from the results above. Below zero, it's all but the other tail.
 pub inline fn upper_normal(z: F64, two_sided: F64, tail: F64) -> F64 {
+  claim if z.is_nan() and two_sided.is_nan() { result.is_nan() }
+
   all_but_tail = ln(1.0 - tail)
   if z < 0.0 { all_but_tail } else { two_sided - ln_2 }
 }

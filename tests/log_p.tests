@@ -88,6 +88,16 @@ test "a chi-squared score that's out of range is refused" {
   }
 }
 
+test "a refusal leaves the caller's list as it was" {
+  var log_ps = [7.0, 7.0]
+  expect tails.write_log_p_values([1.0, -1.0], :chi_squared(1), edit log_ps) fails ScoreOutOfRange {
+    index: 1,
+    ..,
+  }
+
+  expect log_ps == [7.0, 7.0]
+}
+
 test "a long list's results and first failure keep their positions" {
   var scores = List.filled_by(40_001, i => F64(i % 13))
   short = log_p_values(scores[..13], :normal(:two_sided))
