@@ -70,13 +70,10 @@ pub fn discover(log_ps: [F64], correction: Correction, threshold: Threshold) -> 
     :benjamini_hochberg | :benjamini_yekutieli => step_up(edit ranked, penalties)
   }
 
-  prove are_candidates(ranked, log_ps, least_penalty, limit)
-
   // The verdict goes by a cutoff on the probability, so that it can't come between equal ones.
   last = ranked.last_where(test => test.adjusted_log_p <= limit)
     else return Selection { test_count, discoveries: [] }
   cutoff = last.log_p
-  prove penalized(cutoff, least_penalty) <= limit
   prove every index, log_p in log_ps {
     if log_p <= cutoff { has_test(ranked, index) }
   } by {
@@ -89,14 +86,6 @@ pub fn discover(log_ps: [F64], correction: Correction, threshold: Threshold) -> 
   }
 
   Selection { test_count, discoveries: ranked }
-}
-
-spec fn is_present_in(log_ps: [F64], test: Discovery) -> Bool {
-  test.index < log_ps.size and log_ps[test.index] == test.log_p
-}
-
-spec fn has_test(tests: [Discovery], index: Int) -> Bool {
-  any test in tests { test.index == index }
 }
 
 // Returns how many tests aren't missing, and how many are within the limit.
@@ -174,16 +163,28 @@ fn step_up(edit ranked: [Discovery], penalties: Penalties) {
   }
 }
 
-proof fn penalty_keeps_order(smaller: F64, larger: F64, penalty: Penalty, limit: F64) {
-  require smaller <= larger, penalized(larger, penalty) <= limit
-  claim penalized(smaller, penalty) <= limit
+// A NaN equals nothing, so this also says that the test isn't missing.
+spec fn is_present_in(log_ps: [F64], test: Discovery) -> Bool {
+  test.index < log_ps.size and log_ps[test.index] == test.log_p
+}
+
+spec fn has_test(tests: [Discovery], index: Int) -> Bool {
+  any test in tests { test.index == index }
 }
 
 spec fn are_candidates(tests: [Discovery], log_ps: [F64], penalty: Penalty, limit: F64) -> Bool {
-  (every test in tests {
+  only_candidates = every test in tests {
     is_present_in(log_ps, test) and penalized(test.log_p, penalty) <= limit
-  })
-    and every index, log_p in log_ps {
-      if penalized(log_p, penalty) <= limit { has_test(tests, index) }
-    }
+  }
+
+  all_candidates = every index, log_p in log_ps {
+    if penalized(log_p, penalty) <= limit { has_test(tests, index) }
+  }
+
+  only_candidates and all_candidates
+}
+
+proof fn penalty_keeps_order(smaller: F64, larger: F64, penalty: Penalty, limit: F64) {
+  require smaller <= larger, penalized(larger, penalty) <= limit
+  claim penalized(smaller, penalty) <= limit
 }

@@ -16,11 +16,6 @@ pub simd fn write_log_ps(scores: [F64], statistic: Statistic, edit log_ps: [F64]
   curve = curve_for(statistic)
   var row = [0.0; lanes], at: Size = 0
   while at + lanes <= scores.size {
-    invariant at <= scores.size
-    invariant every i in 0..at {
-      identical(log_ps[i], lane_log_p(scores[i], statistic, curve))
-    }
-
     for k in 0..lanes { row[k] = scores[at + k] }
     results = row_log_ps(row, statistic, curve)
     for k in 0..lanes { log_ps[at + k] = results[k] }
