@@ -117,7 +117,6 @@ inline fn with_far_tails(curve: Curve, chi_squares: Row, central: Row) -> Row {
   chosen
 }
 
-// `arrays.map` would do the same, but it works out one lane with scalar instructions.
 inline fn map_lanes(row: Row, work: fn(F64) -> F64) -> Row {
   var results = [0.0; lanes]
   for k in 0..lanes { results[k] = work(row[k]) }

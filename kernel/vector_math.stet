@@ -1,8 +1,6 @@
 // Math functions with no branches, calls or tables, so that a loop which uses them is vectorized.
 // The prelude's `ln` and `exp` handle every float, and would keep such a loop scalar.
 
-import arrays
-
 pub const ln_2 = 0.6931471805599453
 
 const mantissa_bits = 52
@@ -16,14 +14,21 @@ const two_to_52 = 4_503_599_627_370_496.0
 const bits_of_two_to_52: u64 = 0x4330_0000_0000_0000
 const exponent_bias = 1023.0
 
-// ln((1 + s) / (1 - s)) = 2 s + 2 s^3 / 3 + 2 s^5 / 5 + …
-const ln_series: [F64; 10] = arrays.filled_by(j => 2.0 / F64(2 * j + 1))
-const exp_series: [F64; 14] = arrays.filled_by(j => 1.0 / factorial(j))
+const ln_series: [F64; 10] = make_ln_series()
+const exp_series: [F64; 14] = make_exp_series()
 
-fn factorial(n: Int) -> F64 {
-  var product = 1.0
-  for factor in 1..=n { product *= F64(factor) }
-  product
+// ln((1 + s) / (1 - s)) = 2 s + 2 s^3 / 3 + 2 s^5 / 5 + …
+fn make_ln_series() -> [F64; 10] {
+  var series = [0.0; 10]
+  for j, edit term in series { term = 2.0 / F64(2 * j + 1) }
+  series
+}
+
+// e^x = 1 + x + x^2 / 2! + …
+fn make_exp_series() -> [F64; 14] {
+  var series = [1.0; 14]
+  for j in 1..series.size { series[j] = series[j - 1] / F64(j) }
+  series
 }
 
 // The constant term comes first.
