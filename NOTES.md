@@ -12,3 +12,10 @@
 4. A stricter threshold never adds a discovery.
 5. The discoveries are those of the textbook procedure, so a test is never passed over for one with a larger probability.
 6. A score that can't be handled is refused, and never turned into a probability.
+
+## Other rules
+- A test is a discovery if its adjusted probability is at most the threshold. That's decided in logarithms, so rounding settles one that's within the stated error of the threshold.
+- Verdicts go by the computed probabilities. Two different scores whose probabilities are within the stated error of each other may tie, or be ranked either way.
+- Discoveries with equal probabilities are listed in the order that they were given.
+- `discover` and `qq_plot` take a log probability of -infinity as a probability of 0, and count it as a test.
+- The plot expects the test at a rank to have the probability rank / (tests + 1).
