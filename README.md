@@ -57,7 +57,7 @@ These times are from test/full_size.stet, for ten million scores on an AMD EPYC 
 |-|-:|-:|
 | Two-sided normal tails | 9 ms | 4 ms |
 | The same by plain `erfc` and `ln`, which give up past z = 38 | 210 ms | |
-| One-sided normal, or chi-squared tails | 10 to 24 ms | 5 to 8 ms |
+| One-sided normal, or chi-squared tails | 10 to 25 ms | 5 to 8 ms |
 | `discover` | 6 ms | 6 ms |
 | `discover`, if every test is a discovery | 750 ms | 400 ms |
 | `qq_plot` | 16 ms | 7 ms |

@@ -14,13 +14,13 @@ const two_to_52 = 4_503_599_627_370_496.0
 const bits_of_two_to_52: u64 = 0x4330_0000_0000_0000
 const exponent_bias = 1023.0
 
-const ln_series: [F64; 10] = make_ln_series()
+const ln_series: [F64; 9] = make_ln_series()
 const exp_series: [F64; 14] = make_exp_series()
 
-// ln((1 + s) / (1 - s)) = 2 s + 2 s^3 / 3 + 2 s^5 / 5 + …
-fn make_ln_series() -> [F64; 10] {
-  var series = [0.0; 10]
-  for j, edit term in series { term = 2.0 / F64(2 * j + 1) }
+// ln((1 + s) / (1 - s)) = 2 s + s^3 (2/3 + 2/5 s^2 + …), and this is the part in parentheses.
+fn make_ln_series() -> [F64; 9] {
+  var series = [0.0; 9]
+  for j, edit term in series { term = 2.0 / F64(2 * j + 3) }
   series
 }
 
@@ -47,8 +47,12 @@ pub inline fn ln(x: F64) -> F64 {
   exponent = biased - (two_to_52 + exponent_bias)
   mantissa = F64.from_bits((shifted & mantissa_mask) + bits_of_root_half)
 
-  s = (mantissa - 1.0) / (mantissa + 1.0)
-  exponent.mul_add(ln_2, s * polynomial(ln_series, s * s))
+  // 2 s is written as excess - s * excess. `excess` is exact, so only a small term has s's
+  // rounding.
+  excess = mantissa - 1.0
+  s = excess / (mantissa + 1.0)
+  small = (s * s).mul_add(polynomial(ln_series, s * s), -excess)
+  exponent.mul_add(ln_2, s.mul_add(small, excess))
 }
 
 // e^x, for x from -700 to 0. Its relative error grows with -x, but its absolute error doesn't.

@@ -6,6 +6,9 @@ expect exp(0.0) == 1.0
 
 fn is_ln_accurate(x: F64) -> Bool { ln(x).is_near(x.ln(), 2.0 * F64.epsilon() * x.ln().abs()) }
 
+// Just below √½, the exponent's part and the mantissa's nearly cancel.
+expect is_ln_accurate(0.6893140300038062) and is_ln_accurate(0.7069088754260472)
+
 test "ln is accurate at every size" (seed: u32) {
   var rng = random.new(seed)
   for exponent in -1022..=1023 { expect is_ln_accurate((1.0 + rng.float()).ldexp(exponent)) }
