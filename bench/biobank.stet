@@ -1,0 +1,90 @@
+// Times a biobank study: 200 traits of ten million scores each, analyzed in turn. It takes about
+// 1.6 GB. The checksum covers every answer, so two builds should print the same one.
+import tails { Correction, Discovery, QqPoint, Statistic }
+import unix { Process }
+import ../tests/biobank { Trait }
+
+const trait_count = 200
+const marker_count = 10_000_000
+
+// This many traits are in memory at once, which is too many for a processor's cache.
+const batch_size = 20
+
+type Total { traits: Int = 0, discoveries: Int = 0, time: Duration = 0s }
+
+fn Total.add(edit self, discoveries: Int, time: Duration) {
+  @traits += 1
+  @discoveries += discoveries
+  @time += time
+}
+
+fn Total.print(self, name: Str) {
+  each_ms = (1000.0 * @time.float_seconds() / F64(@traits)).to_fixed(2)
+  Console.print(
+    "{name.pad_end(28)}{@traits} traits, {@discoveries / @traits} discoveries and {each_ms} ms each"
+  )
+}
+
+fn kind_of(study: Trait) -> Str {
+  if study.is_polygenic { return "polygenic" }
+
+  match study.statistic {
+    :normal(:two_sided) => "two-sided"
+    :normal(_) => "one-sided"
+    :chi_squared(degrees) => if degrees % 2 == 0 { "chi-squared, even" } else { "chi-squared, odd" }
+  }
+}
+
+fn mixed(sum: u64, word: u64) -> u64 { (sum.rotate_left(5) ^ word) *% 0x517c_c1b7_2722_0a95 }
+
+fn checksum_of(start: u64, test_count: Size, discoveries: [Discovery], points: [QqPoint]) -> u64 {
+  var sum = mixed(start, u64(test_count))
+  for found in discoveries {
+    for word in [u64(found.index), found.log_p.bits(), found.adjusted_log_p.bits()] {
+      sum = mixed(sum, word)
+    }
+  }
+
+  for point in points {
+    for word in [u64(point.rank), point.expected.bits(), point.observed.bits()] {
+      sum = mixed(sum, word)
+    }
+  }
+
+  sum
+}
+
+fn checksum_of_analysis(start: u64, study: Trait, scores: [F64]) -> (u64, Int) {
+  analysis = tails.analyze(scores, study.statistic, study.correction, 0.05)
+  sum = checksum_of(start, analysis.test_count, analysis.discoveries, analysis.qq_points)
+  (sum, analysis.discoveries.size)
+}
+
+fn peak_bytes() -> Int {
+  :ok(_, _, peak) = Process.resource_usage() else panic("the system reports memory use")
+  peak
+}
+
+fn main() {
+  var batch = List.filled_by(batch_size, _ => List.filled(marker_count, 1.0))
+  var checksum: u64 = 0, all = Total {}, kinds = Map<Text, Total>()
+  scores_bytes = peak_bytes()
+  for first in 0..trait_count by batch_size {
+    batch.parallel_each((k, edit scores) => Trait.new(first + k).simulate(edit scores))
+    for k, scores in batch {
+      study = Trait.new(first + k)
+      start = Clock.monotonic()
+      (sum, discoveries) = checksum_of_analysis(checksum, study, scores)
+      time = Clock.monotonic() - start
+
+      checksum = sum
+      all.add(discoveries, time)
+      kinds.get_or_insert(kind_of(study), Total {}).add(discoveries, time)
+    }
+  }
+
+  for kind, total in kinds { total.print(kind) }
+  all.print("all")
+  extra_mb = (F64(peak_bytes() - scores_bytes) / 1e6).to_fixed(1)
+  Console.print("{all.time.ms()} ms, {extra_mb} MB beyond the scores, checksum {checksum}")
+}
