@@ -1,0 +1,54 @@
+import random
+import sim
+import tails { missing }
+import ./biobank { Trait }
+import ./reference
+import ./shapes { Shape }
+
+fn expect_same(scores: [F64], statistic: Statistic, correction: Correction, threshold: F64) {
+  expected = analyze(scores, statistic, correction, threshold)
+  expect is_same(tails.analyze(scores, statistic, correction, threshold), expected)
+  expect_same_parts(tails.log_p_values(scores, statistic), correction, threshold, expected)
+}
+
+fn expect_same_parts(log_ps: [F64], correction: Correction, threshold: F64, expected: Analysis) {
+  Selection { test_count, discoveries } = tails.discover(log_ps, correction, threshold)
+  qq_points = tails.qq_plot(log_ps)
+  expect is_same(Analysis { log_ps, test_count, discoveries, qq_points }, expected)
+}
+
+fn any_threshold() -> F64 { sim.one_of([0.05, 0.05, 0.0, 1e-9, 0.5, 1.0]) }
+
+test "short lists get the plain version's answers" (seed: u32, size: u8, shape: Shape) {
+  var rng = random.new(seed)
+  statistic = sim.one_of(reference.statistics)
+  scores = shapes.scores(edit rng, shape, statistic, size)
+  expect_same(scores, statistic, sim.one_of(Correction.all), any_threshold())
+}
+
+test "longer lists get the plain version's answers" (seed: u32, shape: Shape) {
+  var rng = random.new(seed)
+  statistic = sim.one_of(reference.statistics)
+  scores = shapes.scores(edit rng, shape, statistic, rng.below(6000))
+  expect_same(scores, statistic, sim.one_of(Correction.all), any_threshold())
+}
+
+test "a biobank's traits get the plain version's answers" {
+  study = Trait.new(each(0, 1, 7, 8, 9))
+  var scores = List.filled(70_001, 0.0)
+  study.simulate(edit scores)
+  expect_same(scores, study.statistic, study.correction, 0.05)
+}
+
+test "log probabilities from elsewhere get the plain version's answers" (seed: u32, size: u8) {
+  var rng = random.new(seed), log_ps = List<F64>()
+  oddities = [0.0, -0.0, -5e-324, -1.0, -1e39, F64.min_value(), -F64.infinity(), missing]
+  for _ in 0..16 * Int(size) {
+    log_ps.push(if rng.chance(0.3) { oddities[rng.below(8)] } else { 2.0 * rng.float().ln() })
+  }
+
+  (correction, threshold) = (sim.one_of(Correction.all), any_threshold())
+  Selection { test_count, discoveries } = discover(log_ps, correction, threshold)
+  expected = Analysis { log_ps, test_count, discoveries, qq_points: qq_plot(log_ps) }
+  expect_same_parts(log_ps, correction, threshold, expected)
+}
