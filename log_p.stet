@@ -18,27 +18,28 @@ ScoreOutOfRange is Shown {
   fn text(self) -> Text { "the score at index {@index} is out of range: {@score}" }
 }
 
-fn Statistic.range(self) -> (F64, F64) {
-  match self {
-    :normal(_) => (-1e154, 1e154)  // The square of a larger score could overflow.
-    :chi_squared(_) => (0.0, F64.max_value())
-  }
+// For when a vector loop has refused one of the scores.
+fn first_out_of_range(scores: [F64], statistic: Statistic) -> ScoreOutOfRange {
+  index = scores.find_where(score => rows.is_refused(score, statistic))
+    else panic("a score was refused, though all are in range")
+  ScoreOutOfRange { index, score: scores[index] }
 }
 
-// How many scores a thread takes at a time.
-const piece_size = 16_384
+// How many scores a thread takes at a time. The pieces of a long list are long, since two threads
+// that start on the same new page of 2 MB both have to wait for it to be cleared.
+fn piece_size(size: Size) -> Size { max(16_384, size.ceil_div(16)) }
 
 // Returns ln(p) for each score, where p is the chance of a score at least that extreme. A missing
 // score gives a missing result. It fails at the first score that's out of range.
 pub fn log_p_values(scores: [F64], statistic: Statistic) -> List<F64> fails ScoreOutOfRange {
-  claim fails == scores.any(score => is_out_of_range(score, statistic))
-  claim if succeeds { result.size == scores.size }
-  claim if succeeds {
+  tested claim fails == scores.any(score => is_out_of_range(score, statistic))
+  tested claim if succeeds { result.size == scores.size }
+  tested claim if succeeds {
     every i, score in scores { identical(result[i], rows.log_p_alone(score, statistic)) }
   }
 
   var log_ps = List.filled(scores.size, 0.0)
-  write_log_p_values(scores, statistic, edit log_ps)
+  write_pieces(scores, statistic, edit log_ps)
   log_ps
 }
 
@@ -47,20 +48,34 @@ pub fn write_log_p_values(scores: [F64], statistic: Statistic, edit log_ps: [F64
     fails ScoreOutOfRange {
   require scores.size == log_ps.size
 
-  claim fails == scores.any(score => is_out_of_range(score, statistic))
-  claim if fails { identical(log_ps, old log_ps) }
-  claim if succeeds {
+  tested claim fails == scores.any(score => is_out_of_range(score, statistic))
+  tested claim if fails { identical(log_ps, old log_ps) }
+  tested claim if succeeds {
     every i, score in scores { identical(log_ps[i], rows.log_p_alone(score, statistic)) }
   }
 
-  (low, high) = statistic.range()
-  if rows.find_outside(scores, low, high) is some(index) {
-    fail ScoreOutOfRange { index, score: scores[index] }
+  pieces = scores.chunks(piece_size(scores.size)).list()
+  if parallel.map(pieces, piece => rows.has_refused(piece, statistic)).has(true) {
+    fail first_out_of_range(scores, statistic)
   }
 
-  log_ps.parallel_chunks(piece_size, (start, edit results) => {
+  write_pieces(scores, statistic, edit log_ps)
+}
+
+// Checks the scores as it goes, so it may have written some results if it fails.
+fn write_pieces(scores: [F64], statistic: Statistic, edit log_ps: [F64]) fails ScoreOutOfRange {
+  require scores.size == log_ps.size
+
+  tested claim fails == scores.any(score => is_out_of_range(score, statistic))
+  tested claim if succeeds {
+    every i, score in scores { identical(log_ps[i], rows.log_p_alone(score, statistic)) }
+  }
+
+  log_ps.parallel_chunks(piece_size(scores.size), (start, edit results) => {
     rows.write_log_ps(scores[start..start + results.size], statistic, edit results)
-  })
+  }) catch _ {
+    fail first_out_of_range(scores, statistic)
+  }
 }
 
 spec fn is_out_of_range(score: F64, statistic: Statistic) -> Bool {

@@ -7,6 +7,7 @@ import ./vector_math { exp, ln, ln_2, polynomial }
 
 // A chi-squared score, or the square of a normal one, is in the far tail from here up.
 pub const far_from = 100.0
+pub const far_from_z = far_from.sqrt()
 
 // Enough for the finite sums of 32 degrees of freedom, and for the far series from `far_from` up.
 const terms = 16

@@ -1,23 +1,47 @@
 // The vector loops. They work on a row of scores at a time, and choose an approximation for each
 // lane by its own score alone, so a result never depends on a score's position or neighbors.
-import ./approximations as lane { Curve, far_from }
+import ./approximations as lane { Curve, Degrees, far_from, far_from_z }
 import ../tails { Statistic }
 
 // A row is several vectors long, so that their chains of multiplications overlap.
-const lanes = 32
+pub const lanes = 32
 
-type Row = [F64; lanes]
+pub type Row = [F64; lanes]
 
-// The scores have to be in the statistic's range, or missing.
-pub simd fn write_log_ps(scores: [F64], statistic: Statistic, edit log_ps: [F64]) {
+// The square of a larger normal score could overflow.
+const largest_normal = 1e154
+
+// Some value is out of range. The vector loops leave it to their callers to find the first.
+pub data Refused {}
+
+// A missing score isn't out of range.
+pub inline fn is_refused(score: F64, statistic: Statistic) -> Bool {
+  match statistic {
+    :normal(_) => score.abs() > largest_normal
+    :chi_squared(_) => (score < 0.0) | (score == F64.infinity())
+  }
+}
+
+pub simd fn has_refused(scores: [F64], statistic: Statistic) -> Bool {
+  tested claim result == scores.any(score => is_refused(score, statistic))
+
+  var count = 0
+  for score in scores { count += Int(is_refused(score, statistic)) }
+  count > 0
+}
+
+// If it fails, it may have written some results.
+pub simd fn write_log_ps(scores: [F64], statistic: Statistic, edit log_ps: [F64]) fails Refused {
   require scores.size == log_ps.size
-  claim every i, score in scores { identical(log_ps[i], log_p_alone(score, statistic)) }
+  tested claim fails == scores.any(score => is_refused(score, statistic))
+  tested claim if succeeds {
+    every i, score in scores { identical(log_ps[i], log_p_alone(score, statistic)) }
+  }
 
   curve = curve_for(statistic)
-  var row = [0.0; lanes], at: Size = 0
+  var at: Size = 0
   while at + lanes <= scores.size {
-    for k in 0..lanes { row[k] = scores[at + k] }
-    results = row_log_ps(row, statistic, curve)
+    results = row_log_ps(read_row(scores, at), statistic, curve)
     for k in 0..lanes { log_ps[at + k] = results[k] }
     at += lanes
   }
@@ -31,25 +55,35 @@ pub simd fn write_log_ps(scores: [F64], statistic: Statistic, edit log_ps: [F64]
   }
 }
 
-// Returns the position of the first score that's outside low..=high. A NaN isn't outside.
-pub simd fn find_outside(scores: [F64], low: F64, high: F64) -> Int? {
-  claim result == scores.find_where(score => score < low or score > high)
+// The processor doesn't fetch past the end of a page by itself, so this asks for what's 4 KB ahead.
+const fetch_ahead = 512
+const per_cache_line = 8
 
-  var outside = 0
-  for score in scores { outside += Int((score < low) | (score > high)) }
-  if outside == 0 { none } else { scores.find_where(score => score < low or score > high) }
+pub inline fn read_row(values: [F64], at: Size) -> Row {
+  require at + lanes <= values.size
+
+  for line in 0..lanes / per_cache_line {
+    values.prefetch(at + fetch_ahead + line * per_cache_line)
+  }
+
+  var row = [0.0; lanes]
+  for k in 0..lanes { row[k] = values[at + k] }
+  row
 }
 
-fn curve_for(statistic: Statistic) -> Curve {
+pub fn curve_for(statistic: Statistic) -> Curve {
   match statistic {
     :normal(_) => Curve.new(1)
     :chi_squared(degrees) => Curve.new(degrees)
   }
 }
 
-inline fn row_log_ps(scores: Row, statistic: Statistic, curve: Curve) -> Row {
-  claim every k in 0..lanes {
-    identical(result[k], lane_log_p(scores[k], statistic, curve))
+pub inline fn row_log_ps(scores: Row, statistic: Statistic, curve: Curve) -> Row fails Refused {
+  tested claim fails == scores.any(score => is_refused(score, statistic))
+  tested claim if succeeds {
+    every k in 0..lanes {
+      identical(result[k], lane_log_p(scores[k], statistic, curve))
+    }
   }
 
   match statistic {
@@ -60,15 +94,27 @@ inline fn row_log_ps(scores: Row, statistic: Statistic, curve: Curve) -> Row {
   }
 }
 
-inline fn two_sided_row(zs: Row, curve: Curve) -> Row {
-  claim every k in 0..lanes { identical(result[k], two_sided_lane(zs[k], curve)) }
+// Most rows are wholly central, and so can't have a score that's out of range.
+inline fn two_sided_row(zs: Row, curve: Curve) -> Row fails Refused {
+  tested claim fails == zs.any(z => is_refused(z, :normal(:two_sided)))
+  tested claim if succeeds {
+    every k in 0..lanes { identical(result[k], two_sided_lane(zs[k], curve)) }
+  }
 
-  central = map_lanes(zs, z => lane.central_normal(z.abs()))
-  with_far_tails(curve, map_lanes(zs, z => z * z), central)
+  var results = map_lanes(zs, z => lane.central_normal(z.abs()))
+  if any_lane(zs, z => z.abs() >= far_from_z) {
+    if any_lane(zs, z => is_refused(z, :normal(:two_sided))) { fail Refused {} }
+    results = with_far_tails(curve, map_lanes(zs, z => z * z), results)
+  }
+
+  results
 }
 
-inline fn upper_row(zs: Row, curve: Curve) -> Row {
-  claim every k in 0..lanes { identical(result[k], upper_lane(zs[k], curve)) }
+inline fn upper_row(zs: Row, curve: Curve) -> Row fails Refused {
+  tested claim fails == zs.any(z => is_refused(z, :normal(:upper)))
+  tested claim if succeeds {
+    every k in 0..lanes { identical(result[k], upper_lane(zs[k], curve)) }
+  }
 
   both = two_sided_row(zs, curve)
 
@@ -79,12 +125,15 @@ inline fn upper_row(zs: Row, curve: Curve) -> Row {
   results
 }
 
-inline fn chi_squared_row(scores: Row, degrees: Int, curve: Curve) -> Row {
-  claim every k in 0..lanes {
-    identical(result[k], chi_squared_lane(scores[k], degrees, curve))
+inline fn chi_squared_row(scores: Row, degrees: Degrees, curve: Curve) -> Row fails Refused {
+  tested claim fails == scores.any(score => is_refused(score, :chi_squared(degrees)))
+  tested claim if succeeds {
+    every k in 0..lanes {
+      identical(result[k], chi_squared_lane(scores[k], degrees, curve))
+    }
   }
 
-  central = if degrees == 1 {
+  var results = if degrees == 1 {
     map_lanes(scores, score => lane.central_normal(score.sqrt()))
   } else if degrees % 2 == 0 {
     map_lanes(scores, score => lane.central_even(curve, score))
@@ -92,29 +141,36 @@ inline fn chi_squared_row(scores: Row, degrees: Int, curve: Curve) -> Row {
     map_lanes(scores, score => lane.central_odd(curve, score))
   }
 
-  with_far_tails(curve, scores, central)
+  if any_lane(scores, score => (score < 0.0) | (score >= far_from)) {
+    if any_lane(scores, score => is_refused(score, :chi_squared(degrees))) { fail Refused {} }
+    results = with_far_tails(curve, scores, results)
+  }
+
+  results
 }
 
-// Replaces the central results of the lanes that are in the far tail. Most rows have none.
+// Replaces the central results of the lanes that are in the far tail.
 inline fn with_far_tails(curve: Curve, chi_squares: Row, central: Row) -> Row {
-  claim every k in 0..lanes {
+  tested claim every k in 0..lanes {
     identical(result[k], chosen_lane(curve, chi_squares[k], central[k]))
   }
 
-  var far_lanes: u64 = 0
-  for k in 0..lanes {
-    far_lanes |= if chi_squares[k] >= far_from { 1 } else { 0 }
-  }
-
+  far = map_lanes(chi_squares, score => lane.far_tail(curve, score))
   var chosen = central
-  if far_lanes != 0 {
-    far = map_lanes(chi_squares, score => lane.far_tail(curve, score))
-    for k in 0..lanes {
-      chosen[k] = if chi_squares[k] >= far_from { far[k] } else { central[k] }
-    }
+  for k in 0..lanes {
+    chosen[k] = if chi_squares[k] >= far_from { far[k] } else { central[k] }
   }
 
   chosen
+}
+
+inline fn any_lane(row: Row, is_wanted: fn(F64) -> Bool) -> Bool {
+  var found: u64 = 0
+  for k in 0..lanes {
+    found |= if is_wanted(row[k]) { 1 } else { 0 }
+  }
+
+  found != 0
 }
 
 inline fn map_lanes(row: Row, work: fn(F64) -> F64) -> Row {
