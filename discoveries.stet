@@ -29,6 +29,13 @@ NotLogProbability is Shown {
   fn text(self) -> Text { "the log probability at index {@index} is above 0: {@value}" }
 }
 
+// For when a vector loop has refused one of the values.
+fn first_above_zero(log_ps: [F64]) -> NotLogProbability {
+  index = log_ps.find_where(log_p => log_p > 0.0)
+    else panic("a log probability was refused, though none is above 0")
+  NotLogProbability { index, value: log_ps[index] }
+}
+
 // Corrects for the number of tests that aren't missing, and returns those that meet the threshold.
 // The natural logarithms may come from different statistics, or from elsewhere.
 pub fn discover(log_ps: [F64], correction: Correction, threshold: Threshold) -> Selection

@@ -1,0 +1,164 @@
+// Counts tests into their bands, a row at a time.
+//
+// A band needs its count, and its smallest and largest value. Once it has had many tests, those two
+// are close to its edges, and a test that's plainly between them only has to be counted. A 32-bit
+// estimate is enough to tell that. The sieve counts those tests, and holds back the few others, for
+// its caller to add exactly.
+import masks
+import ./bands { Band, Bands, band_bits, position_of }
+import ./rows { lanes }
+
+// A test's level is about 2 * (1 - ln(p)), or NaN if it's missing. From 2 up, the high half of an
+// F32's bits is 0x4000 plus the band's number, and the low half is the place in that band.
+pub type Levels = [F32; lanes]
+
+pub inline fn level_of(log_p: F64) -> F32 { F32(log_p).mul_add(-2.0, 2.0) }
+
+// The sieve always holds back a test that's given this level.
+pub const unknown_level = F32.infinity()
+
+const place_bits = 23 - band_bits
+const places = 1 << place_bits
+
+// Rounding to 32 bits moves a level by less than this many places.
+const rounding_places = 4
+
+// Bands share a margin in groups. The last group stands for no bands, and its slots count the tests
+// that are missing or held back. So tests are only sifted down to p = e^-13.
+const group_size = 32
+const groups = 16
+const slot_count = groups * group_size
+pub const sifted_bands = slot_count - group_size
+
+type Slot = u16 where it < slot_count
+
+// This is in the middle of the last slot.
+const missing_level = F32.from_bits(F32(2).bits() - places / 2)
+
+// Which tests are held back: those within their group's margin of a band's edge, and those from
+// `top_level` up, which is itself an edge.
+pub type Mesh { margins: [u16; groups], top_level: F32 }
+
+// Lets a test through only if `seen` has values on both sides of it in its band.
+pub fn Mesh.new(seen: [Band]) -> Mesh {
+  var margins = [u16(0); groups]
+  for group in 0..min(seen.size, sifted_bands) / group_size {
+    var widest = 0
+    for band in seen.chunk(group, group_size) { widest = max(widest, unseen_margin(band)) }
+    margins[group] = u16(widest + rounding_places)
+  }
+
+  top_band = min(seen.size, sifted_bands) / group_size * group_size
+  Mesh { margins, top_level: F32.from_bits(F32(2).bits() + u32(top_band * places)) }
+}
+
+// How far from a band's edges a value can be, and still be a new smallest or largest.
+fn unseen_margin(band: Band) -> Int {
+  if band.count == 0 { return places / 2 }
+
+  min(max(place_of(band.largest), places - 1 - place_of(band.smallest)), places / 2)
+}
+
+fn place_of(log_p: F64) -> Int { Int(position_of(log_p) >> (52 - 23)) % places }
+
+// A block's tests stay in the fastest cache until those that were held back have been added.
+pub const block_size = 2048
+const block_rows = block_size / lanes
+
+// A row is counted this many rows after it's sifted, so that counting needn't wait for the vectors.
+const delay = 4
+
+pub type Sieve {
+  counts: [Int; slot_count] = [0; slot_count],
+  waiting: [[Slot; lanes]; delay] = [spare_slots; delay],
+
+  // A bit for each test of the block that was held back.
+  marks: [u32; block_rows] = [0; block_rows],
+  held: [u16; block_size + listed_at_once] = [0; block_size + listed_at_once],
+}
+
+// Each lane has its own, since adding to one count again and again is slow.
+const spare_slots: [Slot; lanes] = make_spare_slots()
+
+fn make_spare_slots() -> [Slot; lanes] {
+  var slots: [Slot; lanes] = [0; lanes]
+  for k in 0..lanes { slots[k] = u16(sifted_bands + k) }
+  slots
+}
+
+pub fn Sieve.new() -> Sieve { Sieve {} }
+
+// Counts or holds back each test in one row of a block.
+pub inline fn Sieve.sift(edit self, row: Int, levels: Levels, mesh: Mesh) {
+  require 0 <= row < block_rows
+
+  for k in 0..lanes { @counts[Int(@waiting[row % delay][k])] += 1 }
+
+  var slots = [u16(0); lanes], gaps = [u16(0); lanes], margins = [u16(0); lanes]
+  for k in 0..lanes {
+    present = if levels[k] > missing_level { levels[k] } else { missing_level }
+    bits = (if present < mesh.top_level { present } else { mesh.top_level }).bits()
+    slots[k] = u16(bits >> place_bits) % slot_count
+    gaps[k] = min(u16.wrap(bits), ~u16.wrap(bits))
+  }
+
+  for k in 0..lanes {
+    margins[k] = mesh.margins[Int(slots[k] / group_size % groups)]
+  }
+
+  @marks[row] = masks.bitmask_x32(k => gaps[k] <= margins[k])
+  for k in 0..lanes {
+    is_counted = (gaps[k] > margins[k]) & (slots[k] < sifted_bands)
+    @waiting[row % delay][k] = (if is_counted { slots[k] } else { spare_slots[k] }) % slot_count
+  }
+}
+
+// Two rows seldom hold back more than this.
+const listed_at_once = 4
+
+// Ends a block whose whole rows have been sifted. Returns the positions in it of the tests that
+// were held back, and of any after its last whole row, in order.
+pub inline fn Sieve.held_back(edit self, size: Size) -> edit [u16] {
+  require size <= block_size
+
+  var count: Size = 0
+  for pair in 0..size / (2 * lanes) {
+    var marks = u64(@marks[2 * pair]) | (u64(@marks[2 * pair + 1]) << lanes)
+    end = count + marks.count_ones()
+
+    // Listing a fixed number avoids a branch that can't be predicted. The extras are overwritten.
+    loop {
+      edit listed = @held[count..count + listed_at_once]
+      for k in 0..listed_at_once {
+        listed[k] = u16(2 * lanes * pair + masks.first_set_bit(marks))
+        marks = masks.clear_first_set_bit(marks)
+      }
+
+      if marks == 0 { break }
+      count += listed_at_once
+    }
+
+    count = end
+  }
+
+  for at in size - size % (2 * lanes)..size {
+    @held[count] = u16(at)
+    count += 1
+  }
+
+  @held[..count]
+}
+
+// How many rows of a block to sift. It's an even number, since `held_back` reads them in pairs.
+pub inline fn rows_in(size: Size) -> Size { size / (2 * lanes) * 2 }
+
+// Adds the tests that were let through to their bands' counts.
+pub fn Sieve.finish(edit self, edit bands: Bands) {
+  for row in @waiting {
+    for slot in row { @counts[Int(slot)] += 1 }
+  }
+
+  last = @counts[..sifted_bands].find_last_where(count => count > 0) else return
+  bands.all.grow_to(last + 1, Band {})
+  for at in 0..=last { bands.all[at].count += @counts[at] }
+}

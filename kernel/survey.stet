@@ -1,0 +1,98 @@
+// One pass over a list, on several threads, that counts its tests into bands.
+//
+// The list is divided into parts, and the pass goes in stages, each of which takes the next stretch
+// of every part. A stage's mesh comes from what all the earlier ones saw, so it holds back less.
+import ./bands { Bands }
+import ./rows { Refused, lanes, read_row }
+import ./sieve { Levels, Mesh, Sieve, block_size, level_of, rows_in, sifted_bands, unknown_level }
+
+// What a pass found in one part of the list.
+type Tally { bands: Bands = Bands {} }
+
+inline fn Tally.add(edit self, log_p: F64) {
+  if not log_p.is_nan() { @bands.add(log_p) }
+}
+
+const most_parts = 16
+const least_part_size = 32_768
+
+// The first stage has no mesh to go by, and adds this many tests exactly.
+const first_stage_size = 32_768
+
+// Each stage reaches this many times as far as the one before it.
+const stage_growth = 6
+
+type Pass { part_size: Size, reached: Size = 0, tallies: List<Tally> }
+
+// Takes the tests from `from` up to `to` in each part, or as many of them as it has.
+type Stage { from: Size, to: Size, mesh: Mesh }
+
+fn Pass.new(size: Size) -> Pass {
+  part_count = (size / least_part_size).clamp(1, most_parts)
+  part_size = size.ceil_div(part_count).round_up(lanes)
+  Pass { part_size, tallies: List.filled(part_count, Tally {}) }
+}
+
+fn Pass.next_stage(edit self) -> Stage? {
+  if @reached == @part_size { return none }
+
+  var seen = Bands {}
+  for tally in @tallies { seen.merge(tally.bands.all.first_items(sifted_bands)) }
+  from = @reached
+  to = max(stage_growth * from, (first_stage_size / @tallies.size).round_up(block_size))
+
+  // A short last stage wouldn't pay for its mesh.
+  @reached = if 2 * to > @part_size { @part_size } else { to }
+  Stage { from, to: @reached, mesh: Mesh.new(seen.all) }
+}
+
+fn Stage.within(self, part_size: Size) -> (Size, Size) {
+  (min(@from, part_size), min(@to, part_size))
+}
+
+fn Pass.finish(take self) -> Bands {
+  var bands = Bands {}
+  for tally in @tallies { bands.merge(tally.bands.all) }
+  bands
+}
+
+// Fails if a log probability is above 0.
+pub fn of_log_ps(log_ps: [F64]) -> Bands fails Refused {
+  var pass = Pass.new(log_ps.size)
+  part_size = pass.part_size
+  while pass.next_stage() is some(stage) {
+    pass.tallies.parallel_each((k, edit tally) => {
+      part = log_ps.chunk_up_to(k, part_size)
+      (from, to) = stage.within(part.size)
+      tally = sift_log_ps(part[from..to], stage.mesh, replace(edit tally, Tally {}))
+    })
+  }
+
+  pass.finish()
+}
+
+// It takes the tally out of the list of them, so that threads don't write to the same cache line.
+simd fn sift_log_ps(log_ps: [F64], mesh: Mesh, take tally: Tally) -> Tally fails Refused {
+  var sieve = Sieve.new()
+  for start in 0..log_ps.size by block_size {
+    block = log_ps[start..].first_items(block_size)
+    for row in 0..rows_in(block.size) {
+      values = read_row(block, row * lanes)
+      var levels: Levels = [0.0; lanes]
+      for k in 0..lanes {
+        level = level_of(values[k])
+        levels[k] = if level < 2.0 { unknown_level } else { level }
+      }
+
+      sieve.sift(row, levels, mesh)
+    }
+
+    for at in sieve.held_back(block.size) {
+      if block[at] > 0.0 { fail Refused {} }
+      tally.add(block[at])
+    }
+  }
+
+  sieve.finish(edit tally.bands)
+  tally
+}

@@ -1,0 +1,44 @@
+import random
+
+// Long enough for a second stage in each of two parts.
+const size = 100_001
+
+fn added_one_by_one(log_ps: [F64]) -> Bands {
+  var bands = Bands {}
+  for log_p in log_ps {
+    if not log_p.is_nan() { bands.add(log_p) }
+  }
+
+  bands
+}
+
+// On either side of a band's edge, at any distance from a float's last digit to half a band.
+fn near_an_edge(edit rng: random.Rng) -> F64 {
+  edge = F64.from_bits(1.0.bits() + (u64(rng.below(520)) << 45))
+  min(1.0 - edge + (rng.float() - 0.5).ldexp(-7 - rng.below(46)), 0.0)
+}
+
+test "values that crowd the bands' edges are counted in the right bands" {
+  var rng = random.new(1), log_ps = List<F64>()
+  for _ in 0..size {
+    log_ps.push(if rng.chance(0.01) { F64.nan() } else { near_an_edge(edit rng) })
+  }
+
+  expect of_log_ps(log_ps) == added_one_by_one(log_ps)
+}
+
+test "a band's extremes are found, though each is only just beyond the one before" {
+  // Every band starts with a value in its middle, and its values spread out from there.
+  log_ps = List.filled_by(size, i => {
+    spread = F64(i % 50_016) * if i / 128 % 2 == 0 { 1e-12 } else { -1e-12 }
+    -(F64(i % 128) + 0.5) / 128.0 + spread
+  })
+
+  expect of_log_ps(log_ps) == added_one_by_one(log_ps)
+}
+
+test "a value above 0 is refused wherever it is, and however small" {
+  var log_ps = List.filled_by(size, i => -F64(i % 1009) / 1009.0)
+  log_ps[each(0, 90_000, size - 1)] = each(5e-324, 0.002, F64.infinity())
+  expect of_log_ps(log_ps) fails Refused {}
+}
