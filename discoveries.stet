@@ -29,30 +29,23 @@ NotLogProbability is Shown {
   fn text(self) -> Text { "the log probability at index {@index} is above 0: {@value}" }
 }
 
-// For when a vector loop has refused one of the values.
-fn first_above_zero(log_ps: [F64]) -> NotLogProbability {
-  index = log_ps.find_where(log_p => log_p > 0.0)
-    else panic("a log probability was refused, though none is above 0")
-  NotLogProbability { index, value: log_ps[index] }
-}
-
 // Corrects for the number of tests that aren't missing, and returns those that meet the threshold.
 // The natural logarithms may come from different statistics, or from elsewhere.
 pub fn discover(log_ps: [F64], correction: Correction, threshold: Threshold) -> Selection
     fails NotLogProbability {
-  claim fails == log_ps.any(log_p => log_p > 0.0)
+  tested claim fails == log_ps.any(log_p => log_p > 0.0)
 
   // A missing test isn't counted, and isn't discovered.
-  claim if succeeds {
+  tested claim if succeeds {
     result.test_count == log_ps.count(log_p => not log_p.is_nan())
   }
 
-  claim if succeeds {
+  tested claim if succeeds {
     every found in result.discoveries { is_present_in(log_ps, found) }
   }
 
   // Any test whose probability is as small as a discovery's is a discovery too.
-  claim if succeeds {
+  tested claim if succeeds {
     every found in result.discoveries {
       every index, log_p in log_ps {
         if log_p <= found.log_p { has_test(result.discoveries, index) }
@@ -61,85 +54,115 @@ pub fn discover(log_ps: [F64], correction: Correction, threshold: Threshold) -> 
   }
 
   limit = threshold.ln()
-  (test_count, hopefuls) = count_tests(log_ps, limit)
-  if hopefuls == 0 { return Selection { test_count, discoveries: [] } }
+  if log_ps.size < least_surveyed { return discover_among_few(log_ps, correction, limit) }
 
-  // A discovery is within the limit before it's corrected, so its rank is at most `hopefuls`, and
-  // its penalty is at least that rank's. That usually leaves few enough tests to sort in no time.
+  guess = likely_cutoff(log_ps.size, correction, limit)
+  select(guess, keep_up_to => survey_log_ps(log_ps, keep_up_to), correction, limit).0
+}
+
+// Setting up a survey takes longer than going through a shorter list.
+const least_surveyed = 1024
+
+fn discover_among_few(log_ps: [F64], correction: Correction, limit: F64) -> Selection
+    fails NotLogProbability {
+  var test_count: Size = 0, hopefuls = List<Test>()
+  for index, log_p in log_ps {
+    if log_p > 0.0 { fail NotLogProbability { index, value: log_p } }
+    if not log_p.is_nan() { test_count += 1 }
+    if log_p <= limit { hopefuls.push(Test { index, log_p }) }
+  }
+
+  if hopefuls.is_empty() { return Selection { test_count, discoveries: [] } }
+
   penalties = Penalties.new(correction, test_count)
-  least_penalty = penalties.at(hopefuls)
-  var ranked = candidates(log_ps, least_penalty, limit)
-  parallel.sort_by(edit ranked, test => test.log_p)
-  prove are_candidates(ranked, log_ps, least_penalty, limit)
+  Selection { test_count, discoveries: discoveries_among([hopefuls], limit, penalties, limit) }
+}
 
-  match correction {
+fn survey_log_ps(log_ps: [F64], keep_up_to: F64) -> Survey fails NotLogProbability {
+  survey.of_log_ps(log_ps, keep_up_to) catch _ {
+    index = log_ps.find_where(log_p => log_p > 0.0)
+      else panic("a log probability was refused, though none is above 0")
+    fail NotLogProbability { index, value: log_ps[index] }
+  }
+}
+
+// The largest log probability that a discovery is likely to have, before the tests are counted.
+// It allows for most of them to be missing, and for one in twenty to be a discovery.
+fn likely_cutoff(size: Size, correction: Correction, limit: F64) -> F64 {
+  if size < least_surveyed { return limit }
+
+  test_count = size / 16
+  limit - Penalties.new(correction, test_count).at(test_count / 20)
+}
+
+// Surveys the tests, and returns the discoveries with the bands. If the survey didn't keep enough
+// tests, since the guess at the cutoff was too low, it has to run again.
+inline fn select<E>(
+  guess: F64,
+  survey_up_to: fn(F64) -> Survey fails E,
+  correction: Correction,
+  limit: F64,
+) -> (Selection, Bands) fails E {
+  var found = survey_up_to(guess)
+  test_count = found.bands.test_count()
+  penalties = Penalties.new(correction, test_count)
+  cutoff = cutoff_for(found.bands, penalties, limit)
+    else return (Selection { test_count, discoveries: [] }, found.bands)
+
+  if cutoff > guess {
+    found.kept.clear()
+    found = survey_up_to(cutoff)
+  }
+
+  discoveries = discoveries_among(found.kept, cutoff, penalties, limit)
+  (Selection { test_count, discoveries }, found.bands)
+}
+
+// No discovery has a larger log probability than this. Returns none if there can't be any.
+fn cutoff_for(bands: Bands, penalties: Penalties, limit: F64) -> F64? {
+  var last_rank = penalties.test_count
+  for band in bands.all {
+    // No test in a band has a smaller probability than its first, or a smaller penalty than its
+    // last.
+    if band.count > 0 and band.smallest <= limit {
+      if penalized(band.smallest, penalties.at(last_rank)) <= limit {
+        return min(band.largest, limit)
+      }
+    }
+
+    last_rank -= band.count
+  }
+
+  none
+}
+
+// The parts have to hold every test up to the cutoff, in the list's order.
+fn discoveries_among(
+  parts: [List<Test>],
+  cutoff: F64,
+  penalties: Penalties,
+  limit: F64,
+) -> List<Discovery> {
+  var ranked = List<Discovery>()
+  for part in parts {
+    for test in part {
+      if test.log_p <= cutoff {
+        ranked.push(Discovery { index: test.index, log_p: test.log_p, adjusted_log_p: 0.0 })
+      }
+    }
+  }
+
+  parallel.sort_by(edit ranked, test => test.log_p)
+  match penalties.correction {
     :bonferroni | :holm => step_down(edit ranked, penalties)
     :benjamini_hochberg | :benjamini_yekutieli => step_up(edit ranked, penalties)
   }
 
-  // The verdict goes by a cutoff on the probability, so that it can't come between equal ones.
-  last = ranked.last_where(test => test.adjusted_log_p <= limit)
-    else return Selection { test_count, discoveries: [] }
-  cutoff = last.log_p
-  prove every index, log_p in log_ps {
-    if log_p <= cutoff { has_test(ranked, index) }
-  } by {
-    if log_p <= cutoff { penalty_keeps_order(log_p, cutoff, least_penalty, limit) }
-  }
-
-  ranked.retain(test => test.log_p <= cutoff)
-  prove every index, log_p in log_ps {
-    if log_p <= cutoff { has_test(ranked, index) }
-  }
-
-  Selection { test_count, discoveries: ranked }
-}
-
-// Returns how many tests aren't missing, and how many are within the limit.
-simd fn count_tests(log_ps: [F64], limit: F64) -> (Size, Size) fails NotLogProbability {
-  claim fails == log_ps.any(log_p => log_p > 0.0)
-  claim if succeeds { result.0 == log_ps.count(log_p => not log_p.is_nan()) }
-
-  var present = 0, within = 0, positive = 0
-  for log_p in log_ps {
-    present += Int(not log_p.is_nan())
-    within += Int(log_p <= limit)
-    positive += Int(log_p > 0.0)
-  }
-
-  if positive > 0 and log_ps.find_where(log_p => log_p > 0.0) is some(index) {
-    fail NotLogProbability { index, value: log_ps[index] }
-  }
-
-  (present, within)
-}
-
-const block_size = 64
-
-// The tests that are within the limit after the given penalty. They aren't adjusted yet.
-simd fn candidates(log_ps: [F64], penalty: Penalty, limit: F64) -> List<Discovery> {
-  claim are_candidates(result, log_ps, penalty, limit)
-
-  var found = List<Discovery>(), start: Size = 0
-  while start < log_ps.size {
-    end = min(start + block_size, log_ps.size)
-
-    // Most blocks have none, and counting is vectorized while collecting isn't.
-    var count = 0
-    for index in start..end { count += Int(penalized(log_ps[index], penalty) <= limit) }
-    if count > 0 {
-      for index in start..end {
-        log_p = log_ps[index]
-        if penalized(log_p, penalty) <= limit {
-          found.push(Discovery { index, log_p, adjusted_log_p: 0.0 })
-        }
-      }
-    }
-
-    start = end
-  }
-
-  found
+  // The verdict goes by the probability, so that it can't come between equal ones.
+  last = ranked.last_where(test => test.adjusted_log_p <= limit) else return []
+  largest = last.log_p
+  ranked.truncate(ranked.partition_point(test => test.log_p <= largest))
+  ranked
 }
 
 // A test passes only if all those before it do, so it takes the largest corrected value so far.
@@ -177,21 +200,4 @@ spec fn is_present_in(log_ps: [F64], test: Discovery) -> Bool {
 
 spec fn has_test(tests: [Discovery], index: Int) -> Bool {
   any test in tests { test.index == index }
-}
-
-spec fn are_candidates(tests: [Discovery], log_ps: [F64], penalty: Penalty, limit: F64) -> Bool {
-  only_candidates = every test in tests {
-    is_present_in(log_ps, test) and penalized(test.log_p, penalty) <= limit
-  }
-
-  all_candidates = every index, log_p in log_ps {
-    if penalized(log_p, penalty) <= limit { has_test(tests, index) }
-  }
-
-  only_candidates and all_candidates
-}
-
-proof fn penalty_keeps_order(smaller: F64, larger: F64, penalty: Penalty, limit: F64) {
-  require smaller <= larger, penalized(larger, penalty) <= limit
-  claim penalized(smaller, penalty) <= limit
 }

@@ -18,7 +18,7 @@ pub data QqPoint {
 // are skipped between two points, 1 - ln(p) differs by under 1% between the two, so a line through
 // the points shows all that there is to see. It takes linear time, since it doesn't sort.
 pub fn qq_plot(log_ps: [F64]) -> List<QqPoint> fails NotLogProbability {
-  plot_of(survey.of_log_ps(log_ps) catch _ { fail first_above_zero(log_ps) })
+  plot_of(survey_log_ps(log_ps, keep_up_to: -F64.infinity()).bands)
 }
 
 fn plot_of(bands: Bands) -> List<QqPoint> {

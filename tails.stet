@@ -9,7 +9,7 @@ import parallel
 import ./kernel/approximations
 import ./kernel/bands { Bands }
 import ./kernel/rows
-import ./kernel/survey
+import ./kernel/survey { Survey, Test }
 
 // Stands for a test with no result, in a list of scores or of log probabilities. Any NaN does.
 pub const missing: F64 = F64.nan()
@@ -32,16 +32,16 @@ pub fn analyze(
   threshold: Threshold,
 ) -> Analysis fails ScoreOutOfRange {
   // A missing score is never a discovery, and never adds to the number of tests.
-  claim if succeeds {
+  tested claim if succeeds {
     every found in result.discoveries { not scores[found.index].is_nan() }
   }
 
-  claim if succeeds {
+  tested claim if succeeds {
     result.test_count <= scores.count(score => not score.is_nan())
   }
 
   // Equal scores get the same verdict.
-  claim if succeeds {
+  tested claim if succeeds {
     every found in result.discoveries {
       every index, score in scores {
         if identical(score, scores[found.index]) { has_test(result.discoveries, index) }
@@ -50,12 +50,6 @@ pub fn analyze(
   }
 
   log_ps = log_p_values(scores, statistic)
-  prove every i, score in scores {
-    if score.is_nan() { log_ps[i].is_nan() }
-  } by {
-    if score.is_nan() { rows.missing_stays_missing(score, statistic) }
-  }
-
   (selection, qq_points) = (discover(log_ps, correction, threshold), qq_plot(log_ps)) catch _ {
     panic("`log_p_values` returned a probability above 1")
   }

@@ -5,7 +5,7 @@
 // estimate is enough to tell that. The sieve counts those tests, and holds back the few others, for
 // its caller to add exactly.
 import masks
-import ./bands { Band, Bands, band_bits, position_of }
+import ./bands { Band, Bands, band_bits, band_of, position_of }
 import ./rows { lanes }
 
 // A test's level is about 2 * (1 - ln(p)), or NaN if it's missing. From 2 up, the high half of an
@@ -39,16 +39,16 @@ const missing_level = F32.from_bits(F32(2).bits() - places / 2)
 // `top_level` up, which is itself an edge.
 pub type Mesh { margins: [u16; groups], top_level: F32 }
 
-// Lets a test through only if `seen` has values on both sides of it in its band.
-pub fn Mesh.new(seen: [Band]) -> Mesh {
+// Lets a test through only if `seen` has values on both sides of it in its band, and it's plainly
+// above `hold_up_to`.
+pub fn Mesh.new(seen: [Band], hold_up_to: F64) -> Mesh {
+  top_band = min(min(seen.size, sifted_bands), band_of(hold_up_to))
   var margins = [u16(0); groups]
-  for group in 0..min(seen.size, sifted_bands) / group_size {
-    var widest = 0
-    for band in seen.chunk(group, group_size) { widest = max(widest, unseen_margin(band)) }
-    margins[group] = u16(widest + rounding_places)
+  for at, band in seen[..top_band] {
+    edit margin = margins[at / group_size]
+    margin = max(margin, u16(unseen_margin(band) + rounding_places))
   }
 
-  top_band = min(seen.size, sifted_bands) / group_size * group_size
   Mesh { margins, top_level: F32.from_bits(F32(2).bits() + u32(top_band * places)) }
 }
 

@@ -1,4 +1,5 @@
-// One pass over a list, on several threads, that counts its tests into bands.
+// One pass over a list, on several threads, that counts its tests into bands, and keeps those with
+// the smallest probabilities.
 //
 // The list is divided into parts, and the pass goes in stages, each of which takes the next stretch
 // of every part. A stage's mesh comes from what all the earlier ones saw, so it holds back less.
@@ -6,11 +7,23 @@ import ./bands { Bands }
 import ./rows { Refused, lanes, read_row }
 import ./sieve { Levels, Mesh, Sieve, block_size, level_of, rows_in, sifted_bands, unknown_level }
 
-// What a pass found in one part of the list.
-type Tally { bands: Bands = Bands {} }
+pub data Test { index: Size, log_p: F64 }
 
-inline fn Tally.add(edit self, log_p: F64) {
-  if not log_p.is_nan() { @bands.add(log_p) }
+pub data Survey {
+  bands: Bands,
+
+  // The tests up to the log probability that was asked for, in the list's order, in several parts.
+  kept: List<List<Test>>,
+}
+
+// What a pass found in one part of the list.
+type Tally { bands: Bands = Bands {}, kept: List<Test> = [] }
+
+inline fn Tally.add(edit self, index: Size, log_p: F64, stage: Stage) {
+  if log_p.is_nan() { return }
+
+  @bands.add(log_p)
+  if log_p <= stage.keep_up_to { @kept.push(Test { index, log_p }) }
 }
 
 const most_parts = 16
@@ -22,15 +35,15 @@ const first_stage_size = 32_768
 // Each stage reaches this many times as far as the one before it.
 const stage_growth = 6
 
-type Pass { part_size: Size, reached: Size = 0, tallies: List<Tally> }
+type Pass { part_size: Size, keep_up_to: F64, reached: Size = 0, tallies: List<Tally> }
 
 // Takes the tests from `from` up to `to` in each part, or as many of them as it has.
-type Stage { from: Size, to: Size, mesh: Mesh }
+type Stage { from: Size, to: Size, mesh: Mesh, keep_up_to: F64 }
 
-fn Pass.new(size: Size) -> Pass {
+fn Pass.new(size: Size, keep_up_to: F64) -> Pass {
   part_count = (size / least_part_size).clamp(1, most_parts)
   part_size = size.ceil_div(part_count).round_up(lanes)
-  Pass { part_size, tallies: List.filled(part_count, Tally {}) }
+  Pass { part_size, keep_up_to, tallies: List.filled(part_count, Tally {}) }
 }
 
 fn Pass.next_stage(edit self) -> Stage? {
@@ -43,28 +56,33 @@ fn Pass.next_stage(edit self) -> Stage? {
 
   // A short last stage wouldn't pay for its mesh.
   @reached = if 2 * to > @part_size { @part_size } else { to }
-  Stage { from, to: @reached, mesh: Mesh.new(seen.all) }
+  Stage { from, to: @reached, mesh: Mesh.new(seen.all, @keep_up_to), keep_up_to: @keep_up_to }
 }
 
 fn Stage.within(self, part_size: Size) -> (Size, Size) {
   (min(@from, part_size), min(@to, part_size))
 }
 
-fn Pass.finish(take self) -> Bands {
-  var bands = Bands {}
-  for tally in @tallies { bands.merge(tally.bands.all) }
-  bands
+fn Pass.finish(take self) -> Survey {
+  var bands = Bands {}, kept = List<List<Test>>()
+  for tally in take @tallies {
+    bands.merge(tally.bands.all)
+    kept.push(tally.kept)
+  }
+
+  Survey { bands, kept }
 }
 
 // Fails if a log probability is above 0.
-pub fn of_log_ps(log_ps: [F64]) -> Bands fails Refused {
-  var pass = Pass.new(log_ps.size)
+pub fn of_log_ps(log_ps: [F64], keep_up_to: F64) -> Survey fails Refused {
+  var pass = Pass.new(log_ps.size, keep_up_to)
   part_size = pass.part_size
   while pass.next_stage() is some(stage) {
     pass.tallies.parallel_each((k, edit tally) => {
       part = log_ps.chunk_up_to(k, part_size)
       (from, to) = stage.within(part.size)
-      tally = sift_log_ps(part[from..to], stage.mesh, replace(edit tally, Tally {}))
+      tally =
+        sift_log_ps(part[from..to], k * part_size + from, stage, replace(edit tally, Tally {}))
     })
   }
 
@@ -72,7 +90,8 @@ pub fn of_log_ps(log_ps: [F64]) -> Bands fails Refused {
 }
 
 // It takes the tally out of the list of them, so that threads don't write to the same cache line.
-simd fn sift_log_ps(log_ps: [F64], mesh: Mesh, take tally: Tally) -> Tally fails Refused {
+simd fn sift_log_ps(log_ps: [F64], first: Size, stage: Stage, take tally: Tally) -> Tally
+    fails Refused {
   var sieve = Sieve.new()
   for start in 0..log_ps.size by block_size {
     block = log_ps[start..].first_items(block_size)
@@ -84,12 +103,12 @@ simd fn sift_log_ps(log_ps: [F64], mesh: Mesh, take tally: Tally) -> Tally fails
         levels[k] = if level < 2.0 { unknown_level } else { level }
       }
 
-      sieve.sift(row, levels, mesh)
+      sieve.sift(row, levels, stage.mesh)
     }
 
     for at in sieve.held_back(block.size) {
       if block[at] > 0.0 { fail Refused {} }
-      tally.add(block[at])
+      tally.add(first + start + at, block[at], stage)
     }
   }
 

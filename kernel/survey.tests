@@ -3,13 +3,15 @@ import random
 // Long enough for a second stage in each of two parts.
 const size = 100_001
 
-fn added_one_by_one(log_ps: [F64]) -> Bands {
-  var bands = Bands {}
-  for log_p in log_ps {
+fn expect_exact(log_ps: [F64], keep_up_to: F64) {
+  var bands = Bands {}, kept = List<Test>()
+  for index, log_p in log_ps {
     if not log_p.is_nan() { bands.add(log_p) }
+    if log_p <= keep_up_to { kept.push(Test { index, log_p }) }
   }
 
-  bands
+  found = of_log_ps(log_ps, keep_up_to)
+  expect found.bands == bands and found.kept.flatten() == kept
 }
 
 // On either side of a band's edge, at any distance from a float's last digit to half a band.
@@ -24,7 +26,7 @@ test "values that crowd the bands' edges are counted in the right bands" {
     log_ps.push(if rng.chance(0.01) { F64.nan() } else { near_an_edge(edit rng) })
   }
 
-  expect of_log_ps(log_ps) == added_one_by_one(log_ps)
+  expect_exact(log_ps, each(-F64.infinity(), -0.75, -0.7))
 }
 
 test "a band's extremes are found, though each is only just beyond the one before" {
@@ -34,11 +36,11 @@ test "a band's extremes are found, though each is only just beyond the one befor
     -(F64(i % 128) + 0.5) / 128.0 + spread
   })
 
-  expect of_log_ps(log_ps) == added_one_by_one(log_ps)
+  expect_exact(log_ps, each(-F64.infinity(), -0.75, -0.7))
 }
 
 test "a value above 0 is refused wherever it is, and however small" {
   var log_ps = List.filled_by(size, i => -F64(i % 1009) / 1009.0)
   log_ps[each(0, 90_000, size - 1)] = each(5e-324, 0.002, F64.infinity())
-  expect of_log_ps(log_ps) fails Refused {}
+  expect of_log_ps(log_ps, -9.0) fails Refused {}
 }
