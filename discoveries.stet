@@ -56,8 +56,8 @@ pub fn discover(log_ps: [F64], correction: Correction, threshold: Threshold) -> 
   limit = threshold.ln()
   if log_ps.size < least_surveyed { return discover_among_few(log_ps, correction, limit) }
 
-  guess = likely_cutoff(log_ps.size, correction, limit)
-  select(guess, keep_up_to => survey_log_ps(log_ps, keep_up_to), correction, limit).0
+  var found = survey_log_ps(log_ps, likely_cutoff(log_ps.size, correction, limit))
+  select(edit found, correction, limit, cutoff => survey_log_ps(log_ps, cutoff))
 }
 
 // Setting up a survey takes longer than going through a shorter list.
@@ -95,27 +95,24 @@ fn likely_cutoff(size: Size, correction: Correction, limit: F64) -> F64 {
   limit - Penalties.new(correction, test_count).at(test_count / 20)
 }
 
-// Surveys the tests, and returns the discoveries with the bands. If the survey didn't keep enough
-// tests, since the guess at the cutoff was too low, it has to run again.
+// If the survey didn't keep every test that could be a discovery, it's replaced by one that does.
 inline fn select<E>(
-  guess: F64,
-  survey_up_to: fn(F64) -> Survey fails E,
+  edit found: Survey,
   correction: Correction,
   limit: F64,
-) -> (Selection, Bands) fails E {
-  var found = survey_up_to(guess)
+  survey_again: fn(F64) -> Survey fails E,
+) -> Selection fails E {
   test_count = found.bands.test_count()
   penalties = Penalties.new(correction, test_count)
   cutoff = cutoff_for(found.bands, penalties, limit)
-    else return (Selection { test_count, discoveries: [] }, found.bands)
+    else return Selection { test_count, discoveries: [] }
 
-  if cutoff > guess {
+  if cutoff > found.kept_up_to {
     found.kept.clear()
-    found = survey_up_to(cutoff)
+    found = survey_again(cutoff)
   }
 
-  discoveries = discoveries_among(found.kept, cutoff, penalties, limit)
-  (Selection { test_count, discoveries }, found.bands)
+  Selection { test_count, discoveries: discoveries_among(found.kept, cutoff, penalties, limit) }
 }
 
 // No discovery has a larger log probability than this. Returns none if there can't be any.

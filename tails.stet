@@ -24,7 +24,7 @@ pub data Analysis {
   qq_points: List<QqPoint>,
 }
 
-// Runs `log_p_values`, `discover` and `qq_plot`.
+// Returns what `log_p_values`, `discover` and `qq_plot` would, from one pass over the scores.
 pub fn analyze(
   scores: [F64],
   statistic: Statistic,
@@ -49,13 +49,18 @@ pub fn analyze(
     }
   }
 
-  log_ps = log_p_values(scores, statistic)
-  (selection, qq_points) = (discover(log_ps, correction, threshold), qq_plot(log_ps)) catch _ {
-    panic("`log_p_values` returned a probability above 1")
+  limit = threshold.ln()
+  guess = likely_cutoff(scores.size, correction, limit)
+  var log_ps = List.filled(scores.size, 0.0)
+  var found = survey.of_new_log_ps(scores, statistic, edit log_ps, guess) catch _ {
+    fail first_out_of_range(scores, statistic)
   }
 
-  Selection { test_count, discoveries } = take selection
-  Analysis { log_ps, test_count, discoveries, qq_points }
+  Selection { test_count, discoveries } = select(edit found, correction, limit, cutoff => {
+    survey.of_log_ps(log_ps, cutoff) catch _ { panic("a score's probability was above 1") }
+  })
+
+  Analysis { log_ps, test_count, discoveries, qq_points: plot_of(found.bands) }
 }
 
 // Writes a probability to three digits, such as "7.31e-350", given its natural logarithm. Below

@@ -39,3 +39,19 @@ test probability_text {
   -1e22 * 10.0.ln() => "10^-1e+22"
   -F64.infinity()   => "0"
 }
+
+test "a long list's first score that's out of range is the one that's named" {
+  (statistic, score) = each(
+    (Statistic.normal(:two_sided), 2e154),
+    (Statistic.normal(:upper), -F64.infinity()),
+    (Statistic.chi_squared(1), -5e-324),
+    (Statistic.chi_squared(4), F64.infinity()),
+  )
+
+  // A later part of the list is started before an earlier one is finished.
+  var scores = List.filled_by(70_001, i => F64(i % 1009) / 400.0)
+  index = each(34_000, 70_000)
+  scores[index] = score
+  if index < 36_000 { scores[36_000] = score }
+  expect analyze(scores, statistic, :holm, 0.05) fails ScoreOutOfRange { index, score }
+}

@@ -3,6 +3,8 @@
 //
 // The list is divided into parts, and the pass goes in stages, each of which takes the next stretch
 // of every part. A stage's mesh comes from what all the earlier ones saw, so it holds back less.
+import parallel
+import ../tails { Statistic }
 import ./bands { Bands }
 import ./rows { Refused, lanes, read_row }
 import ./sieve { Levels, Mesh, Sieve, block_size, level_of, rows_in, sifted_bands, unknown_level }
@@ -12,8 +14,10 @@ pub data Test { index: Size, log_p: F64 }
 pub data Survey {
   bands: Bands,
 
-  // The tests up to the log probability that was asked for, in the list's order, in several parts.
+  // Every test whose log probability is at most `kept_up_to`, in the list's order, in several
+  // parts.
   kept: List<List<Test>>,
+  kept_up_to: F64,
 }
 
 // What a pass found in one part of the list.
@@ -70,7 +74,7 @@ fn Pass.finish(take self) -> Survey {
     kept.push(tally.kept)
   }
 
-  Survey { bands, kept }
+  Survey { bands, kept, kept_up_to: @keep_up_to }
 }
 
 // Fails if a log probability is above 0.
@@ -110,6 +114,68 @@ simd fn sift_log_ps(log_ps: [F64], first: Size, stage: Stage, take tally: Tally)
       if block[at] > 0.0 { fail Refused {} }
       tally.add(first + start + at, block[at], stage)
     }
+  }
+
+  sieve.finish(edit tally.bands)
+  tally
+}
+
+// Writes the scores' log probabilities, and surveys them while they're still in the cache. Fails if
+// a score is out of range.
+pub fn of_new_log_ps(
+  scores: [F64],
+  statistic: Statistic,
+  edit log_ps: [F64],
+  keep_up_to: F64,
+) -> Survey fails Refused {
+  require scores.size == log_ps.size
+
+  var pass = Pass.new(scores.size, keep_up_to)
+  part_size = pass.part_size
+  while pass.next_stage() is some(stage) {
+    edit tallies = pass.tallies[..]
+    parallel.each_index(tallies.size, k => {
+      edit part = log_ps.chunk_up_to(k, part_size)
+      (from, to) = stage.within(part.size)
+      first = k * part_size + from
+      stretch = scores[first..first + to - from]
+      tally = replace(edit tallies[k], Tally {})
+      tallies[k] = write_and_sift(stretch, statistic, edit part[from..to], first, stage, tally)
+    })
+  }
+
+  pass.finish()
+}
+
+simd fn write_and_sift(
+  scores: [F64],
+  statistic: Statistic,
+  edit log_ps: [F64],
+  first: Size,
+  stage: Stage,
+  take tally: Tally,
+) -> Tally fails Refused {
+  require scores.size == log_ps.size
+
+  curve = rows.curve_for(statistic)
+  var sieve = Sieve.new()
+  for start in 0..scores.size by block_size {
+    block = scores[start..].first_items(block_size)
+    edit results = log_ps[start..start + block.size]
+    for row in 0..rows_in(block.size) {
+      values = rows.row_log_ps(read_row(block, row * lanes), statistic, curve)
+      var levels: Levels = [0.0; lanes]
+      for k in 0..lanes { results[row * lanes + k] = values[k] }
+      for k in 0..lanes { levels[k] = level_of(values[k]) }
+      sieve.sift(row, levels, stage.mesh)
+    }
+
+    sifted = rows_in(block.size) * lanes
+    if sifted < block.size {
+      rows.write_log_ps(block[sifted..], statistic, edit results[sifted..])
+    }
+
+    for at in sieve.held_back(block.size) { tally.add(first + start + at, results[at], stage) }
   }
 
   sieve.finish(edit tally.bands)
