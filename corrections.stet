@@ -7,6 +7,13 @@ part of tails
 // Benjamini-Hochberg for independent or positively dependent tests, and the other for any tests.
 pub type Correction = bonferroni | holm | benjamini_hochberg | benjamini_yekutieli
 
+fn Correction.steps_down(self) -> Bool {
+  match self {
+    :bonferroni | :holm => true
+    :benjamini_hochberg | :benjamini_yekutieli => false
+  }
+}
+
 // The logarithm of what a correction multiplies a probability by.
 type Penalty = F64 where 0.0 <= it < F64.infinity()
 

@@ -65,17 +65,20 @@ const least_surveyed = 1024
 
 fn discover_among_few(log_ps: [F64], correction: Correction, limit: F64) -> Selection
     fails NotLogProbability {
-  var test_count: Size = 0, hopefuls = List<Test>()
+  var test_count: Size = 0, ranked = List<Discovery>()
   for index, log_p in log_ps {
     if log_p > 0.0 { fail NotLogProbability { index, value: log_p } }
     if not log_p.is_nan() { test_count += 1 }
-    if log_p <= limit { hopefuls.push(Test { index, log_p }) }
+    if log_p <= limit { ranked.push(Discovery { index, log_p, adjusted_log_p: 0.0 }) }
   }
 
-  if hopefuls.is_empty() { return Selection { test_count, discoveries: [] } }
+  if not ranked.is_empty() {
+    ranked.sort_by(test => test.log_p)
+    adjust(edit ranked, 0, Penalties.new(correction, test_count))
+    keep_discoveries(edit ranked, limit)
+  }
 
-  penalties = Penalties.new(correction, test_count)
-  Selection { test_count, discoveries: discoveries_among([hopefuls], limit, penalties, limit) }
+  Selection { test_count, discoveries: ranked }
 }
 
 fn survey_log_ps(log_ps: [F64], keep_up_to: F64) -> Survey fails NotLogProbability {
@@ -89,7 +92,7 @@ fn survey_log_ps(log_ps: [F64], keep_up_to: F64) -> Survey fails NotLogProbabili
 // The largest log probability that a discovery is likely to have, before the tests are counted.
 // It allows for most of them to be missing, and for one in twenty to be a discovery.
 fn likely_cutoff(size: Size, correction: Correction, limit: F64) -> F64 {
-  if size < least_surveyed { return limit }
+  if size < least_surveyed { return 0.0 }
 
   test_count = size / 16
   limit - Penalties.new(correction, test_count).at(test_count / 20)
@@ -104,28 +107,29 @@ inline fn select<E>(
 ) -> Selection fails E {
   test_count = found.bands.test_count()
   penalties = Penalties.new(correction, test_count)
-  cutoff = cutoff_for(found.bands, penalties, limit)
+  (first_band, count) = bands_to_rank(found.bands, penalties, limit)
     else return Selection { test_count, discoveries: [] }
 
+  cutoff = found.bands.all[first_band].largest
   if cutoff > found.kept_up_to {
     found.kept.clear()
     found = survey_again(cutoff)
   }
 
-  Selection { test_count, discoveries: discoveries_among(found.kept, cutoff, penalties, limit) }
+  var ranked = rank_and_adjust(found, first_band, count, penalties)
+  keep_discoveries(edit ranked, limit)
+  Selection { test_count, discoveries: ranked }
 }
 
-// No discovery has a larger log probability than this. Returns none if there can't be any.
-fn cutoff_for(bands: Bands, penalties: Penalties, limit: F64) -> F64? {
+// Returns the first band that could have a discovery, and the number of tests from there on.
+fn bands_to_rank(bands: Bands, penalties: Penalties, limit: F64) -> (Size, Size)? {
   var last_rank = penalties.test_count
-  for band in bands.all {
-    // No test in a band has a smaller probability than its first, or a smaller penalty than its
-    // last.
-    if band.count > 0 and band.smallest <= limit {
-      if penalized(band.smallest, penalties.at(last_rank)) <= limit {
-        return min(band.largest, limit)
-      }
-    }
+  for at, band in bands.all {
+    // No test in a band is smaller than its first, or has a smaller penalty than its last.
+    could_pass = band.count > 0
+      and band.smallest <= limit
+      and penalized(band.smallest, penalties.at(last_rank)) <= limit
+    if could_pass { return (at, last_rank) }
 
     last_rank -= band.count
   }
@@ -133,61 +137,68 @@ fn cutoff_for(bands: Bands, penalties: Penalties, limit: F64) -> F64? {
   none
 }
 
-// The parts have to hold every test up to the cutoff, in the list's order.
-fn discoveries_among(
-  parts: [List<Test>],
-  cutoff: F64,
+fn rank_and_adjust(
+  found: Survey,
+  first_band: Size,
+  count: Size,
   penalties: Penalties,
-  limit: F64,
 ) -> List<Discovery> {
-  var ranked = List<Discovery>()
-  for part in parts {
-    for test in part {
-      if test.log_p <= cutoff {
-        ranked.push(Discovery { index: test.index, log_p: test.log_p, adjusted_log_p: 0.0 })
-      }
-    }
-  }
+  shares = ranking.shares(found.bands.all, first_band, count)
+  var bounds = shares.map(share => Int(share.ranks_before))
+  bounds.push(count)
 
-  parallel.sort_by(edit ranked, test => test.log_p)
-  match penalties.correction {
-    :bonferroni | :holm => step_down(edit ranked, penalties)
-    :benjamini_hochberg | :benjamini_yekutieli => step_up(edit ranked, penalties)
-  }
+  var ranked = List.filled(count, Discovery { index: 0, log_p: 0.0, adjusted_log_p: 0.0 })
+  parallel.parts(edit ranked, bounds, (k, edit tests) => {
+    ranking.rank(found.kept, found.bands.all, shares[k], edit tests)
+    adjust(edit tests, shares[k].ranks_before, penalties)
+  })
 
-  // The verdict goes by the probability, so that it can't come between equal ones.
-  last = ranked.last_where(test => test.adjusted_log_p <= limit) else return []
-  largest = last.log_p
-  ranked.truncate(ranked.partition_point(test => test.log_p <= largest))
+  for bound in bounds[1..shares.size] { join_adjusted(edit ranked, bound, penalties.correction) }
   ranked
 }
 
-// A test passes only if all those before it do, so it takes the largest corrected value so far.
-fn step_down(edit ranked: [Discovery], penalties: Penalties) {
-  claim every at in 0..ranked.size {
-    ranked[at].index == (old ranked)[at].index
-      and identical(ranked[at].log_p, (old ranked)[at].log_p)
-  }
-
-  var largest = -F64.infinity()
-  for at in 0..ranked.size {
-    largest = max(largest, penalized(ranked[at].log_p, penalties.at(at + 1)))
-    ranked[at].adjusted_log_p = largest
+// Adjusts a run of tests that are in order, as if no others affected them.
+fn adjust(edit ranked: [Discovery], ranks_before: Size, penalties: Penalties) {
+  if penalties.correction.steps_down() {
+    // A test passes only if all those before it do, so it takes the largest corrected value so far.
+    var largest = -F64.infinity()
+    for at, edit test in ranked {
+      corrected = penalized(test.log_p, penalties.at(ranks_before + at + 1))
+      largest = if corrected > largest { corrected } else { largest }
+      test.adjusted_log_p = largest
+    }
+  } else {
+    // A test passes if any after it does, so it takes the smallest corrected value from there on.
+    var smallest = 0.0
+    for at in reverse 0..ranked.size {
+      corrected = penalized(ranked[at].log_p, penalties.at(ranks_before + at + 1))
+      smallest = if corrected < smallest { corrected } else { smallest }
+      ranked[at].adjusted_log_p = smallest
+    }
   }
 }
 
-// A test passes if any after it does, so it takes the smallest corrected value from there on.
-fn step_up(edit ranked: [Discovery], penalties: Penalties) {
-  claim every at in 0..ranked.size {
-    ranked[at].index == (old ranked)[at].index
-      and identical(ranked[at].log_p, (old ranked)[at].log_p)
+// The tests before `bound` have been adjusted, and so have some from there on, but separately. This
+// carries the largest or smallest value across, for as far as it makes a difference.
+fn join_adjusted(edit ranked: [Discovery], bound: Size, correction: Correction) {
+  if correction.steps_down() {
+    for at in bound..ranked.size {
+      if ranked[at].adjusted_log_p >= ranked[at - 1].adjusted_log_p { return }
+      ranked[at].adjusted_log_p = ranked[at - 1].adjusted_log_p
+    }
+  } else {
+    for at in reverse 0..bound {
+      if ranked[at].adjusted_log_p <= ranked[at + 1].adjusted_log_p { return }
+      ranked[at].adjusted_log_p = ranked[at + 1].adjusted_log_p
+    }
   }
+}
 
-  var smallest = 0.0
-  for at in reverse 0..ranked.size {
-    smallest = min(smallest, penalized(ranked[at].log_p, penalties.at(at + 1)))
-    ranked[at].adjusted_log_p = smallest
-  }
+// The verdict goes by a cutoff on the probability, so that it can't come between equal ones.
+fn keep_discoveries(edit ranked: List<Discovery>, limit: F64) {
+  last = ranked.last_where(test => test.adjusted_log_p <= limit) else return ranked.clear()
+  cutoff = last.log_p
+  ranked.truncate(ranked.partition_point(test => test.log_p <= cutoff))
 }
 
 // A NaN equals nothing, so this also says that the test isn't missing.

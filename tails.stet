@@ -8,8 +8,9 @@ part log_p, corrections, discoveries, qq_plot
 import parallel
 import ./kernel/approximations
 import ./kernel/bands { Bands }
+import ./kernel/ranking
 import ./kernel/rows
-import ./kernel/survey { Survey, Test }
+import ./kernel/survey { Survey }
 
 // Stands for a test with no result, in a list of scores or of log probabilities. Any NaN does.
 pub const missing: F64 = F64.nan()

@@ -54,10 +54,10 @@ fn checksum_of(start: u64, test_count: Size, discoveries: [Discovery], points: [
   sum
 }
 
-fn checksum_of_analysis(start: u64, study: Trait, scores: [F64]) -> (u64, Int) {
+// The log probabilities aren't wanted, and freeing them is part of the time.
+fn analyze(study: Trait, scores: [F64]) -> (Size, List<Discovery>, List<QqPoint>) {
   analysis = tails.analyze(scores, study.statistic, study.correction, 0.05)
-  sum = checksum_of(start, analysis.test_count, analysis.discoveries, analysis.qq_points)
-  (sum, analysis.discoveries.size)
+  (analysis.test_count, analysis.discoveries, analysis.qq_points)
 }
 
 fn peak_bytes() -> Int {
@@ -74,12 +74,12 @@ fn main() {
     for k, scores in batch {
       study = Trait.new(first + k)
       start = Clock.monotonic()
-      (sum, discoveries) = checksum_of_analysis(checksum, study, scores)
+      (test_count, discoveries, points) = analyze(study, scores)
       time = Clock.monotonic() - start
 
-      checksum = sum
-      all.add(discoveries, time)
-      kinds.get_or_insert(kind_of(study), Total {}).add(discoveries, time)
+      checksum = checksum_of(checksum, test_count, discoveries, points)
+      all.add(discoveries.size, time)
+      kinds.get_or_insert(kind_of(study), Total {}).add(discoveries.size, time)
     }
   }
 
