@@ -1,5 +1,5 @@
 // The approximations, for one score at a time. None has a branch or a call, so rows.stet can run
-// them on whole vectors. Each gives NaN for a NaN, and all but `one_tail` return a logarithm.
+// them on whole vectors. Each gives NaN for a NaN, and most return a logarithm.
 
 import math { pi }
 import ./fitted
@@ -16,8 +16,9 @@ pub type Degrees = Int where 1 <= it <= 2 * terms
 
 // The coefficients for one number of degrees of freedom. A normal score's square has one degree.
 pub type Curve {
-  // The polynomial in the exact formula that `central_even` or `central_odd` uses.
-  central_sum: [F64; terms],
+  // The polynomial in the exact central formulas, and the power of its last term.
+  pub readonly central_sum: [F64; terms],
+  pub readonly central_power: Int where 0 <= it < terms,
 
   // Far out, the tail is e^(-score / 2) * score^far_power * (a series in 1 / score).
   far_power: F64,
@@ -40,7 +41,12 @@ pub fn Curve.new(degrees: Degrees) -> Curve {
     term *= F64(degrees - 2 * (j + 1))
   }
 
-  Curve { central_sum, far_power: F64(degrees) / 2.0 - 1.0, far_series }
+  Curve {
+    central_sum,
+    central_power: max(degrees / 2 - 1, 0),
+    far_power: F64(degrees) / 2.0 - 1.0,
+    far_series,
+  }
 }
 
 // Both tails of a normal score, whose absolute value is `size`.
@@ -51,26 +57,19 @@ pub inline fn central_normal(size: F64) -> F64 {
   0.0 - size * size.mul_add(0.5, slope)  // A plain minus sign would give -0 for a score of 0.
 }
 
-// With even degrees of freedom, the tail is e^(-score / 2) times a polynomial.
-pub inline fn central_even(curve: Curve, score: F64) -> F64 {
-  claim if score.is_nan() { result.is_nan() }
-
-  unscale(score, polynomial(curve.central_sum, score))
-}
-
-// With odd degrees, it's the normal tails at the score's square root, plus a similar term.
-pub inline fn central_odd(curve: Curve, score: F64) -> F64 {
-  claim if score.is_nan() { result.is_nan() }
-
+// With even degrees of freedom, the tail is e^(-score / 2) times the central sum. With odd degrees,
+// it's the normal tails at the score's square root, plus a similar term. This returns what
+// e^(-score / 2) is then multiplied by.
+pub inline fn odd_scaled_tail(score: F64, central_sum: F64) -> F64 {
   z = score.sqrt()
   normal_part =
     polynomial(fitted.scaled_tail_numerator, z) / polynomial(fitted.scaled_tail_denominator, z)
-  unscale(score, z.mul_add(polynomial(curve.central_sum, score), normal_part))
+  z.mul_add(central_sum, normal_part)
 }
 
 // Returns ln(e^(-score / 2) * scaled_tail). Where the tail is nearly 1 the two parts cancel, and
 // rounding mustn't leave a probability above 1.
-inline fn unscale(score: F64, scaled_tail: F64) -> F64 {
+pub inline fn unscale(score: F64, scaled_tail: F64) -> F64 {
   claim if score.is_nan() { result.is_nan() }
 
   log_p = ln(scaled_tail) - 0.5 * score

@@ -42,6 +42,7 @@ pub simd fn write_log_ps(scores: [F64], statistic: Statistic, edit log_ps: [F64]
   var at: Size = 0
   while at + lanes <= scores.size {
     results = row_log_ps(read_row(scores, at), statistic, curve)
+    prefetch_row(log_ps, at)
     for k in 0..lanes { log_ps[at + k] = results[k] }
     at += lanes
   }
@@ -59,13 +60,16 @@ pub simd fn write_log_ps(scores: [F64], statistic: Statistic, edit log_ps: [F64]
 const fetch_ahead = 512
 const per_cache_line = 8
 
-pub inline fn read_row(values: [F64], at: Size) -> Row {
-  require at + lanes <= values.size
-
+pub inline fn prefetch_row(values: [F64], at: Size) {
   for line in 0..lanes / per_cache_line {
     values.prefetch(at + fetch_ahead + line * per_cache_line)
   }
+}
 
+pub inline fn read_row(values: [F64], at: Size) -> Row {
+  require at + lanes <= values.size
+
+  prefetch_row(values, at)
   var row = [0.0; lanes]
   for k in 0..lanes { row[k] = values[at + k] }
   row
@@ -135,10 +139,10 @@ inline fn chi_squared_row(scores: Row, degrees: Degrees, curve: Curve) -> Row fa
 
   var results = if degrees == 1 {
     map_lanes(scores, score => lane.central_normal(score.sqrt()))
-  } else if degrees % 2 == 0 {
-    map_lanes(scores, score => lane.central_even(curve, score))
   } else {
-    map_lanes(scores, score => lane.central_odd(curve, score))
+    var scaled = central_sums(scores, curve)
+    if degrees % 2 == 1 { scaled = zip_lanes(scores, scaled, lane.odd_scaled_tail) }
+    zip_lanes(scores, scaled, lane.unscale)
   }
 
   if any_lane(scores, score => (score < 0.0) | (score >= far_from)) {
@@ -147,6 +151,20 @@ inline fn chi_squared_row(scores: Row, degrees: Degrees, curve: Curve) -> Row fa
   }
 
   results
+}
+
+// Few degrees of freedom need few terms, so this is a loop that the whole row goes round together.
+inline fn central_sums(scores: Row, curve: Curve) -> Row {
+  tested claim every k in 0..lanes { identical(result[k], sum_from(0, scores[k], curve)) }
+
+  var sums = [curve.central_sum[curve.central_power]; lanes]
+  for power in reverse 0..curve.central_power {
+    for k in 0..lanes {
+      sums[k] = sums[k].mul_add(scores[k], curve.central_sum[power])
+    }
+  }
+
+  sums
 }
 
 // Replaces the central results of the lanes that are in the far tail.
@@ -179,6 +197,12 @@ inline fn map_lanes(row: Row, work: fn(F64) -> F64) -> Row {
   results
 }
 
+inline fn zip_lanes(first: Row, second: Row, work: fn(F64, F64) -> F64) -> Row {
+  var results = [0.0; lanes]
+  for k in 0..lanes { results[k] = work(first[k], second[k]) }
+  results
+}
+
 // What the loops give for a score, in terms of nothing but that score.
 pub spec fn log_p_alone(score: F64, statistic: Statistic) -> F64 {
   lane_log_p(score, statistic, curve_for(statistic))
@@ -206,12 +230,19 @@ spec fn chi_squared_lane(score: F64, degrees: Int, curve: Curve) -> F64 {
   central = if degrees == 1 {
     lane.central_normal(score.sqrt())
   } else if degrees % 2 == 0 {
-    lane.central_even(curve, score)
+    lane.unscale(score, sum_from(0, score, curve))
   } else {
-    lane.central_odd(curve, score)
+    lane.unscale(score, lane.odd_scaled_tail(score, sum_from(0, score, curve)))
   }
 
   chosen_lane(curve, score, central)
+}
+
+// Horner's rule, for the central sum's terms from this power up.
+spec fn sum_from(power: Size, score: F64, curve: Curve) -> F64 {
+  if power >= curve.central_power { return curve.central_sum[curve.central_power] }
+
+  sum_from(power + 1, score, curve).mul_add(score, curve.central_sum[power])
 }
 
 spec fn chosen_lane(curve: Curve, chi_square: F64, central: F64) -> F64 {
