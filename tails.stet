@@ -1,5 +1,6 @@
 // Turns test statistics into the logarithms of their tail probabilities, and selects discoveries,
-// even where the probabilities are too small for a float. `analyze` does all of it in one call.
+// even where the probabilities are too small for a float. `analyze` does all of it in one call,
+// and `summarize` does it faster by not returning a probability for every score.
 
 pub module
 
@@ -62,6 +63,38 @@ pub fn analyze(
   })
 
   Analysis { log_ps, test_count, discoveries, qq_points: plot_of(found.bands) }
+}
+
+// An `Analysis` without a log probability for every score.
+pub data Summary { test_count: Size, discoveries: List<Discovery>, qq_points: List<QqPoint> }
+
+// Returns the same count, discoveries and plot as `analyze`. On a long list it's about three times
+// as fast, and needs far less memory.
+pub fn summarize(
+  scores: [F64],
+  statistic: Statistic,
+  correction: Correction,
+  threshold: Threshold,
+) -> Summary fails ScoreOutOfRange {
+  // A survey's first stage works out every log probability anyway.
+  if scores.size <= survey.first_stage_size {
+    analysis = analyze(scores, statistic, correction, threshold)
+    Analysis { test_count, discoveries, qq_points, .. } = take analysis
+    return Summary { test_count, discoveries, qq_points }
+  }
+
+  limit = threshold.ln()
+  var found = survey_scores(scores, statistic, likely_cutoff(scores.size, correction, limit))
+  Selection { test_count, discoveries } =
+    select(edit found, correction, limit, cutoff => survey_scores(scores, statistic, cutoff))
+  Summary { test_count, discoveries, qq_points: plot_of(found.bands) }
+}
+
+fn survey_scores(scores: [F64], statistic: Statistic, keep_up_to: F64) -> Survey
+    fails ScoreOutOfRange {
+  survey.of_scores(scores, statistic, keep_up_to) catch _ {
+    fail first_out_of_range(scores, statistic)
+  }
 }
 
 // Writes a probability to three digits, such as "7.31e-350", given its natural logarithm. Below

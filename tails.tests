@@ -54,4 +54,5 @@ test "a long list's first score that's out of range is the one that's named" {
   scores[index] = score
   if index < 36_000 { scores[36_000] = score }
   expect analyze(scores, statistic, :holm, 0.05) fails ScoreOutOfRange { index, score }
+  expect summarize(scores, statistic, :holm, 0.05) fails ScoreOutOfRange { index, score }
 }

@@ -1,6 +1,7 @@
 // Times a biobank study: 200 traits of ten million scores each, analyzed in turn. It takes about
-// 1.6 GB. The checksum covers every answer, so two builds should print the same one.
-import tails { Correction, Discovery, QqPoint, Statistic }
+// 1.6 GB. The checksum covers every answer, so two builds should print the same one. It calls
+// `summarize`, or with the argument `analyze`, that.
+import tails { Analysis, Summary }
 import unix { Process }
 import ../tests/biobank { Trait }
 
@@ -37,15 +38,15 @@ fn kind_of(study: Trait) -> Str {
 
 fn mixed(sum: u64, word: u64) -> u64 { (sum.rotate_left(5) ^ word) *% 0x517c_c1b7_2722_0a95 }
 
-fn checksum_of(start: u64, test_count: Size, discoveries: [Discovery], points: [QqPoint]) -> u64 {
-  var sum = mixed(start, u64(test_count))
-  for found in discoveries {
+fn checksum_of(start: u64, summary: Summary) -> u64 {
+  var sum = mixed(start, u64(summary.test_count))
+  for found in summary.discoveries {
     for word in [u64(found.index), found.log_p.bits(), found.adjusted_log_p.bits()] {
       sum = mixed(sum, word)
     }
   }
 
-  for point in points {
+  for point in summary.qq_points {
     for word in [u64(point.rank), point.expected.bits(), point.observed.bits()] {
       sum = mixed(sum, word)
     }
@@ -54,10 +55,15 @@ fn checksum_of(start: u64, test_count: Size, discoveries: [Discovery], points: [
   sum
 }
 
-// The log probabilities aren't wanted, and freeing them is part of the time.
-fn analyze(study: Trait, scores: [F64]) -> (Size, List<Discovery>, List<QqPoint>) {
+fn summarize(study: Trait, scores: [F64], uses_analyze: Bool) -> Summary {
+  if not uses_analyze {
+    return tails.summarize(scores, study.statistic, study.correction, 0.05)
+  }
+
+  // The log probabilities aren't wanted, and freeing them is part of the time.
   analysis = tails.analyze(scores, study.statistic, study.correction, 0.05)
-  (analysis.test_count, analysis.discoveries, analysis.qq_points)
+  Analysis { test_count, discoveries, qq_points, .. } = take analysis
+  Summary { test_count, discoveries, qq_points }
 }
 
 fn peak_bytes() -> Int {
@@ -66,6 +72,7 @@ fn peak_bytes() -> Int {
 }
 
 fn main() {
+  uses_analyze = Env.args().any(arg => arg == "analyze")
   var batch = List.filled_by(batch_size, _ => List.filled(marker_count, 1.0))
   var checksum: u64 = 0, all = Total {}, kinds = Map<Text, Total>()
   scores_bytes = peak_bytes()
@@ -74,12 +81,12 @@ fn main() {
     for k, scores in batch {
       study = Trait.new(first + k)
       start = Clock.monotonic()
-      (test_count, discoveries, points) = analyze(study, scores)
+      summary = summarize(study, scores, uses_analyze)
       time = Clock.monotonic() - start
 
-      checksum = checksum_of(checksum, test_count, discoveries, points)
-      all.add(discoveries.size, time)
-      kinds.get_or_insert(kind_of(study), Total {}).add(discoveries.size, time)
+      checksum = checksum_of(checksum, summary)
+      all.add(summary.discoveries.size, time)
+      kinds.get_or_insert(kind_of(study), Total {}).add(summary.discoveries.size, time)
     }
   }
 

@@ -19,9 +19,15 @@ fn time<E>(name: Str, calls: Int, work: fn() -> Int fails E) fails E {
 }
 
 fn time_analysis(name: Str, scores: [F64], threshold: F64, statistic: Statistic = two_sided) {
-  time("analyze {name}", max(1, 100_000 / scores.size), () => {
+  calls = max(1, 100_000 / scores.size)
+  time("analyze {name}", calls, () => {
     analysis = tails.analyze(scores, statistic, :benjamini_hochberg, threshold)
     analysis.discoveries.size + analysis.qq_points.size
+  })
+
+  time("summarize {name}", calls, () => {
+    summary = tails.summarize(scores, statistic, :benjamini_hochberg, threshold)
+    summary.discoveries.size + summary.qq_points.size
   })
 }
 

@@ -23,6 +23,9 @@ const places = 1 << place_bits
 // Rounding to 32 bits moves a level by less than this many places.
 const rounding_places = 4
 
+// This has to be well under half a band, so that no test's level is taken for a missing one's.
+pub type LevelError = F64 where 0.0 <= it <= 0.001
+
 // Bands share a margin in groups. The last group stands for no bands, and its slots count the tests
 // that are missing or held back. So tests are only sifted down to p = e^-13.
 const group_size = 32
@@ -40,13 +43,16 @@ const missing_level = F32.from_bits(F32(2).bits() - places / 2)
 pub type Mesh { margins: [u16; groups], top_level: F32 }
 
 // Lets a test through only if `seen` has values on both sides of it in its band, and it's plainly
-// above `hold_up_to`.
-pub fn Mesh.new(seen: [Band], hold_up_to: F64) -> Mesh {
+// above `hold_up_to`. The levels may be off by `level_error`, as well as by their rounding.
+pub fn Mesh.new(seen: [Band], hold_up_to: F64, level_error: LevelError) -> Mesh {
+  // The places from level 2 to 4 are the narrowest.
+  doubt = rounding_places + ((level_error * F64(1 << 22)).ceil().to_int() else panic("it's small"))
+
   top_band = min(min(seen.size, sifted_bands), band_of(hold_up_to))
-  var margins = [u16(0); groups]
+  var margins = [u16(doubt); groups]
   for at, band in seen[..top_band] {
     edit margin = margins[at / group_size]
-    margin = max(margin, u16(unseen_margin(band) + rounding_places))
+    margin = max(margin, u16(unseen_margin(band) + doubt))
   }
 
   Mesh { margins, top_level: F32.from_bits(F32(2).bits() + u32(top_band * places)) }

@@ -6,8 +6,11 @@
 import parallel
 import ../tails { Statistic }
 import ./bands { Bands }
+import ./estimates { Estimator }
 import ./rows { Refused, lanes, read_row }
-import ./sieve { Levels, Mesh, Sieve, block_size, level_of, rows_in, sifted_bands, unknown_level }
+import ./sieve {
+  LevelError, Levels, Mesh, Sieve, block_size, level_of, rows_in, sifted_bands, unknown_level,
+}
 
 pub data Test { index: Size, log_p: F64 }
 
@@ -34,7 +37,7 @@ const most_parts = 16
 const least_part_size = 32_768
 
 // The first stage has no mesh to go by, and adds this many tests exactly.
-const first_stage_size = 32_768
+pub const first_stage_size = 32_768
 
 // Each stage reaches this many times as far as the one before it.
 const stage_growth = 6
@@ -50,7 +53,7 @@ fn Pass.new(size: Size, keep_up_to: F64) -> Pass {
   Pass { part_size, keep_up_to, tallies: List.filled(part_count, Tally {}) }
 }
 
-fn Pass.next_stage(edit self) -> Stage? {
+fn Pass.next_stage(edit self, level_error: LevelError = 0.0) -> Stage? {
   if @reached == @part_size { return none }
 
   var seen = Bands {}
@@ -60,7 +63,12 @@ fn Pass.next_stage(edit self) -> Stage? {
 
   // A short last stage wouldn't pay for its mesh.
   @reached = if 2 * to > @part_size { @part_size } else { to }
-  Stage { from, to: @reached, mesh: Mesh.new(seen.all, @keep_up_to), keep_up_to: @keep_up_to }
+  Stage {
+    from,
+    to: @reached,
+    mesh: Mesh.new(seen.all, @keep_up_to, level_error),
+    keep_up_to: @keep_up_to,
+  }
 }
 
 fn Stage.within(self, part_size: Size) -> (Size, Size) {
@@ -178,6 +186,67 @@ simd fn write_and_sift(
     }
 
     for at in sieve.held_back(block.size) { tally.add(first + start + at, results[at], stage) }
+  }
+
+  sieve.finish(edit tally.bands)
+  tally
+}
+
+// Surveys scores without keeping their log probabilities, and only works out those of the tests
+// that the sieve holds back. Fails if a score is out of range.
+pub fn of_scores(scores: [F64], statistic: Statistic, keep_up_to: F64) -> Survey fails Refused {
+  estimator = Estimator.new(statistic)
+  var pass = Pass.new(scores.size, keep_up_to)
+  part_size = pass.part_size
+  while pass.next_stage(estimates.greatest_error) is some(stage) {
+    pass.tallies.parallel_each((k, edit tally) => {
+      part = scores.chunk_up_to(k, part_size)
+      (from, to) = stage.within(part.size)
+      first = k * part_size + from
+      tally = sift_scores(
+        part[from..to],
+        statistic,
+        estimator,
+        first,
+        stage,
+        replace(edit tally, Tally {}),
+      )
+    })
+  }
+
+  pass.finish()
+}
+
+// A block holds back few scores, so they wait until there are this many to fill the vectors with.
+const batch_size = 512
+
+simd fn sift_scores(
+  scores: [F64],
+  statistic: Statistic,
+  estimator: Estimator,
+  first: Size,
+  stage: Stage,
+  take tally: Tally,
+) -> Tally fails Refused {
+  var sieve = Sieve.new(), indexes = List<Size>(), held = List<F64>(), log_ps = List<F64>()
+  for start in 0..scores.size by block_size {
+    block = scores[start..].first_items(block_size)
+    for row in 0..rows_in(block.size) {
+      sieve.sift(row, estimator.levels(read_row(block, row * lanes)), stage.mesh)
+    }
+
+    for at in sieve.held_back(block.size) {
+      indexes.push(first + start + at)
+      held.push(block[at])
+    }
+
+    if held.size >= batch_size or start + block.size == scores.size {
+      log_ps.grow_to(held.size, 0.0)
+      rows.write_log_ps(held, statistic, edit log_ps[..held.size])
+      for k, index in indexes { tally.add(index, log_ps[k], stage) }
+      indexes.clear()
+      held.clear()
+    }
   }
 
   sieve.finish(edit tally.bands)

@@ -12,6 +12,7 @@ fn check(name: Str, scores: [F64], statistic: Statistic, correction: Correction,
   Selection { test_count, discoveries } = tails.discover(log_ps, correction, threshold)
   qq_points = tails.qq_plot(log_ps)
   is_right = plain.is_same(tails.analyze(scores, statistic, correction, threshold), expected)
+    and plain.is_summary_of(tails.summarize(scores, statistic, correction, threshold), expected)
     and plain.is_same(Analysis { log_ps, test_count, discoveries, qq_points }, expected)
   if not is_right {
     panic("{name} differs, as {statistic} with {correction} at {threshold}")

@@ -1,7 +1,7 @@
 // The package's answers, worked out in the plainest way: one score at a time, and by sorting every
 // test. The tuned code has to give the same answers, to the last bit.
 import math { pi }
-import tails { Analysis, Correction, Discovery, QqPoint, Selection, Statistic }
+import tails { Analysis, Correction, Discovery, QqPoint, Selection, Statistic, Summary }
 import ../kernel/fitted
 import ../kernel/vector_math { exp, ln, ln_2, polynomial }
 
@@ -143,6 +143,12 @@ pub fn is_same(a: Analysis, b: Analysis) -> Bool {
     and a.test_count == b.test_count
     and a.discoveries.map(bits_of) == b.discoveries.map(bits_of)
     and a.qq_points == b.qq_points
+}
+
+pub fn is_summary_of(summary: Summary, analysis: Analysis) -> Bool {
+  summary.test_count == analysis.test_count
+    and summary.discoveries.map(bits_of) == analysis.discoveries.map(bits_of)
+    and summary.qq_points == analysis.qq_points
 }
 
 fn bits_of(found: Discovery) -> (Int, u64, u64) {

@@ -8,6 +8,7 @@ import ./shapes { Shape }
 fn expect_same(scores: [F64], statistic: Statistic, correction: Correction, threshold: F64) {
   expected = analyze(scores, statistic, correction, threshold)
   expect is_same(tails.analyze(scores, statistic, correction, threshold), expected)
+  expect is_summary_of(tails.summarize(scores, statistic, correction, threshold), expected)
   expect_same_parts(tails.log_p_values(scores, statistic), correction, threshold, expected)
 }
 
