@@ -6,15 +6,19 @@ import ../tails { Statistic }
 import ./rows { Row, lanes }
 import ./sieve { Levels, unknown_level }
 
-// With this many, the polynomial's error is about that of 32-bit arithmetic.
-const terms = 14
+// The level is a smooth function of this quantity. With this many terms, a polynomial's error is
+// about that of 32-bit arithmetic.
+table Measure | terms: Size {
+  absolute    | 8
+  signed      | 14
+  root        | 14
+}
 
-// The level is a smooth function of this quantity.
-type Measure = absolute | signed | root
+const most_terms = 14
 
 // A polynomial in measure * scale + offset, which runs from -1 to 1 over all but about 0.2% of the
 // scores that chance gives. There's no estimate for any other score.
-pub type Estimator { measure: Measure, scale: F32, offset: F32, coefficients: [F32; terms] }
+pub type Estimator { measure: Measure, scale: F32, offset: F32, coefficients: [F32; most_terms] }
 
 // No estimate is further than this from 2 * (1 - ln(p)). test/estimates.stet checks that.
 pub const greatest_error = 2e-5
@@ -22,16 +26,17 @@ pub const greatest_error = 2e-5
 pub fn Estimator.new(statistic: Statistic) -> Estimator {
   (measure, low, high) = span_for(statistic)
   (middle, radius) = ((low + high) / 2.0, (high - low) / 2.0)
-  scores = chebyshev_nodes.map(node => {
+  nodes = chebyshev_nodes(measure.terms)
+  scores = nodes.map(node => {
     measured = middle + radius * node
     if measure is :root { measured * measured } else { measured }
   })
 
-  var log_ps = [0.0; terms]
+  var log_ps = List.filled(nodes.size, 0.0)
   rows.write_log_ps(scores, statistic, edit log_ps) catch _ { panic("a span is out of range") }
 
-  var coefficients = [F32(0); terms]
-  for power, coefficient in interpolate(log_ps.map(log_p => 2.0 - 2.0 * log_p)) {
+  var coefficients = [F32(0); most_terms]
+  for power, coefficient in interpolate(nodes, log_ps.map(log_p => 2.0 - 2.0 * log_p)) {
     coefficients[power] = F32(coefficient)
   }
 
@@ -53,22 +58,23 @@ fn span_for(statistic: Statistic) -> (Measure, F64, F64) {
 }
 
 // Interpolating at these comes close to the best polynomial that there is.
-const chebyshev_nodes: List<F64> =
-  List.filled_by(terms, k => (pi * (F64(k) + 0.5) / F64(terms)).cos())
+fn chebyshev_nodes(count: Size) -> List<F64> {
+  List.filled_by(count, k => (pi * (F64(k) + 0.5) / F64(count)).cos())
+}
 
 // The polynomial that has these values at the nodes, by Newton's divided differences.
-fn interpolate(take values: List<F64>) -> List<F64> {
-  require values.size == terms
+fn interpolate(nodes: [F64], take values: List<F64>) -> List<F64> {
+  require values.size == nodes.size
 
-  for step in 1..terms {
-    for k in reverse step..terms {
-      values[k] = (values[k] - values[k - 1]) / (chebyshev_nodes[k] - chebyshev_nodes[k - step])
+  for step in 1..nodes.size {
+    for k in reverse step..nodes.size {
+      values[k] = (values[k] - values[k - 1]) / (nodes[k] - nodes[k - step])
     }
   }
 
   // This multiplies out Newton's nested form, so that the constant term comes first.
-  for node in reverse 0..terms - 1 {
-    for k in node..terms - 1 { values[k] -= chebyshev_nodes[node] * values[k + 1] }
+  for node in reverse 0..nodes.size - 1 {
+    for k in node..nodes.size - 1 { values[k] -= nodes[node] * values[k + 1] }
   }
 
   values
@@ -76,19 +82,18 @@ fn interpolate(take values: List<F64>) -> List<F64> {
 
 // A missing score's level is NaN. One outside the span, or out of range, gets `unknown_level`.
 pub inline fn Estimator.levels(self, scores: Row) -> Levels {
-  var xs: Levels = [0.0; lanes]
-  for k in 0..lanes { xs[k] = F32(scores[k]) }
   match @measure {
-    :absolute => for k in 0..lanes { xs[k] = xs[k].abs() }
-    :signed => {}
-    :root => for k in 0..lanes {
-      xs[k] = (if xs[k] < 0.0 { 0.0 } else { xs[k] }).sqrt()
-    }
+    :absolute => @evaluate(Measure.absolute.terms, scores, score => score.abs())
+    :signed => @evaluate(Measure.signed.terms, scores, score => score)
+    :root =>
+      @evaluate(Measure.root.terms, scores, score => (if score < 0.0 { 0.0 } else { score }).sqrt())
   }
+}
 
+inline fn Estimator.evaluate(self, terms: Size, scores: Row, measure: fn(F32) -> F32) -> Levels {
   var levels: Levels = [0.0; lanes]
   for k in 0..lanes {
-    x = xs[k].mul_add(@scale, @offset)
+    x = measure(F32(scores[k])).mul_add(@scale, @offset)
     var level = @coefficients[terms - 1]
     for power in reverse 0..terms - 1 { level = level.mul_add(x, @coefficients[power]) }
     levels[k] = if x.abs() > 1.0 { unknown_level } else { level }
