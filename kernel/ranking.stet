@@ -2,6 +2,7 @@
 //
 // The bands' counts already say where each band's tests go, and a band is so narrow that its tests
 // are spread about evenly. So two rounds of dealing leave almost nothing to compare.
+import masks
 import ../tails { Discovery }
 import ./bands { Band, band_of }
 import ./survey { Test }
@@ -41,8 +42,12 @@ pub fn rank(parts: [List<Test>], all_bands: [Band], share: Share, edit ranked: [
   }
 
   for part in parts {
-    for test in part {
-      if (smallest <= test.log_p) & (test.log_p <= largest) {
+    for tests in part.chunks(64) {
+      var ours = marks_between(tests, smallest, largest)
+      while ours != 0 {
+        test = tests[masks.first_set_bit(ours)]
+        ours = masks.clear_first_set_bit(ours)
+
         edit place = next[band_of(test.log_p) - share.first]
         ranked[place] = Discovery { index: test.index, log_p: test.log_p, adjusted_log_p: 0.0 }
         place += 1
@@ -56,6 +61,16 @@ pub fn rank(parts: [List<Test>], all_bands: [Band], share: Share, edit ranked: [
       sorter.sort(edit ranked[next[at] - band.count..next[at]], band)
     }
   }
+}
+
+// A bit for each of up to 64 tests. A branch on each would often be mispredicted.
+inline fn marks_between(tests: [Test], smallest: F64, largest: F64) -> u64 {
+  var marks: u64 = 0
+  for k, test in tests {
+    marks |= u64(Int((smallest <= test.log_p) & (test.log_p <= largest))) << k
+  }
+
+  marks
 }
 
 // An insertion sort is the quickest for this many.

@@ -24,13 +24,22 @@ pub data Survey {
 }
 
 // What a pass found in one part of the list.
-type Tally { bands: Bands = Bands {}, kept: List<Test> = [] }
+type Tally { bands: Bands = Bands {}, kept: List<List<Test>> = [], newest: List<Test> = [] }
+
+// Kept tests go in lists of this size, since one long list would leave garbage each time it grew.
+const kept_list_size = 1024
 
 inline fn Tally.add(edit self, index: Size, log_p: F64, stage: Stage) {
   if log_p.is_nan() { return }
 
   @bands.add(log_p)
-  if log_p <= stage.keep_up_to { @kept.push(Test { index, log_p }) }
+  if log_p <= stage.keep_up_to {
+    @newest.push(Test { index, log_p })
+    if @newest.size == kept_list_size {
+      @kept.push(@newest.take())
+      @newest.reserve_exact(kept_list_size)
+    }
+  }
 }
 
 const most_parts = 16
@@ -78,8 +87,9 @@ fn Stage.within(self, part_size: Size) -> (Size, Size) {
 fn Pass.finish(take self) -> Survey {
   var bands = Bands {}, kept = List<List<Test>>()
   for tally in take @tallies {
-    bands.merge(tally.bands.all)
-    kept.push(tally.kept)
+    if bands.all.is_empty() { bands = tally.bands } else { bands.merge(tally.bands.all) }
+    kept.append(tally.kept)
+    kept.push(tally.newest)
   }
 
   Survey { bands, kept, kept_up_to: @keep_up_to }
