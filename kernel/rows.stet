@@ -42,7 +42,6 @@ pub simd fn write_log_ps(scores: [F64], statistic: Statistic, edit log_ps: [F64]
   var at: Size = 0
   while at + lanes <= scores.size {
     results = row_log_ps(read_row(scores, at), statistic, curve)
-    prefetch_row(log_ps, at)
     for k in 0..lanes { log_ps[at + k] = results[k] }
     at += lanes
   }
@@ -60,16 +59,13 @@ pub simd fn write_log_ps(scores: [F64], statistic: Statistic, edit log_ps: [F64]
 const fetch_ahead = 512
 const per_cache_line = 8
 
-pub inline fn prefetch_row(values: [F64], at: Size) {
-  for line in 0..lanes / per_cache_line {
-    values.prefetch(at + fetch_ahead + line * per_cache_line)
-  }
-}
-
 pub inline fn read_row(values: [F64], at: Size) -> Row {
   require at + lanes <= values.size
 
-  prefetch_row(values, at)
+  for line in 0..lanes / per_cache_line {
+    values.prefetch(at + fetch_ahead + line * per_cache_line)
+  }
+
   var row = [0.0; lanes]
   for k in 0..lanes { row[k] = values[at + k] }
   row

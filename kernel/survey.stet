@@ -182,7 +182,6 @@ simd fn write_and_sift(
     edit results = log_ps[start..start + block.size]
     for row in 0..rows_in(block.size) {
       values = rows.row_log_ps(read_row(block, row * lanes), statistic, curve)
-      rows.prefetch_row(results, row * lanes)
       for k in 0..lanes { results[row * lanes + k] = values[k] }
 
       var levels: Levels = [0.0; lanes]
