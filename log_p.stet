@@ -32,9 +32,9 @@ fn piece_size(size: Size) -> Size { max(16_384, size.ceil_div(16)) }
 // Returns ln(p) for each score, where p is the chance of a score at least that extreme. A missing
 // score gives a missing result. It fails at the first score that's out of range.
 pub fn log_p_values(scores: [F64], statistic: Statistic) -> List<F64> fails ScoreOutOfRange {
-  tested claim fails == scores.any(score => is_out_of_range(score, statistic))
-  tested claim if succeeds { result.size == scores.size }
-  tested claim if succeeds {
+  claim fails == scores.any(score => is_out_of_range(score, statistic))
+  claim if succeeds { result.size == scores.size }
+  claim if succeeds {
     every i, score in scores { identical(result[i], rows.log_p_alone(score, statistic)) }
   }
 
@@ -48,9 +48,9 @@ pub fn write_log_p_values(scores: [F64], statistic: Statistic, edit log_ps: [F64
     fails ScoreOutOfRange {
   require scores.size == log_ps.size
 
-  tested claim fails == scores.any(score => is_out_of_range(score, statistic))
-  tested claim if fails { identical(log_ps, old log_ps) }
-  tested claim if succeeds {
+  claim fails == scores.any(score => is_out_of_range(score, statistic))
+  claim if fails { identical(log_ps, old log_ps) }
+  claim if succeeds {
     every i, score in scores { identical(log_ps[i], rows.log_p_alone(score, statistic)) }
   }
 
@@ -66,16 +66,32 @@ pub fn write_log_p_values(scores: [F64], statistic: Statistic, edit log_ps: [F64
 fn write_pieces(scores: [F64], statistic: Statistic, edit log_ps: [F64]) fails ScoreOutOfRange {
   require scores.size == log_ps.size
 
-  tested claim fails == scores.any(score => is_out_of_range(score, statistic))
-  tested claim if succeeds {
+  claim fails == scores.any(score => is_out_of_range(score, statistic))
+  claim if succeeds {
     every i, score in scores { identical(log_ps[i], rows.log_p_alone(score, statistic)) }
   }
 
-  log_ps.parallel_chunks(piece_size(scores.size), (start, edit results) => {
-    rows.write_log_ps(scores[start..start + results.size], statistic, edit results)
-  }) catch _ {
-    fail first_out_of_range(scores, statistic)
-  }
+  size = piece_size(scores.size)
+  var is_refused = List.filled(scores.size.ceil_div(size), false)
+  parallel.each_index(is_refused.size, piece => {
+    invariant if is_refused.has(true) { scores.any(score => is_out_of_range(score, statistic)) }
+
+    invariant is_refused.has(true) or every i in 0..min(piece * size, scores.size) {
+      not is_out_of_range(scores[i], statistic)
+        and identical(log_ps[i], rows.log_p_alone(scores[i], statistic))
+    }
+
+    edit results = log_ps.chunk_up_to(piece, size)
+    rows.write_log_ps(
+      scores[piece * size..piece * size + results.size],
+      statistic,
+      edit results,
+    ) catch _ {
+      is_refused[piece] = true
+    }
+  })
+
+  if is_refused.has(true) { fail first_out_of_range(scores, statistic) }
 }
 
 spec fn is_out_of_range(score: F64, statistic: Statistic) -> Bool {

@@ -23,7 +23,7 @@ pub inline fn is_refused(score: F64, statistic: Statistic) -> Bool {
 }
 
 pub simd fn has_refused(scores: [F64], statistic: Statistic) -> Bool {
-  tested claim result == scores.any(score => is_refused(score, statistic))
+  claim result == scores.any(score => is_refused(score, statistic))
 
   var count = 0
   for score in scores { count += Int(is_refused(score, statistic)) }
@@ -33,8 +33,8 @@ pub simd fn has_refused(scores: [F64], statistic: Statistic) -> Bool {
 // If it fails, it may have written some results.
 pub simd fn write_log_ps(scores: [F64], statistic: Statistic, edit log_ps: [F64]) fails Refused {
   require scores.size == log_ps.size
-  tested claim fails == scores.any(score => is_refused(score, statistic))
-  tested claim if succeeds {
+  claim fails == scores.any(score => is_refused(score, statistic))
+  claim if succeeds {
     every i, score in scores { identical(log_ps[i], log_p_alone(score, statistic)) }
   }
 
@@ -79,8 +79,8 @@ pub fn curve_for(statistic: Statistic) -> Curve {
 }
 
 pub inline fn row_log_ps(scores: Row, statistic: Statistic, curve: Curve) -> Row fails Refused {
-  tested claim fails == scores.any(score => is_refused(score, statistic))
-  tested claim if succeeds {
+  claim fails == scores.any(score => is_refused(score, statistic))
+  claim if succeeds {
     every k in 0..lanes {
       identical(result[k], lane_log_p(scores[k], statistic, curve))
     }
@@ -96,8 +96,8 @@ pub inline fn row_log_ps(scores: Row, statistic: Statistic, curve: Curve) -> Row
 
 // Most rows are wholly central, and so can't have a score that's out of range.
 inline fn two_sided_row(zs: Row, curve: Curve) -> Row fails Refused {
-  tested claim fails == zs.any(z => is_refused(z, :normal(:two_sided)))
-  tested claim if succeeds {
+  claim fails == zs.any(z => is_refused(z, :normal(:two_sided)))
+  claim if succeeds {
     every k in 0..lanes { identical(result[k], two_sided_lane(zs[k], curve)) }
   }
 
@@ -105,14 +105,16 @@ inline fn two_sided_row(zs: Row, curve: Curve) -> Row fails Refused {
   if any_lane(zs, z => z.abs() >= far_from_z) {
     if any_lane(zs, z => is_refused(z, :normal(:two_sided))) { fail Refused {} }
     results = with_far_tails(curve, map_lanes(zs, z => z * z), results)
+  } else {
+    prove every k in 0..lanes { not (zs[k] * zs[k] >= far_from) } by { square_is_central(zs[k]) }
   }
 
   results
 }
 
 inline fn upper_row(zs: Row, curve: Curve) -> Row fails Refused {
-  tested claim fails == zs.any(z => is_refused(z, :normal(:upper)))
-  tested claim if succeeds {
+  claim fails == zs.any(z => is_refused(z, :normal(:upper)))
+  claim if succeeds {
     every k in 0..lanes { identical(result[k], upper_lane(zs[k], curve)) }
   }
 
@@ -126,8 +128,8 @@ inline fn upper_row(zs: Row, curve: Curve) -> Row fails Refused {
 }
 
 inline fn chi_squared_row(scores: Row, degrees: Degrees, curve: Curve) -> Row fails Refused {
-  tested claim fails == scores.any(score => is_refused(score, :chi_squared(degrees)))
-  tested claim if succeeds {
+  claim fails == scores.any(score => is_refused(score, :chi_squared(degrees)))
+  claim if succeeds {
     every k in 0..lanes {
       identical(result[k], chi_squared_lane(scores[k], degrees, curve))
     }
@@ -151,7 +153,7 @@ inline fn chi_squared_row(scores: Row, degrees: Degrees, curve: Curve) -> Row fa
 
 // Few degrees of freedom need few terms, so this is a loop that the whole row goes round together.
 inline fn central_sums(scores: Row, curve: Curve) -> Row {
-  tested claim every k in 0..lanes { identical(result[k], sum_from(0, scores[k], curve)) }
+  claim every k in 0..lanes { identical(result[k], sum_from(0, scores[k], curve)) }
 
   var sums = [curve.central_sum[curve.central_power]; lanes]
   for power in reverse 0..curve.central_power {
@@ -165,7 +167,7 @@ inline fn central_sums(scores: Row, curve: Curve) -> Row {
 
 // Replaces the central results of the lanes that are in the far tail.
 inline fn with_far_tails(curve: Curve, chi_squares: Row, central: Row) -> Row {
-  tested claim every k in 0..lanes {
+  claim every k in 0..lanes {
     identical(result[k], chosen_lane(curve, chi_squares[k], central[k]))
   }
 
@@ -243,6 +245,11 @@ spec fn sum_from(power: Size, score: F64, curve: Curve) -> F64 {
 
 spec fn chosen_lane(curve: Curve, chi_square: F64, central: F64) -> F64 {
   if chi_square >= far_from { lane.far_tail(curve, chi_square) } else { central }
+}
+
+proof fn square_is_central(z: F64) {
+  require not (z.abs() >= far_from_z)
+  claim not (z * z >= far_from)
 }
 
 pub proof fn missing_stays_missing(score: F64, statistic: Statistic) {
