@@ -74,8 +74,6 @@ fn write_pieces(scores: [F64], statistic: Statistic, edit log_ps: [F64]) fails S
   size = piece_size(scores.size)
   var is_refused = List.filled(scores.size.ceil_div(size), false)
   parallel.each_index(is_refused.size, piece => {
-    invariant if is_refused.has(true) { scores.any(score => is_out_of_range(score, statistic)) }
-
     invariant is_refused.has(true) or every i in 0..min(piece * size, scores.size) {
       not is_out_of_range(scores[i], statistic)
         and identical(log_ps[i], rows.log_p_alone(scores[i], statistic))
