@@ -1,4 +1,5 @@
 import random
+import ../tails
 
 // Long enough for a second stage in each of two parts.
 const size = 100_001
@@ -37,6 +38,32 @@ test "a band's extremes are found, though each is only just beyond the one befor
   })
 
   expect_exact(log_ps, each(-F64.infinity(), -0.75, -0.7))
+}
+
+// The score whose log probability is nearest to this one, by bisection.
+fn score_for(log_p: F64, statistic: Statistic) -> F64 {
+  var low = if statistic is :normal(_) { -9.0 } else { 0.0 }, high = 99.0
+  if statistic is :normal(:two_sided) { low = 0.0 }
+  for _ in 0..50 {
+    middle = (low + high) / 2.0
+    if tails.log_p_values([middle], statistic)[0] > log_p { low = middle } else { high = middle }
+  }
+
+  low
+}
+
+test "scores that are too near a band's edge for an estimate to tell get the right band" {
+  statistic = each(Statistic.normal(:two_sided), Statistic.normal(:upper), Statistic.chi_squared(6))
+  edges = List.filled_by(65, band => score_for(-F64(band) / 128.0, statistic))
+  var rng = random.new(1), scores = List<F64>()
+  for _ in 0..size {
+    scores.push(edges[rng.below(edges.size)] * (1.0 + (rng.float() - 0.5).ldexp(-rng.below(30))))
+  }
+
+  var log_ps = List.filled(size, 0.0)
+  expected = of_new_log_ps(scores, statistic, edit log_ps, -0.75)
+  expect_exact(log_ps, -0.75)
+  expect expected == of_log_ps(log_ps, -0.75) and expected == of_scores(scores, statistic, -0.75)
 }
 
 test "a value above 0 is refused wherever it is, and however small" {

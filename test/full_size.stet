@@ -19,7 +19,8 @@ fn simulate_scores() -> List<F64> {
 fn timed<T: Owned, E>(name: Str, work: fn() -> T fails E) -> T fails E {
   start = Clock.monotonic()
   answer = work()
-  Console.print("{name.pad_end(44)}{(Clock.monotonic() - start).ms()} ms")
+  ms = 1000.0 * (Clock.monotonic() - start).float_seconds()
+  Console.print("{name.pad_end(44)}{ms.to_fixed(1)} ms")
   answer
 }
 
@@ -75,6 +76,7 @@ fn main() {
   for correction in Correction.all { check_discoveries(log_ps, correction) }
   check_plot(log_ps)
   _ = timed("analyze", () => tails.analyze(zs, :normal(:two_sided), :benjamini_hochberg, 0.05))
+  _ = timed("summarize", () => tails.summarize(zs, :normal(:two_sided), :benjamini_hochberg, 0.05))
 
   // The slowest case is when every test is a discovery, and has to be sorted.
   all = timed("discover everything", () => tails.discover(log_ps, :benjamini_hochberg, 1.0))
