@@ -98,7 +98,7 @@ pub fn Sieve.new() -> Sieve { Sieve {} }
 pub inline fn Sieve.sift(edit self, row: Int, levels: Levels, mesh: Mesh) {
   require 0 <= row < block_rows
 
-  for k in 0..lanes { @counts[Int(@waiting[row % delay][k])] += 1 }
+  @count_waiting(row % delay)
 
   var slots = [u16(0); lanes], gaps = [u16(0); lanes], margins = [u16(0); lanes]
   for k in 0..lanes {
@@ -116,6 +116,27 @@ pub inline fn Sieve.sift(edit self, row: Int, levels: Levels, mesh: Mesh) {
   for k in 0..lanes {
     is_counted = (gaps[k] > margins[k]) & (slots[k] < sifted_bands)
     @waiting[row % delay][k] = (if is_counted { slots[k] } else { spare_slots[k] }) % slot_count
+  }
+}
+
+// This reads eight slots before it writes any count. Some systems turn off speculative store
+// bypass, and then each read would wait for the write before it, which more than doubles a survey's
+// time.
+inline fn Sieve.count_waiting(edit self, row: Int) {
+  require 0 <= row < delay
+
+  for k in 0..lanes by 8 {
+    slots = @waiting[row][k..k + 8]
+    (a, b, c, d) = (slots[0], slots[1], slots[2], slots[3])
+    (e, f, g, h) = (slots[4], slots[5], slots[6], slots[7])
+    @counts[Int(a)] += 1
+    @counts[Int(b)] += 1
+    @counts[Int(c)] += 1
+    @counts[Int(d)] += 1
+    @counts[Int(e)] += 1
+    @counts[Int(f)] += 1
+    @counts[Int(g)] += 1
+    @counts[Int(h)] += 1
   }
 }
 
