@@ -12,6 +12,7 @@
 4. A stricter threshold never adds a discovery.
 5. The discoveries are those of the textbook procedure, so a test is never passed over for one with a larger probability.
 6. A score that can't be handled is refused, and never turned into a probability.
+7. `summarize`, `analyze` and the separate calls give the same answers to the last bit, on any number of cores.
 
 ## Other rules
 - A test is a discovery if its adjusted probability is at most the threshold. That's decided in logarithms, so rounding settles one that's within the stated error of the threshold.

@@ -8,10 +8,10 @@ import stats/tails { missing, probability_text }
 
 fn main() {
   scores = [0.3, -40.0, missing, 1.1, 5.6]
-  analysis = tails.analyze(scores, :normal(:two_sided), :benjamini_hochberg, 0.05)
+  summary = tails.summarize(scores, :normal(:two_sided), :benjamini_hochberg, 0.05)
 
-  Console.print("{analysis.test_count} tests")
-  for found in analysis.discoveries {
+  Console.print("{summary.test_count} tests")
+  for found in summary.discoveries {
     Console.print("score {found.index} has p = {probability_text(found.log_p)}")
   }
 }
@@ -27,7 +27,8 @@ For a simulated study of a million markers, with its plot, build the demo: `stet
 ## Calls
 | Call | What it does |
 |-|-|
-| `analyze(scores, statistic, correction, threshold)` | Does the next three in one call. |
+| `summarize(scores, statistic, correction, threshold)` | Returns the number of tests, the discoveries and the plot. It's the fastest call, so use it unless you need ln(p) for every score. |
+| `analyze(scores, statistic, correction, threshold)` | Returns the same, and ln(p) for every score. It does the next three in one pass. |
 | `log_p_values(scores, statistic)` | Returns ln(p) for each score. `write_log_p_values` fills a list that you already have. |
 | `discover(log_ps, correction, threshold)` | Returns the number of tests, and each discovery's index, ln(p) and adjusted ln(p), smallest p first. |
 | `qq_plot(log_ps)` | Returns ranks with their expected and observed -log10(p). It leaves out a point only between two that are very close, so ten million tests typically give about 2,000. Join them with a line. |
@@ -49,33 +50,44 @@ Across those ranges, **ln(p) is within 1e-14 × max(1, |ln(p)|)** of a slow, car
 A score outside its range fails with `ScoreOutOfRange`. A log probability above 0 fails with `NotLogProbability`. Both give the index.
 
 ## Speed
-Vector loops work out a central approximation for 32 scores at a time. If any of them has |z| of 10 or more, or a chi-squared of 100 or more, they also work out a far-tail series, and choose for each score. Only tests that could be discoveries are sorted.
+Vector loops work out a central approximation for 32 scores at a time. If any of them has |z| of 10 or more, or a chi-squared of 100 or more, they also work out a far-tail series, and choose for each score.
 
-These times are from test/full_size.stet, for ten million scores on an AMD EPYC with AVX-512. With AVX2, the tails take up to twice as long. An x86 processor without AVX2 is far slower, since it has to emulate fused multiply-adds.
+The same pass counts the tests into narrow bands of probability, which gives the plot and a cutoff for the discoveries. Only the tests beyond that cutoff are sorted. Most tests just have to be counted, so `summarize` finds their bands from a 32-bit estimate, and works out ln(p) only for the few in a hundred that are near a band's edge or could be discoveries. No estimate is ever returned.
 
-| | One core | Four cores |
+These times are from a shared Intel Xeon with AVX-512, where they vary by a quarter from run to run. With only AVX2, the study below takes about a fifth longer. An x86 processor without AVX2 is far slower, since it has to emulate fused multiply-adds.
+
+| A biobank study: 200 traits of ten million scores (bench/biobank.stet) | One core | Four cores | Memory beyond the scores |
+|-|-:|-:|-:|
+| `summarize` | 2.0 s | 0.7 s | 17 MB |
+| `analyze` | 5.8 s | 1.8 s | 97 MB |
+
+| Ten million scores (test/full_size.stet) | One core | Four cores |
 |-|-:|-:|
-| Two-sided normal tails | 9 ms | 4 ms |
-| The same by plain `erfc` and `ln`, which give up past z = 38 | 210 ms | |
-| One-sided normal, or chi-squared tails | 10 to 25 ms | 5 to 8 ms |
-| `discover` | 6 ms | 6 ms |
-| `discover`, if every test is a discovery | 750 ms | 400 ms |
-| `qq_plot` | 16 ms | 7 ms |
-| `analyze` | 34 ms | 20 ms |
+| Two-sided normal tails, into a list that you have | 17 ms | 5 ms |
+| The same by plain `erfc` and `ln`, which give up past z = 38 | 250 ms | |
+| One-sided normal, or chi-squared tails | 17 to 29 ms | 5 to 10 ms |
+| `discover`, or `qq_plot` | 10 ms | 3 ms |
+| `discover`, if every test is a discovery | 450 ms | 170 ms |
+| `analyze` | 23 ms | 8 ms |
+| `summarize` | 9 ms | 3 ms |
+
+If the scores are sorted, or rounded to two decimal places, nearly every test needs a close look, and `analyze` and `summarize` both take about 17 ms on four cores. Five scores take about 2 µs. bench/unusual.stet times such lists.
 
 ## What's proved
-- A missing score is never a discovery, and never adds to the number of tests. `discover` counts exactly the log probabilities that aren't missing.
-- A score's ln(p) depends only on that score and the statistic, and not on its position or neighbors.
-- In `analyze`, equal scores get the same verdict. That 0 and -0 do is only tested.
-- In `discover`, any test whose ln(p) is as small as a discovery's is a discovery too.
-- `log_p_values` fails exactly when a score is out of range, and `write_log_p_values` then changes nothing. `discover` fails exactly when a log probability is above 0.
+These are about `log_p_values` and `write_log_p_values`.
+- A score's ln(p) depends only on that score and the statistic, and not on its position or neighbors. So equal scores get equal results. That 0 and -0 do is only tested.
+- A missing score's ln(p) is missing.
+- They fail exactly when a score is out of range, and `write_log_p_values` then changes nothing.
 
 ## What's only tested
 - **The error bound,** and that a score in range never gives a missing result. The built code is compared with the reference at nearly four million scores, and the reference with 60-digit arithmetic.
+- **All that `summarize`, `analyze`, `discover` and `qq_plot` return,** and which inputs they refuse. Their answers are compared to the last bit with those of tests/plain.stet, which takes one score at a time and sorts every test, on lists of many shapes and up to ten million long.
+- **A missing score is never a discovery, and never adds to the number of tests. Equal scores get the same verdict, and any test whose ln(p) is as small as a discovery's is a discovery too.** These are the `tested claim`s on `analyze` and `discover`.
 - **Which tests are discoveries,** their order and their adjusted values. They're compared with textbook versions of the corrections, and the discoveries also at ten million tests.
 - **A stricter threshold never adds a discovery.** That's tried on thresholds one float apart, where verdicts change.
+- **The error of `summarize`'s estimates,** on which its bands depend. test/estimates.stet tries one 32-bit score in 61 for every statistic, or with the argument `all`, each one from 1e-9 up.
 - **The plot,** against one made by sorting every test, and `probability_text`.
 
-Some indexes, ranks and penalties are checked at run time, and so are a threshold and degrees that you pass without `of`.
+Some indexes, counts, ranks and penalties are checked at run time, and so are a threshold and degrees that you pass without `of`.
 
 The Python scripts in scripts/ wrote kernel/fitted.stet and tests/exact_values.txt. They need mpmath, and nothing else needs them.

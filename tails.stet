@@ -68,8 +68,8 @@ pub fn analyze(
 // An `Analysis` without a log probability for every score.
 pub data Summary { test_count: Size, discoveries: List<Discovery>, qq_points: List<QqPoint> }
 
-// Returns the same count, discoveries and plot as `analyze`. On a long list it's about three times
-// as fast, and needs far less memory.
+// Returns the same count, discoveries and plot as `analyze`. On a long list it's two or three
+// times as fast, and needs far less memory.
 pub fn summarize(
   scores: [F64],
   statistic: Statistic,
