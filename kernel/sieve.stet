@@ -23,7 +23,7 @@ const places = 1 << place_bits
 // Rounding to 32 bits moves a level by less than this many places.
 const rounding_places = 4
 
-// This has to be well under half a band, so that no test's level is taken for a missing one's.
+// This has to be well under half a band, or the sieve would hold back every test.
 pub type LevelError = F64 where 0.0 <= it <= 0.001
 
 // Bands share a margin in groups. The last group stands for no bands, and its slots count the tests
@@ -102,7 +102,9 @@ pub inline fn Sieve.sift(edit self, row: Int, levels: Levels, mesh: Mesh) {
 
   var slots = [u16(0); lanes], gaps = [u16(0); lanes], margins = [u16(0); lanes]
   for k in 0..lanes {
-    present = if levels[k] > missing_level { levels[k] } else { missing_level }
+    // An estimate may fall below 2. That's an edge, so raising it holds its test back.
+    raised = if levels[k] < 2.0 { 2.0 } else { levels[k] }
+    present = if raised > missing_level { raised } else { missing_level }
     bits = (if present < mesh.top_level { present } else { mesh.top_level }).bits()
     slots[k] = u16(bits >> place_bits) % slot_count
     gaps[k] = min(u16.wrap(bits), ~u16.wrap(bits))

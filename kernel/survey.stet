@@ -8,9 +8,7 @@ import ../tails { Statistic }
 import ./bands { Bands }
 import ./estimates { Estimator }
 import ./rows { Refused, lanes, read_row }
-import ./sieve {
-  LevelError, Levels, Mesh, Sieve, block_size, level_of, rows_in, sifted_bands, unknown_level,
-}
+import ./sieve { LevelError, Levels, Mesh, Sieve, block_size, level_of, rows_in, sifted_bands }
 
 pub data Test { index: Size, log_p: F64 }
 
@@ -120,11 +118,7 @@ simd fn sift_log_ps(log_ps: [F64], first: Size, stage: Stage, take tally: Tally)
     for row in 0..rows_in(block.size) {
       values = read_row(block, row * lanes)
       var levels: Levels = [0.0; lanes]
-      for k in 0..lanes {
-        level = level_of(values[k])
-        levels[k] = if level < 2.0 { unknown_level } else { level }
-      }
-
+      for k in 0..lanes { levels[k] = level_of(values[k]) }
       sieve.sift(row, levels, stage.mesh)
     }
 
