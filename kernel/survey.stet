@@ -61,12 +61,16 @@ fn Pass.new(size: Size, keep_up_to: F64) -> Pass {
 }
 
 fn Pass.next_stage(edit self, level_error: LevelError = 0.0) -> Stage? {
-  if @reached == @part_size { return none }
+  claim @part_size == old @part_size
+  claim if result is not none { old @reached < @reached <= @part_size }
+
+  if @reached >= @part_size { return none }
 
   var seen = Bands {}
   for tally in @tallies { seen.merge(tally.bands.all.first_items(sifted_bands)) }
   from = @reached
-  to = max(stage_growth * from, (first_stage_size / @tallies.size).round_up(block_size))
+  first_reach = (first_stage_size / @tallies.size).round_up(block_size)
+  to = max(stage_growth * from, max(first_reach, block_size))
 
   // A short last stage wouldn't pay for its mesh.
   @reached = if 2 * to > @part_size { @part_size } else { to }
@@ -98,6 +102,8 @@ pub fn of_log_ps(log_ps: [F64], keep_up_to: F64) -> Survey fails Refused {
   var pass = Pass.new(log_ps.size, keep_up_to)
   part_size = pass.part_size
   while pass.next_stage() is some(stage) {
+    decreases pass.part_size - pass.reached
+
     pass.tallies.parallel_each((k, edit tally) => {
       part = log_ps.chunk_up_to(k, part_size)
       (from, to) = stage.within(part.size)
@@ -145,6 +151,8 @@ pub fn of_new_log_ps(
   var pass = Pass.new(scores.size, keep_up_to)
   part_size = pass.part_size
   while pass.next_stage() is some(stage) {
+    decreases pass.part_size - pass.reached
+
     edit tallies = pass.tallies[..]
     parallel.each_index(tallies.size, k => {
       edit part = log_ps.chunk_up_to(k, part_size)
@@ -202,6 +210,8 @@ pub fn of_scores(scores: [F64], statistic: Statistic, keep_up_to: F64) -> Survey
   var pass = Pass.new(scores.size, keep_up_to)
   part_size = pass.part_size
   while pass.next_stage(estimates.greatest_error) is some(stage) {
+    decreases pass.part_size - pass.reached
+
     pass.tallies.parallel_each((k, edit tally) => {
       part = scores.chunk_up_to(k, part_size)
       (from, to) = stage.within(part.size)
