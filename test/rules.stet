@@ -1,0 +1,120 @@
+// The rules in NOTES.md, on lists that are long enough for the sieve to let most tests through.
+// tests/rules.tests tries them on short lists, which never reach it.
+import random
+import tails { Correction, Statistic, Summary, Threshold, missing }
+import ../tests/shapes { Shape }
+
+const statistics: List<Statistic> = [
+  :normal(:two_sided),
+  :normal(:upper),
+  :normal(:lower),
+  :chi_squared(1),
+  :chi_squared(4),
+  :chi_squared(5),
+]
+
+type Study { scores: List<F64>, statistic: Statistic, correction: Correction }
+
+fn Study.summarize(self, threshold: Threshold) -> Summary {
+  tails.summarize(@scores, @statistic, @correction, threshold)
+}
+
+fn Study.check(self, is_right: Bool, rule: Str, threshold: F64) {
+  if not is_right {
+    panic("{rule}, as {@statistic} with {@correction} at {threshold}")
+  }
+}
+
+// Each test's adjusted log probability, or none if it isn't a discovery.
+fn Study.verdicts(self, summary: Summary) -> List<F64?> {
+  var verdicts = List<F64?>.filled(@scores.size, none)
+  for discovery in summary.discoveries { verdicts[discovery.index] = discovery.adjusted_log_p }
+  verdicts
+}
+
+// Loose thresholds, and those at which a verdict is about to change, from the strictest up.
+fn Study.close_thresholds(self, edit rng: random.Rng) -> List<F64> {
+  var thresholds: List<F64> = [0.0, 0.05, 1.0]
+  found = @summarize(0.9).discoveries
+  @check(found.size >= 3, "too few discoveries to try the rules on", 0.9)
+  for discovery in rng.sample(found, 2) + [found[found.size - 1]] {
+    edge = discovery.adjusted_log_p.exp()
+    thresholds.extend([edge.nextafter(0.0), edge, edge.nextafter(1.0)])
+  }
+
+  thresholds.sorted()
+}
+
+// Rounding would make the sieve hold everything back, so the ties are copies. They're far apart,
+// where they meet different meshes. Returns each copy's position and its original's.
+fn Study.add_ties(edit self, edit rng: random.Rng) -> List<(Int, Int)> {
+  var ties = List<(Int, Int)>()
+  for _ in 0..@scores.size / 2 {
+    original = rng.below(@scores.size)
+    ties.push((@scores.size, original))
+    @scores.push(@scores[original])
+  }
+
+  ties
+}
+
+// Returns the study with missing scores among its own, and where those have moved to.
+fn Study.with_gaps(self, edit rng: random.Rng) -> (Study, List<Int>) {
+  // With the most gaps, the guess at the cutoff is too strict, and the scores are surveyed again.
+  gap_chance = [0.05, 0.5, 0.95][rng.below(3)]
+  var scores = List<F64>(), moved_to = List<Int>()
+  for score in @scores {
+    while rng.chance(gap_chance) {
+      scores.push(if rng.chance(0.5) { missing } else { -missing })
+    }
+
+    moved_to.push(scores.size)
+    scores.push(score)
+  }
+
+  (Study { ..self, scores }, moved_to)
+}
+
+fn check_rules(take study: Study, edit rng: random.Rng) {
+  ties = study.add_ties(edit rng)
+  (gappy, moved_to) = study.with_gaps(edit rng)
+  backward = Study { ..study, scores: study.scores.reversed() }
+  test_count = study.scores.count(score => not score.is_nan())
+
+  var stricter = List<tails.Discovery>()
+  for threshold in study.close_thresholds(edit rng) {
+    summary = study.summarize(threshold)
+    verdicts = study.verdicts(summary)
+    study.check(summary.test_count == test_count, "the count is wrong", threshold)
+
+    are_ties_kept = ties.all(((one, other)) => verdicts[one] == verdicts[other])
+    study.check(are_ties_kept, "equal scores got different verdicts", threshold)
+
+    is_symmetric = backward.verdicts(backward.summarize(threshold)) == verdicts.reversed()
+    study.check(is_symmetric, "the order of the scores mattered", threshold)
+
+    var moved = copy summary
+    for edit discovery in moved.discoveries { discovery.index = moved_to[discovery.index] }
+    study.check(gappy.summarize(threshold) == moved, "missing scores mattered", threshold)
+
+    is_prefix = summary.discoveries.first_items(stricter.size) == stricter
+    study.check(is_prefix, "a stricter threshold added a discovery", threshold)
+    stricter = summary.discoveries
+  }
+}
+
+fn main() {
+  var rng = random.new(1)
+  for statistic in statistics {
+    for correction in Correction.all {
+      shape = [Shape.many_effects, :many_effects, :all_effects][rng.below(3)]
+      scores = shapes.scores(edit rng, shape, statistic, 150_000 + rng.below(1000))
+
+      // Under the lower tail, a positive effect is no discovery.
+      sided = if statistic is :normal(:lower) { scores.map(score => -score) } else { scores }
+      check_rules(Study { scores: sided, statistic, correction }, edit rng)
+    }
+  }
+
+  Console.print("every rule held")
+}
