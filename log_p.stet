@@ -20,6 +20,8 @@ ScoreOutOfRange is Shown {
 
 // For when a vector loop has refused one of the scores.
 fn first_out_of_range(scores: [F64], statistic: Statistic) -> ScoreOutOfRange {
+  claim is_first_out_of_range(result, scores, statistic)
+
   index = scores.find_where(score => rows.is_refused(score, statistic))
     else panic("a score was refused, though all are in range")
   ScoreOutOfRange { index, score: scores[index] }
@@ -33,13 +35,23 @@ fn piece_size(size: Size) -> Size { max(16_384, size.ceil_div(16)) }
 // score gives a missing result. It fails at the first score that's out of range.
 pub fn log_p_values(scores: [F64], statistic: Statistic) -> List<F64> fails ScoreOutOfRange {
   claim fails == scores.any(score => is_out_of_range(score, statistic))
+  claim if fails refusal { is_first_out_of_range(refusal, scores, statistic) }
   claim if succeeds { result.size == scores.size }
   claim if succeeds {
     every i, score in scores { identical(result[i], rows.log_p_alone(score, statistic)) }
   }
 
+  // A result is missing only if its score is.
+  claim if succeeds {
+    every i, score in scores { result[i].is_nan() == score.is_nan() }
+  }
+
   var log_ps = List.filled(scores.size, 0.0)
   write_pieces(scores, statistic, edit log_ps)
+  prove every i, score in scores { log_ps[i].is_nan() == score.is_nan() } by {
+    rows.only_missing_gives_missing(score, statistic)
+  }
+
   log_ps
 }
 
@@ -49,6 +61,7 @@ pub fn write_log_p_values(scores: [F64], statistic: Statistic, edit log_ps: [F64
   require scores.size == log_ps.size
 
   claim fails == scores.any(score => is_out_of_range(score, statistic))
+  claim if fails refusal { is_first_out_of_range(refusal, scores, statistic) }
   claim if fails { identical(log_ps, old log_ps) }
   claim if succeeds {
     every i, score in scores { identical(log_ps[i], rows.log_p_alone(score, statistic)) }
@@ -67,6 +80,7 @@ fn write_pieces(scores: [F64], statistic: Statistic, edit log_ps: [F64]) fails S
   require scores.size == log_ps.size
 
   claim fails == scores.any(score => is_out_of_range(score, statistic))
+  claim if fails refusal { is_first_out_of_range(refusal, scores, statistic) }
   claim if succeeds {
     every i, score in scores { identical(log_ps[i], rows.log_p_alone(score, statistic)) }
   }
@@ -97,4 +111,15 @@ spec fn is_out_of_range(score: F64, statistic: Statistic) -> Bool {
     :normal(_) => score.abs() > 1e154
     :chi_squared(_) => score < 0.0 or score == F64.infinity()
   }
+}
+
+spec fn is_first_out_of_range(
+  refusal: ScoreOutOfRange,
+  scores: [F64],
+  statistic: Statistic,
+) -> Bool {
+  0 <= refusal.index < scores.size
+    and identical(refusal.score, scores[refusal.index])
+    and is_out_of_range(refusal.score, statistic)
+    and every i in 0..refusal.index { not is_out_of_range(scores[i], statistic) }
 }

@@ -21,7 +21,7 @@ pub type Curve {
   pub readonly central_power: Int where 0 <= it < terms,
 
   // Far out, the tail is e^(-score / 2) * score^far_power * (a series in 1 / score).
-  far_power: F64,
+  far_power: F64 where -1.0 <= it <= 16.0,
   far_series: [F64; terms],
 }
 
@@ -52,6 +52,7 @@ pub fn Curve.new(degrees: Degrees) -> Curve {
 // Both tails of a normal score, whose absolute value is `size`.
 pub inline fn central_normal(size: F64) -> F64 {
   claim if size.is_nan() { result.is_nan() }
+  claim if 0.0 <= size <= 11.0 { not result.is_nan() }
 
   slope = polynomial(fitted.slope_numerator, size) / polynomial(fitted.slope_denominator, size)
   0.0 - size * size.mul_add(0.5, slope)  // A plain minus sign would give -0 for a score of 0.
@@ -70,7 +71,7 @@ pub inline fn odd_scaled_tail(score: F64, central_sum: F64) -> F64 {
 // Returns ln(e^(-score / 2) * scaled_tail). Where the tail is nearly 1 the two parts cancel, and
 // rounding mustn't leave a probability above 1.
 pub inline fn unscale(score: F64, scaled_tail: F64) -> F64 {
-  claim if score.is_nan() { result.is_nan() }
+  claim result.is_nan() == score.is_nan()
 
   log_p = ln(scaled_tail) - 0.5 * score
   if log_p > 0.0 { 0.0 } else { log_p }
@@ -78,8 +79,12 @@ pub inline fn unscale(score: F64, scaled_tail: F64) -> F64 {
 
 // The probability itself is never formed, so nothing underflows.
 pub inline fn far_tail(curve: Curve, score: F64) -> F64 {
+  claim if score >= far_from { not result.is_nan() }
+
   series = polynomial(curve.far_series, 1.0 / score)
-  score.mul_add(-0.5, curve.far_power.mul_add(ln(score), ln(series)))
+  slow_part = curve.far_power.mul_add(ln(score), ln(series))
+  prove slow_part.abs() <= 1e6
+  slow_part - 0.5 * score
 }
 
 // The probability in one tail of a normal score, given the logarithm of that in both.
@@ -91,6 +96,7 @@ pub inline fn one_tail(two_sided: F64) -> F64 {
 // The upper tail at z, from the results above. Below zero, it's all but the other tail.
 pub inline fn upper_normal(z: F64, two_sided: F64, tail: F64) -> F64 {
   claim if z.is_nan() and two_sided.is_nan() { result.is_nan() }
+  claim if not two_sided.is_nan() { not result.is_nan() }
 
   all_but_tail = ln(1.0 - tail)
   if z < 0.0 { all_but_tail } else { two_sided - ln_2 }

@@ -252,7 +252,23 @@ proof fn square_is_central(z: F64) {
   claim not (z * z >= far_from)
 }
 
+pub proof fn only_missing_gives_missing(score: F64, statistic: Statistic) {
+  require not is_refused(score, statistic)
+  claim log_p_alone(score, statistic).is_nan() == score.is_nan()
+
+  if score.is_nan() {
+    missing_stays_missing(score, statistic)
+  } else {
+    present_stays_present(score, statistic)
+  }
+}
+
 pub proof fn missing_stays_missing(score: F64, statistic: Statistic) {
   require score.is_nan()
   claim log_p_alone(score, statistic).is_nan()
+}
+
+proof fn present_stays_present(score: F64, statistic: Statistic) {
+  require not score.is_nan(), not is_refused(score, statistic)
+  claim not log_p_alone(score, statistic).is_nan()
 }

@@ -41,17 +41,24 @@ pub inline fn polynomial<n>(coefficients: [F64; n], x: F64) -> F64 {
 // The natural logarithm of a positive, normal, finite number. Any other gives a meaningless result.
 // That isn't a `require`, since a vector also works on lanes whose results are thrown away.
 pub inline fn ln(x: F64) -> F64 {
+  claim result.abs() <= 1e4
+
   // Splits x into 2^exponent * mantissa, with the mantissa between √½ and √2.
   shifted = x.bits() +% (bits_of_one - bits_of_root_half)
   biased = F64.from_bits(bits_of_two_to_52 | (shifted >> mantissa_bits))
   exponent = biased - (two_to_52 + exponent_bias)
   mantissa = F64.from_bits((shifted & mantissa_mask) + bits_of_root_half)
+  prove 0.7 <= mantissa <= 1.5
+  prove two_to_52 <= biased <= two_to_52 + 4096.0
+  prove -2000.0 <= exponent <= 4000.0
 
   // 2 s is written as excess - s * excess. `excess` is exact, so only a small term has s's
   // rounding.
   excess = mantissa - 1.0
   s = excess / (mantissa + 1.0)
+  prove s.abs() <= 0.5
   small = (s * s).mul_add(polynomial(ln_series, s * s), -excess)
+  prove small.abs() <= 10.0
   exponent.mul_add(ln_2, s.mul_add(small, excess))
 }
 
