@@ -17,14 +17,11 @@ pub inline fn Band.merge(edit self, other: Band) {
   @largest = if other.largest > @largest { other.largest } else { @largest }
 }
 
-// Positive floats are in the same order as their bits, so the leading bits make a band's number,
-// and the next ones say where in that band a value is.
-pub inline fn position_of(log_p: F64) -> u64 { (1.0 - log_p).bits() - 1.0.bits() }
-
+// Positive floats are in the same order as their bits, so the leading bits make a band's number.
 pub inline fn band_of(log_p: F64) -> Int {
   claim if log_p <= 0.0 { result == band_number(log_p) }
 
-  Int(position_of(log_p) >> (52 - band_bits))
+  Int(((1.0 - log_p).bits() - 1.0.bits()) >> (52 - band_bits))
 }
 
 // The bands from p = 1 down, as far as the smallest probability so far.

@@ -4,7 +4,7 @@
 import math { pi }
 import ../tails { Statistic }
 import ./rows { Row, lanes }
-import ./sieve { Levels, unknown_level }
+import ./sieve { Doubt, Levels, unknown_level }
 
 // The level is a smooth function of this quantity. With this many terms, a polynomial's error is
 // about that of 32-bit arithmetic.
@@ -22,6 +22,10 @@ pub type Estimator { measure: Measure, scale: F32, offset: F32, coefficients: [F
 
 // No estimate is further than this from 2 * (1 - ln(p)). test/estimates.stet checks that.
 pub const greatest_error = 2e-5
+
+// The same bound in the sieve's narrowest places, of 2^-22, with four more for rounding. This is
+// the form that `summarize` depends on, and that script checks it too.
+pub const doubt: Doubt = 88
 
 pub fn Estimator.new(statistic: Statistic) -> Estimator {
   (measure, low, high) = span_for(statistic)

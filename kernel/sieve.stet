@@ -5,14 +5,14 @@
 // estimate is enough to tell that. The sieve counts those tests, and holds back the few others, for
 // its caller to add exactly.
 import masks
-import ./bands { Band, Bands, band_bits, band_of, position_of }
+import ./bands { Band, LogP, band_bits, band_of }
 import ./rows { lanes }
 
 // A test's level is about 2 * (1 - ln(p)), or NaN if it's missing. From 2 up, the high half of an
 // F32's bits is 0x4000 plus the band's number, and the low half is the place in that band.
 pub type Levels = [F32; lanes]
 
-pub inline fn level_of(log_p: F64) -> F32 { F32(log_p).mul_add(-2.0, 2.0) }
+pub inline fn level_of(log_p: F64) -> F32 { 2.0 - 2.0 * F32(log_p) }
 
 // The sieve always holds back a test that's given this level.
 pub const unknown_level = F32.infinity()
@@ -20,11 +20,18 @@ pub const unknown_level = F32.infinity()
 const place_bits = 23 - band_bits
 const places = 1 << place_bits
 
-// Rounding to 32 bits moves a level by less than this many places.
-const rounding_places = 4
+// How many places a level is above 2.
+inline fn place_of(level: F32) -> Int {
+  Int((if level > 2.0 { level } else { 2.0 }).bits()) - Int(F32(2).bits())
+}
 
-// This has to be well under half a band, or the sieve would hold back every test.
-pub type LevelError = F64 where 0.0 <= it <= 0.001
+// How many places an estimate may be from the level that `level_of` gives.
+pub type Doubt = Int where 0 <= it < places / 2
+
+// This is all that the sieve needs of an estimate, to count its test in the right band.
+pub inline fn is_close(estimate: F32, log_p: F64, doubt: Doubt) -> Bool {
+  estimate == unknown_level or (place_of(estimate) - place_of(level_of(log_p))).abs() <= doubt
+}
 
 // Bands share a margin in groups. The last group stands for no bands, and its slots count the tests
 // that are missing or held back. So tests are only sifted down to p = e^-13.
@@ -40,32 +47,29 @@ const missing_level = F32.from_bits(F32(2).bits() - places / 2)
 
 // Which tests are held back: those within their group's margin of a band's edge, and those from
 // `top_level` up, which is itself an edge.
-pub type Mesh { margins: [u16; groups], top_level: F32 }
+pub type Mesh { margins: [u16; groups], top_level: F32, seen: List<Band> }
 
 // Lets a test through only if `seen` has values on both sides of it in its band, and it's plainly
-// above `hold_up_to`. The levels may be off by `level_error`, as well as by their rounding.
-pub fn Mesh.new(seen: [Band], hold_up_to: F64, level_error: LevelError) -> Mesh {
-  // The places from level 2 to 4 are the narrowest.
-  doubt = rounding_places + ((level_error * F64(1 << 22)).ceil().to_int() else panic("it's small"))
-
+// above `hold_up_to`.
+pub fn Mesh.new(seen: [Band], hold_up_to: LogP, doubt: Doubt) -> Mesh {
   top_band = min(min(seen.size, sifted_bands), band_of(hold_up_to))
-  var margins = [u16(doubt); groups]
+  var margins = [u16(0); groups]
   for at, band in seen[..top_band] {
     edit margin = margins[at / group_size]
-    margin = max(margin, u16(unseen_margin(band) + doubt))
+    margin = max(margin, u16(margin_for(band, at, doubt)))
   }
 
-  Mesh { margins, top_level: F32.from_bits(F32(2).bits() + u32(top_band * places)) }
+  top_level = F32.from_bits(F32(2).bits() + u32(top_band * places))
+  Mesh { margins, top_level, seen: copy seen[..top_band] }
 }
 
-// How far from a band's edges a value can be, and still be a new smallest or largest.
-fn unseen_margin(band: Band) -> Int {
-  if band.count == 0 { return places / 2 }
-
-  min(max(place_of(band.largest), places - 1 - place_of(band.smallest)), places / 2)
+// How far from a band's edges an estimate can be, and still be of a new smallest or largest. Half
+// a band holds back every test, and that's what an empty band gets.
+inline fn margin_for(band: Band, at: Size, doubt: Doubt) -> Int {
+  unseen_below = place_of(level_of(band.largest)) - at * places
+  unseen_above = (at + 1) * places - 1 - place_of(level_of(band.smallest))
+  (max(unseen_below, unseen_above) + doubt).clamp(0, places / 2)
 }
-
-fn place_of(log_p: F64) -> Int { Int(position_of(log_p) >> (52 - 23)) % places }
 
 // A block's tests stay in the fastest cache until those that were held back have been added.
 pub const block_size = 2048
@@ -181,13 +185,8 @@ pub inline fn Sieve.held_back(edit self, size: Size) -> edit [u16] {
 // How many rows of a block to sift. It's an even number, since `held_back` reads them in pairs.
 pub inline fn rows_in(size: Size) -> Size { size / (2 * lanes) * 2 }
 
-// Adds the tests that were let through to their bands' counts.
-pub fn Sieve.finish(edit self, edit bands: Bands) {
-  for row in @waiting {
-    for slot in row { @counts[Int(slot)] += 1 }
-  }
-
-  last = @counts[..sifted_bands].find_last_where(count => count > 0) else return
-  bands.all.grow_to(last + 1, Band {})
-  for at in 0..=last { bands.all[at].count += @counts[at] }
+// Returns the bands of the tests that were let through, which lie between the mesh's extremes.
+pub fn Sieve.finish(edit self, mesh: Mesh) -> List<Band> {
+  for row in 0..delay { @count_waiting(row) }
+  List.filled_by(mesh.seen.size, at => Band { ..mesh.seen[at], count: @counts[at] })
 }

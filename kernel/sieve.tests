@@ -1,17 +1,18 @@
+import ./estimates
+
 // Sifts a pair of rows that all have this level, through a mesh that lets through as much as any
 // does. Returns how many of their tests were counted, and how many were held back.
 fn fate_of(level: F32) -> (Int, Int) {
-  var seen = Bands {}
+  var seen = bands.Bands {}
   for band in 0..128 {
     for share in [1e-9, 1.0 - 1e-9] { seen.add(-(F64(band) + share) / 128.0) }
   }
 
-  mesh = Mesh.new(seen.all, -9.0, 2e-5)
-  var sieve = Sieve.new(), counted = Bands {}
+  mesh = Mesh.new(seen.all, -9.0, estimates.doubt)
+  var sieve = Sieve.new()
   for row in 0..2 { sieve.sift(row, [level; lanes], mesh) }
   held = sieve.held_back(2 * lanes).size
-  sieve.finish(edit counted)
-  (counted.test_count(), held)
+  (sieve.finish(mesh).sum(band => band.count), held)
 }
 
 expect fate_of(2.007) == (64, 0)

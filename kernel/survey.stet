@@ -5,10 +5,10 @@
 // of every part. A stage's mesh comes from what all the earlier ones saw, so it holds back less.
 import parallel
 import ../tails { Statistic }
-import ./bands { Bands }
+import ./bands { Bands, LogP }
 import ./estimates { Estimator }
 import ./rows { Refused, lanes, read_row }
-import ./sieve { LevelError, Levels, Mesh, Sieve, block_size, level_of, rows_in, sifted_bands }
+import ./sieve { Doubt, Levels, Mesh, Sieve, block_size, level_of, rows_in, sifted_bands }
 
 pub data Test { index: Size, log_p: F64 }
 
@@ -49,18 +49,18 @@ pub const first_stage_size = 32_768
 // Each stage reaches this many times as far as the one before it.
 const stage_growth = 6
 
-type Pass { part_size: Size, keep_up_to: F64, reached: Size = 0, tallies: List<Tally> }
+type Pass { part_size: Size, keep_up_to: LogP, reached: Size = 0, tallies: List<Tally> }
 
 // Takes the tests from `from` up to `to` in each part, or as many of them as it has.
-type Stage { from: Size, to: Size, mesh: Mesh, keep_up_to: F64 }
+type Stage { from: Size, to: Size, mesh: Mesh, keep_up_to: LogP }
 
-fn Pass.new(size: Size, keep_up_to: F64) -> Pass {
+fn Pass.new(size: Size, keep_up_to: LogP) -> Pass {
   part_count = (size / least_part_size).clamp(1, most_parts)
   part_size = size.ceil_div(part_count).round_up(lanes)
   Pass { part_size, keep_up_to, tallies: List.filled(part_count, Tally {}) }
 }
 
-fn Pass.next_stage(edit self, level_error: LevelError = 0.0) -> Stage? {
+fn Pass.next_stage(edit self, doubt: Doubt = 0) -> Stage? {
   claim @part_size == old @part_size
   claim if result is not none { old @reached < @reached <= @part_size }
 
@@ -77,7 +77,7 @@ fn Pass.next_stage(edit self, level_error: LevelError = 0.0) -> Stage? {
   Stage {
     from,
     to: @reached,
-    mesh: Mesh.new(seen.all, @keep_up_to, level_error),
+    mesh: Mesh.new(seen.all, @keep_up_to, doubt),
     keep_up_to: @keep_up_to,
   }
 }
@@ -98,7 +98,7 @@ fn Pass.finish(take self) -> Survey {
 }
 
 // Fails if a log probability is above 0.
-pub fn of_log_ps(log_ps: [F64], keep_up_to: F64) -> Survey fails Refused {
+pub fn of_log_ps(log_ps: [F64], keep_up_to: LogP) -> Survey fails Refused {
   var pass = Pass.new(log_ps.size, keep_up_to)
   part_size = pass.part_size
   while pass.next_stage() is some(stage) {
@@ -134,7 +134,7 @@ simd fn sift_log_ps(log_ps: [F64], first: Size, stage: Stage, take tally: Tally)
     }
   }
 
-  sieve.finish(edit tally.bands)
+  tally.bands.merge(sieve.finish(stage.mesh))
   tally
 }
 
@@ -144,7 +144,7 @@ pub fn of_new_log_ps(
   scores: [F64],
   statistic: Statistic,
   edit log_ps: [F64],
-  keep_up_to: F64,
+  keep_up_to: LogP,
 ) -> Survey fails Refused {
   require scores.size == log_ps.size
 
@@ -199,17 +199,17 @@ simd fn write_and_sift(
     for at in sieve.held_back(block.size) { tally.add(first + start + at, results[at], stage) }
   }
 
-  sieve.finish(edit tally.bands)
+  tally.bands.merge(sieve.finish(stage.mesh))
   tally
 }
 
 // Surveys scores without keeping their log probabilities, and only works out those of the tests
 // that the sieve holds back. Fails if a score is out of range.
-pub fn of_scores(scores: [F64], statistic: Statistic, keep_up_to: F64) -> Survey fails Refused {
+pub fn of_scores(scores: [F64], statistic: Statistic, keep_up_to: LogP) -> Survey fails Refused {
   estimator = Estimator.new(statistic)
   var pass = Pass.new(scores.size, keep_up_to)
   part_size = pass.part_size
-  while pass.next_stage(estimates.greatest_error) is some(stage) {
+  while pass.next_stage(estimates.doubt) is some(stage) {
     decreases pass.part_size - pass.reached
 
     pass.tallies.parallel_each((k, edit tally) => {
@@ -262,6 +262,6 @@ simd fn sift_scores(
     }
   }
 
-  sieve.finish(edit tally.bands)
+  tally.bands.merge(sieve.finish(stage.mesh))
   tally
 }

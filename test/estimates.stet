@@ -3,9 +3,9 @@
 // round to it. It takes one F32 in every 61, or with the argument `all`, every one.
 import parallel
 import tails { Statistic }
-import ../kernel/estimates { Estimator, greatest_error }
+import ../kernel/estimates { Estimator, doubt, greatest_error }
 import ../kernel/rows { lanes }
-import ../kernel/sieve { unknown_level }
+import ../kernel/sieve { is_close, unknown_level }
 import ../tests/reference
 
 // Every span ends below `huge`, and a score below `tiny` is as good as `tiny`.
@@ -14,7 +14,8 @@ const tiny = F32(1e-9)
 
 const batch_size = 4096
 
-// The largest error among a batch of scores and the two ends of what rounds to each.
+// The largest error among a batch of scores and the two ends of what rounds to each. It panics
+// unless the sieve could rely on each estimate, with a quarter of its doubt in hand.
 simd fn largest_error(scores: [F64], statistic: Statistic, estimator: Estimator) -> F64 {
   half_step = F64(F32.epsilon()) / 2.0
   var largest = 0.0
@@ -27,6 +28,9 @@ simd fn largest_error(scores: [F64], statistic: Statistic, estimator: Estimator)
       for k, level in estimator.levels(rows.read_row(scores, at)) {
         error = (F64(level) - (2.0 - 2.0 * log_ps[at + k])).abs()
         if level != unknown_level { largest = max(largest, error) }
+        if not is_close(level, log_ps[at + k], doubt * 3 / 4) {
+          panic("the estimate at {scores[at + k]} is too many places off for {statistic}")
+        }
       }
     }
   }
