@@ -118,7 +118,7 @@ pub fn of_log_ps(log_ps: [F64], keep_up_to: LogP) -> Survey fails Refused {
 // It takes the tally out of the list of them, so that threads don't write to the same cache line.
 simd fn sift_log_ps(log_ps: [F64], first: Size, stage: Stage, take tally: Tally) -> Tally
     fails Refused {
-  var sieve = Sieve.new()
+  var sieve = Sieve.new(proof_only([]))
   for start in 0..log_ps.size by block_size {
     block = log_ps[start..].first_items(block_size)
     for row in 0..rows_in(block.size) {
@@ -128,7 +128,8 @@ simd fn sift_log_ps(log_ps: [F64], first: Size, stage: Stage, take tally: Tally)
       sieve.sift(row, levels, stage.mesh)
     }
 
-    for at in sieve.held_back(block.size) {
+    count = sieve.end_block(block.size)
+    for at in sieve.held[..count] {
       if block[at] > 0.0 { fail Refused {} }
       tally.add(first + start + at, block[at], stage)
     }
@@ -178,7 +179,7 @@ simd fn write_and_sift(
   require scores.size == log_ps.size
 
   curve = rows.curve_for(statistic)
-  var sieve = Sieve.new()
+  var sieve = Sieve.new(proof_only([]))
   for start in 0..scores.size by block_size {
     block = scores[start..].first_items(block_size)
     edit results = log_ps[start..start + block.size]
@@ -196,7 +197,8 @@ simd fn write_and_sift(
       rows.write_log_ps(block[sifted..], statistic, edit results[sifted..])
     }
 
-    for at in sieve.held_back(block.size) { tally.add(first + start + at, results[at], stage) }
+    count = sieve.end_block(block.size)
+    for at in sieve.held[..count] { tally.add(first + start + at, results[at], stage) }
   }
 
   tally.bands.merge(sieve.finish(stage.mesh))
@@ -241,14 +243,18 @@ simd fn sift_scores(
   stage: Stage,
   take tally: Tally,
 ) -> Tally fails Refused {
-  var sieve = Sieve.new(), indexes = List<Size>(), held = List<F64>(), log_ps = List<F64>()
+  var sieve = Sieve.new(proof_only([]))
+  var indexes = List<Size>()
+  var held = List<F64>()
+  var log_ps = List<F64>()
   for start in 0..scores.size by block_size {
     block = scores[start..].first_items(block_size)
     for row in 0..rows_in(block.size) {
       sieve.sift(row, estimator.levels(read_row(block, row * lanes)), stage.mesh)
     }
 
-    for at in sieve.held_back(block.size) {
+    count = sieve.end_block(block.size)
+    for at in sieve.held[..count] {
       indexes.push(first + start + at)
       held.push(block[at])
     }
