@@ -16,9 +16,20 @@ table Measure | terms: Size {
 
 const most_terms = 14
 
-// A polynomial in measure * scale + offset, which runs from -1 to 1 over all but about 0.2% of the
-// scores that chance gives. There's no estimate for any other score.
-pub type Estimator { measure: Measure, scale: F32, offset: F32, coefficients: [F32; most_terms] }
+// No sum or product of these can overflow in the polynomial, so a score's estimate is never NaN.
+type Small = F32 where -16.0 <= it <= 16.0
+
+// A polynomial in measure * scale + offset, which runs from -1 to 1 as the measure goes from `low`
+// to `high`. That's all but about 0.2% of the scores that chance gives, and there's no estimate for
+// any other score.
+pub type Estimator {
+  measure: Measure,
+  low: Small,
+  high: Small,
+  scale: Small,
+  offset: Small,
+  coefficients: [Small; most_terms],
+}
 
 // No estimate is further than this from 2 * (1 - ln(p)). test/estimates.stet checks that.
 pub const greatest_error = 2e-5
@@ -28,6 +39,8 @@ pub const greatest_error = 2e-5
 pub const doubt: Doubt = 88
 
 pub fn Estimator.new(statistic: Statistic) -> Estimator {
+  claim result.is_for(statistic)
+
   (measure, low, high) = span_for(statistic)
   (middle, radius) = ((low + high) / 2.0, (high - low) / 2.0)
   nodes = chebyshev_nodes(measure.terms)
@@ -39,12 +52,13 @@ pub fn Estimator.new(statistic: Statistic) -> Estimator {
   var log_ps = List.filled(nodes.size, 0.0)
   rows.write_log_ps(scores, statistic, edit log_ps) catch _ { panic("a span is out of range") }
 
-  var coefficients = [F32(0); most_terms]
+  var coefficients: [Small; most_terms] = [0.0; most_terms]
   for power, coefficient in interpolate(nodes, log_ps.map(log_p => 2.0 - 2.0 * log_p)) {
     coefficients[power] = F32(coefficient)
   }
 
-  Estimator { measure, scale: F32(1.0 / radius), offset: F32(-middle / radius), coefficients }
+  (scale, offset) = (F32(1.0 / radius), F32(-middle / radius))
+  Estimator { measure, low: F32(low), high: F32(high), scale, offset, coefficients }
 }
 
 fn span_for(statistic: Statistic) -> (Measure, F64, F64) {
@@ -84,24 +98,77 @@ fn interpolate(nodes: [F64], take values: List<F64>) -> List<F64> {
   values
 }
 
-// A missing score's level is NaN. One outside the span, or out of range, gets `unknown_level`.
 pub inline fn Estimator.levels(self, scores: Row) -> Levels {
+  claim every k in 0..lanes { identical(result[k], @level(scores[k])) }
+
   match @measure {
-    :absolute => @evaluate(Measure.absolute.terms, scores, score => score.abs())
-    :signed => @evaluate(Measure.signed.terms, scores, score => score)
-    :root =>
-      @evaluate(Measure.root.terms, scores, score => (if score < 0.0 { 0.0 } else { score }).sqrt())
+    :absolute => @levels_by(:absolute, scores)
+    :signed => @levels_by(:signed, scores)
+    :root => @levels_by(:root, scores)
   }
 }
 
-inline fn Estimator.evaluate(self, terms: Size, scores: Row, measure: fn(F32) -> F32) -> Levels {
-  var levels: Levels = [0.0; lanes]
-  for k in 0..lanes {
-    x = measure(F32(scores[k])).mul_add(@scale, @offset)
-    var level = @coefficients[terms - 1]
-    for power in reverse 0..terms - 1 { level = level.mul_add(x, @coefficients[power]) }
-    levels[k] = if x.abs() > 1.0 { unknown_level } else { level }
-  }
+// The measure is a constant at each call, so that the loop has no branches.
+inline fn Estimator.levels_by(self, measure: Measure, scores: Row) -> Levels {
+  claim every k in 0..lanes { identical(result[k], @level_by(measure, scores[k])) }
 
+  var levels: Levels = [0.0; lanes]
+  for k in 0..lanes { levels[k] = @level_by(measure, scores[k]) }
   levels
+}
+
+// A missing score's level is NaN. One outside the span, or out of range, gets `unknown_level`.
+inline fn Estimator.level_by(self, measure: Measure, score: F64) -> F32 {
+  measured = measure.of(F32(score))
+  x = measured.mul_add(@scale, @offset)
+  var level: F32 = @coefficients[measure.terms - 1]
+  for power in reverse 0..measure.terms - 1 { level = level.mul_add(x, @coefficients[power]) }
+
+  unknown_or_missing = if measured < unknown_level { unknown_level } else { measured }
+  if (@low <= measured) & (measured <= @high) { level } else { unknown_or_missing }
+}
+
+inline fn Measure.of(self, score: F32) -> F32 {
+  match self {
+    :absolute => score.abs()
+    :signed => score
+    :root => (if score < 0.0 { 0.0 } else { score }).sqrt()
+  }
+}
+
+pub spec fn Estimator.level(self, score: F64) -> F32 { @level_by(@measure, score) }
+
+pub spec fn Estimator.is_for(self, statistic: Statistic) -> Bool {
+  if statistic is :chi_squared(_) {
+    @measure is :root and @low > 0.0
+  } else {
+    @measure is not :root
+  }
+}
+
+// These hold however far off the polynomial is, so `summarize` counts and refuses the right scores.
+pub proof fn level_tells_missing(estimator: Estimator, score: F64) {
+  claim estimator.level(score).is_nan() == score.is_nan()
+
+  cases estimator.measure
+}
+
+pub proof fn refused_has_no_estimate(estimator: Estimator, score: F64, statistic: Statistic) {
+  require estimator.is_for(statistic), rows.is_refused(score, statistic)
+  claim estimator.level(score) == unknown_level
+
+  narrowing_keeps_order(1e154, score)
+  narrowing_keeps_order(score, -1e154)
+  narrowing_keeps_order(score, 0.0)
+}
+
+proof fn narrowing_keeps_order(a: F64, b: F64) {
+  claim if a <= b { F32(a) <= F32(b) }
+}
+
+// The one thing about the estimates that's only tested: each is close enough for the sieve.
+pub spec fn Estimator.is_close_on(self, scores: [F64], statistic: Statistic) -> Bool {
+  every score in scores {
+    sieve.is_close(@level(score), rows.log_p_alone(score, statistic), doubt)
+  }
 }
