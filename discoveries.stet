@@ -111,10 +111,7 @@ inline fn select<E>(
     else return Selection { test_count, discoveries: [] }
 
   cutoff = found.bands.all[first_band].largest
-  if cutoff > found.kept_up_to {
-    found.kept.clear()
-    found = survey_again(cutoff)
-  }
+  if cutoff > found.kept_up_to { found = survey_again(cutoff) }
 
   var ranked = rank_and_adjust(found, first_band, count, penalties)
   keep_discoveries(edit ranked, limit)

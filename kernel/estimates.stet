@@ -172,3 +172,7 @@ pub spec fn Estimator.is_close_on(self, scores: [F64], statistic: Statistic) -> 
     sieve.is_close(@level(score), rows.log_p_alone(score, statistic), doubt)
   }
 }
+
+pub spec fn are_close(scores: [F64], statistic: Statistic) -> Bool {
+  Estimator.new(statistic).is_close_on(scores, statistic)
+}

@@ -5,7 +5,7 @@
 import masks
 import ../tails { Discovery }
 import ./bands { Band, band_of }
-import ./survey { Test }
+import ./tally { Test }
 
 // The bands from `first` up to `end`, whose tests come after `ranks_before` others.
 pub data Share { first: Size, end: Size, ranks_before: Size }

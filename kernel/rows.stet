@@ -61,6 +61,7 @@ const per_cache_line = 8
 
 pub inline fn read_row(values: [F64], at: Size) -> Row {
   require at + lanes <= values.size
+  claim every k in 0..lanes { identical(result[k], values[at + k]) }
 
   for line in 0..lanes / per_cache_line {
     values.prefetch(at + fetch_ahead + line * per_cache_line)
@@ -204,6 +205,15 @@ inline fn zip_lanes(first: Row, second: Row, work: fn(F64, F64) -> F64) -> Row {
 // What the loops give for a score, in terms of nothing but that score.
 pub spec fn log_p_alone(score: F64, statistic: Statistic) -> F64 {
   lane_log_p(score, statistic, curve_for(statistic))
+}
+
+pub spec fn log_ps_of(scores: [F64], statistic: Statistic) -> [F64] {
+  opaque
+
+  claim result.size == scores.size
+  claim every i, log_p in result { identical(log_p, log_p_alone(scores[i], statistic)) }
+
+  scores.map(score => log_p_alone(score, statistic))
 }
 
 spec fn lane_log_p(score: F64, statistic: Statistic, curve: Curve) -> F64 {

@@ -106,6 +106,19 @@ pub spec fn Mesh.fate(self, level: F32) -> Fate {
   if gap <= @margins[place / places / group_size] { :held } else { :counted(place / places) }
 }
 
+// The tests after the last whole pair of rows are held back without being sifted.
+pub spec fn Mesh.fates(self, levels: [F32]) -> [Fate] {
+  opaque
+
+  claim result.size == levels.size
+  claim every i, fate in result {
+    fate == if i < levels.size - levels.size % (2 * lanes) { @fate(levels[i]) } else { :held }
+  }
+
+  sifted = levels.size - levels.size % (2 * lanes)
+  range_list(0, levels.size).map(i => if i < sifted { @fate(levels[i]) } else { :held })
+}
+
 // Returns a bit for each test that's held back, and the slot in which to count each test.
 inline fn Mesh.divide(self, levels: Levels) -> (u32, [Slot; lanes]) {
   claim every k in 0..lanes { has_bit(result.0, k) == (@fate(levels[k]) is :held) }
@@ -323,6 +336,7 @@ inline fn list_marks(
     invariant at + left.count_ones() == end and count <= at
     invariant are_marks_left(left, fates, first, from)
       and lists_held(held[..at], fates, first + from)
+    decreases held.size - at
 
     for k in 0..listed_at_once {
       invariant min(at + k, end) + left.count_ones() == end

@@ -3,42 +3,31 @@
 //
 // The list is divided into parts, and the pass goes in stages, each of which takes the next stretch
 // of every part. A stage's mesh comes from what all the earlier ones saw, so it holds back less.
+
+part proofs/survey
+
 import parallel
 import ../tails { Statistic }
-import ./bands { Bands, LogP }
+import ./bands { Bands, LogP, are_bands_of, are_in_place }
 import ./estimates { Estimator }
-import ./rows { Refused, lanes, read_row }
-import ./sieve { Doubt, Levels, Mesh, Sieve, block_size, level_of, rows_in, sifted_bands }
+import ./rows { Refused, is_refused, lanes, log_ps_of }
+import ./sieve { Doubt, Mesh, block_size, sifted_bands }
+import ./stretch { has_taken, is_ready, stands_for }
+import ./tally { Tally, Test, joined, lists_up_to }
 
-pub data Test { index: Size, log_p: F64 }
-
-pub data Survey {
-  bands: Bands,
+pub type Survey {
+  pub readonly bands: Bands,
 
   // Every test whose log probability is at most `kept_up_to`, in the list's order, in several
   // parts.
-  kept: List<List<Test>>,
-  kept_up_to: F64,
+  pub readonly kept: List<List<Test>>,
+  pub readonly kept_up_to: LogP,
+
+  // The list that this is a survey of.
+  pub readonly log_ps: ProofOnly<List<F64>>,
 }
-
-// What a pass found in one part of the list.
-type Tally { bands: Bands = Bands {}, kept: List<List<Test>> = [], newest: List<Test> = [] }
-
-// Kept tests go in lists of this size, since one long list would leave garbage each time it grew.
-const kept_list_size = 1024
-
-inline fn Tally.add(edit self, index: Size, log_p: F64, stage: Stage) {
-  if log_p.is_nan() { return }
-
-  @bands.add(log_p)
-  if log_p <= stage.keep_up_to {
-    @newest.push(Test { index, log_p })
-    if @newest.size == kept_list_size {
-      @kept.push(@newest.take())
-      @newest.reserve_exact(kept_list_size)
-    }
-  }
-}
+  claim are_bands_of(@bands.all, @log_ps)
+  claim lists_up_to(joined(@kept), @log_ps, @kept_up_to)
 
 const most_parts = 16
 const least_part_size = 32_768
@@ -49,94 +38,114 @@ pub const first_stage_size = 32_768
 // Each stage reaches this many times as far as the one before it.
 const stage_growth = 6
 
-type Pass { part_size: Size, keep_up_to: LogP, reached: Size = 0, tallies: List<Tally> }
+// A part has no tally once one of its values has been refused.
+type Pass { part_size: Size, keep_up_to: LogP, reached: Size = 0, tallies: List<Tally?> }
 
 // Takes the tests from `from` up to `to` in each part, or as many of them as it has.
-type Stage { from: Size, to: Size, mesh: Mesh, keep_up_to: LogP }
+type Stage { from: Size, to: Size, mesh: Mesh }
 
 fn Pass.new(size: Size, keep_up_to: LogP) -> Pass {
+  claim result.reached == 0 and result.tallies.size * result.part_size >= size
+  claim identical(result.keep_up_to, keep_up_to) and result.tallies.size >= 1
+  claim every part in result.tallies { part is some(tally) and is_blank(tally, size, keep_up_to) }
+
   part_count = (size / least_part_size).clamp(1, most_parts)
   part_size = size.ceil_div(part_count).round_up(lanes)
-  Pass { part_size, keep_up_to, tallies: List.filled(part_count, Tally {}) }
+  Pass {
+    part_size,
+    keep_up_to,
+    tallies: List.filled(part_count, some(Tally.new(size, keep_up_to))),
+  }
 }
 
-fn Pass.next_stage(edit self, doubt: Doubt = 0) -> Stage? {
+fn Pass.next_stage(edit self, doubt: Doubt = 0) -> Stage? fails Refused {
   claim @part_size == old @part_size
-  claim if result is not none { old @reached < @reached <= @part_size }
+  claim fails == @tallies.any(tally => tally is none)
+  claim if succeeds and result is not none { old @reached < @reached <= @part_size }
+  claim if succeeds and result is none { @reached == old @reached and @reached >= @part_size }
+  claim if succeeds and result is some(stage) {
+    stage.from == old @reached
+      and stage.to == @reached
+      and identical(stage.mesh.hold_up_to, @keep_up_to)
+      and stage.mesh.doubt == doubt
+  }
 
+  if @tallies.any(tally => tally is none) { fail Refused {} }
   if @reached >= @part_size { return none }
 
   var seen = Bands {}
-  for tally in @tallies { seen.merge(tally.bands.all.first_items(sifted_bands)) }
+  for part in @tallies {
+    invariant are_in_place(seen.all)
+
+    tally = part else continue
+    spec before = seen.all
+    seen.merge(tally.bands.all.first_items(sifted_bands))
+    proof bands.merged_are_in_place(seen.all, before, tally.bands.all.first_items(sifted_bands))
+  }
+
   from = @reached
   first_reach = (first_stage_size / @tallies.size).round_up(block_size)
   to = max(stage_growth * from, max(first_reach, block_size))
 
   // A short last stage wouldn't pay for its mesh.
   @reached = if 2 * to > @part_size { @part_size } else { to }
-  Stage {
-    from,
-    to: @reached,
-    mesh: Mesh.new(seen.all, @keep_up_to, doubt),
-    keep_up_to: @keep_up_to,
-  }
+  Stage { from, to: @reached, mesh: Mesh.new(seen.all, @keep_up_to, doubt) }
 }
 
-fn Stage.within(self, part_size: Size) -> (Size, Size) {
-  (min(@from, part_size), min(@to, part_size))
+// Where this stage's stretch begins and ends, in the part that begins at `start`.
+fn Stage.stretch(self, start: Size, list_size: Size) -> (Size, Size) {
+  (min(start + @from, list_size), min(start + @to, list_size))
 }
 
-fn Pass.finish(take self) -> Survey {
-  var bands = Bands {}, kept = List<List<Test>>()
-  for tally in take @tallies {
-    if bands.all.is_empty() { bands = tally.bands } else { bands.merge(tally.bands.all) }
-    kept.append(tally.kept)
-    kept.push(tally.newest)
+fn Pass.finish(take self, source: ProofOnly<Source>) -> Survey {
+  proved require @has_reached(source) and @reached >= @part_size
+  proved require every tally in @tallies { tally is not none }
+  claim identical(result.kept_up_to, @keep_up_to) and result.log_ps.size == source.log_ps.size
+  claim every i, log_p in result.log_ps { source.allows(i, log_p, @keep_up_to) }
+
+  spec (part_size, keep_up_to) = (@part_size, @keep_up_to)
+  var whole = @tallies[0].take() else panic("no part was refused")
+  for k in 1..@tallies.size {
+    invariant @tallies.size == old @tallies.size
+    invariant every j in k..@tallies.size { identical(@tallies[j], (old @tallies)[j]) }
+    invariant has_seen(whole, source, keep_up_to, 0, k * part_size)
+
+    later = @tallies[k].take() else panic("no part was refused")
+    prove has_seen(later, source, keep_up_to, k * part_size, k * part_size + @reached)
+    whole.append(later)
   }
 
-  Survey { bands, kept, kept_up_to: @keep_up_to }
+  log_ps = whole.log_ps
+  (bands, kept) = whole.finish()
+  Survey { bands, kept, kept_up_to: @keep_up_to, log_ps }
 }
 
 // Fails if a log probability is above 0.
 pub fn of_log_ps(log_ps: [F64], keep_up_to: LogP) -> Survey fails Refused {
+  claim fails == log_ps.any(log_p => log_p > 0.0)
+  claim if succeeds { identical(result.log_ps, log_ps) }
+
+  spec source = Source { log_ps, refused: log_ps.map(log_p => log_p > 0.0), is_exact: true }
   var pass = Pass.new(log_ps.size, keep_up_to)
   part_size = pass.part_size
   while pass.next_stage() is some(stage) {
+    invariant pass.part_size == part_size and identical(pass.keep_up_to, keep_up_to)
+    invariant pass.has_reached(source)
     decreases pass.part_size - pass.reached
 
-    pass.tallies.parallel_each((k, edit tally) => {
-      part = log_ps.chunk_up_to(k, part_size)
-      (from, to) = stage.within(part.size)
-      tally =
-        sift_log_ps(part[from..to], k * part_size + from, stage, replace(edit tally, Tally {}))
+    edit tallies = pass.tallies[..]
+    parallel.each_index(tallies.size, k => {
+      invariant are_midway(tallies, k, stage, part_size, source)
+
+      (first, end) = stage.stretch(k * part_size, log_ps.size)
+      tally = tallies[k].take() else panic("no part was refused")
+      tallies[k] = some(stretch.sift_log_ps(log_ps[first..end], first, stage.mesh, tally)) catch _ {
+        none
+      }
     })
   }
 
-  pass.finish()
-}
-
-// It takes the tally out of the list of them, so that threads don't write to the same cache line.
-simd fn sift_log_ps(log_ps: [F64], first: Size, stage: Stage, take tally: Tally) -> Tally
-    fails Refused {
-  var sieve = Sieve.new(proof_only([]))
-  for start in 0..log_ps.size by block_size {
-    block = log_ps[start..].first_items(block_size)
-    for row in 0..rows_in(block.size) {
-      values = read_row(block, row * lanes)
-      var levels: Levels = [0.0; lanes]
-      for k in 0..lanes { levels[k] = level_of(values[k]) }
-      sieve.sift(row, levels, stage.mesh)
-    }
-
-    count = sieve.end_block(block.size)
-    for at in sieve.held[..count] {
-      if block[at] > 0.0 { fail Refused {} }
-      tally.add(first + start + at, block[at], stage)
-    }
-  }
-
-  tally.bands.merge(sieve.finish(stage.mesh))
-  tally
+  pass.finish(proof_only(source))
 }
 
 // Writes the scores' log probabilities, and surveys them while they're still in the cache. Fails if
@@ -148,126 +157,87 @@ pub fn of_new_log_ps(
   keep_up_to: LogP,
 ) -> Survey fails Refused {
   require scores.size == log_ps.size
+  claim fails == scores.any(score => is_refused(score, statistic))
+  claim if succeeds { identical(log_ps, log_ps_of(scores, statistic)) }
+  claim if succeeds { identical(result.log_ps, log_ps) }
 
+  spec source = Source.of_scores(scores, statistic, true)
   var pass = Pass.new(scores.size, keep_up_to)
   part_size = pass.part_size
   while pass.next_stage() is some(stage) {
+    invariant pass.part_size == part_size and identical(pass.keep_up_to, keep_up_to)
+    invariant pass.has_reached(source)
+    invariant are_written(log_ps, pass.tallies, 0, pass.reached, 0, part_size, source)
     decreases pass.part_size - pass.reached
 
     edit tallies = pass.tallies[..]
     parallel.each_index(tallies.size, k => {
+      invariant are_midway(tallies, k, stage, part_size, source)
+      invariant are_written(log_ps, tallies, k, stage.from, stage.to, part_size, source)
+
+      start = k * part_size
+      (first, end) = stage.stretch(start, scores.size)
       edit part = log_ps.chunk_up_to(k, part_size)
-      (from, to) = stage.within(part.size)
-      first = k * part_size + from
-      stretch = scores[first..first + to - from]
-      tally = replace(edit tallies[k], Tally {})
-      tallies[k] = write_and_sift(stretch, statistic, edit part[from..to], first, stage, tally)
+      edit results = part[first - start..end - start]
+      tally = tallies[k].take() else panic("no part was refused")
+      tallies[k] = some(
+        stretch.write_and_sift(
+          scores[first..end],
+          statistic,
+          edit results,
+          first,
+          stage.mesh,
+          tally,
+        )
+      ) catch _ {
+        none
+      }
     })
   }
 
-  pass.finish()
-}
-
-simd fn write_and_sift(
-  scores: [F64],
-  statistic: Statistic,
-  edit log_ps: [F64],
-  first: Size,
-  stage: Stage,
-  take tally: Tally,
-) -> Tally fails Refused {
-  require scores.size == log_ps.size
-
-  curve = rows.curve_for(statistic)
-  var sieve = Sieve.new(proof_only([]))
-  for start in 0..scores.size by block_size {
-    block = scores[start..].first_items(block_size)
-    edit results = log_ps[start..start + block.size]
-    for row in 0..rows_in(block.size) {
-      values = rows.row_log_ps(read_row(block, row * lanes), statistic, curve)
-      for k in 0..lanes { results[row * lanes + k] = values[k] }
-
-      var levels: Levels = [0.0; lanes]
-      for k in 0..lanes { levels[k] = level_of(values[k]) }
-      sieve.sift(row, levels, stage.mesh)
-    }
-
-    sifted = rows_in(block.size) * lanes
-    if sifted < block.size {
-      rows.write_log_ps(block[sifted..], statistic, edit results[sifted..])
-    }
-
-    count = sieve.end_block(block.size)
-    for at in sieve.held[..count] { tally.add(first + start + at, results[at], stage) }
+  prove every i, log_p in log_ps { identical(log_p, source.log_ps[i]) } by {
+    k = i / part_size
+    prove k * part_size <= i < k * part_size + part_size and 0 <= k < pass.tallies.size
+    prove pass.tallies[k] is not none
   }
 
-  tally.bands.merge(sieve.finish(stage.mesh))
-  tally
+  pass.finish(proof_only(source))
 }
 
 // Surveys scores without keeping their log probabilities, and only works out those of the tests
 // that the sieve holds back. Fails if a score is out of range.
 pub fn of_scores(scores: [F64], statistic: Statistic, keep_up_to: LogP) -> Survey fails Refused {
+  spec exact = log_ps_of(scores, statistic)
+  claim fails == scores.any(score => is_refused(score, statistic))
+  claim if succeeds { result.log_ps.size == scores.size }
+  claim if succeeds {
+    every i, log_p in result.log_ps { stands_for(log_p, exact[i], result.kept_up_to, false) }
+  }
+
+  claim if succeeds and estimates.are_close(scores, statistic) { identical(result.log_ps, exact) }
+
   estimator = Estimator.new(statistic)
+  spec source = Source.of_scores(scores, statistic, estimator.is_close_on(scores, statistic))
   var pass = Pass.new(scores.size, keep_up_to)
   part_size = pass.part_size
   while pass.next_stage(estimates.doubt) is some(stage) {
+    invariant pass.part_size == part_size and identical(pass.keep_up_to, keep_up_to)
+    invariant pass.has_reached(source)
     decreases pass.part_size - pass.reached
 
-    pass.tallies.parallel_each((k, edit tally) => {
-      part = scores.chunk_up_to(k, part_size)
-      (from, to) = stage.within(part.size)
-      first = k * part_size + from
-      tally = sift_scores(
-        part[from..to],
-        statistic,
-        estimator,
-        first,
-        stage,
-        replace(edit tally, Tally {}),
-      )
+    edit tallies = pass.tallies[..]
+    parallel.each_index(tallies.size, k => {
+      invariant are_midway(tallies, k, stage, part_size, source)
+
+      (first, end) = stage.stretch(k * part_size, scores.size)
+      tally = tallies[k].take() else panic("no part was refused")
+      tallies[k] = some(
+        stretch.sift_scores(scores[first..end], statistic, estimator, first, stage.mesh, tally)
+      ) catch _ {
+        none
+      }
     })
   }
 
-  pass.finish()
-}
-
-// A block holds back few scores, so they wait until there are this many to fill the vectors with.
-const batch_size = 512
-
-simd fn sift_scores(
-  scores: [F64],
-  statistic: Statistic,
-  estimator: Estimator,
-  first: Size,
-  stage: Stage,
-  take tally: Tally,
-) -> Tally fails Refused {
-  var sieve = Sieve.new(proof_only([]))
-  var indexes = List<Size>()
-  var held = List<F64>()
-  var log_ps = List<F64>()
-  for start in 0..scores.size by block_size {
-    block = scores[start..].first_items(block_size)
-    for row in 0..rows_in(block.size) {
-      sieve.sift(row, estimator.levels(read_row(block, row * lanes)), stage.mesh)
-    }
-
-    count = sieve.end_block(block.size)
-    for at in sieve.held[..count] {
-      indexes.push(first + start + at)
-      held.push(block[at])
-    }
-
-    if held.size >= batch_size or start + block.size == scores.size {
-      log_ps.grow_to(held.size, 0.0)
-      rows.write_log_ps(held, statistic, edit log_ps[..held.size])
-      for k, index in indexes { tally.add(index, log_ps[k], stage) }
-      indexes.clear()
-      held.clear()
-    }
-  }
-
-  tally.bands.merge(sieve.finish(stage.mesh))
-  tally
+  pass.finish(proof_only(source))
 }

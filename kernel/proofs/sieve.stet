@@ -104,7 +104,7 @@ pub proof fn counted_are_bands(
 ) {
   require levels.size == log_ps.size, fates.size == log_ps.size, passed.size == log_ps.size
   require mesh.has_counted(counted, fates)
-  require every i, fate in fates { fate == mesh.fate(levels[i]) }
+  require every i, fate in fates { fate == mesh.fate(levels[i]) or fate is :held }
   require every i, value in passed {
     if fates[i] is :counted(_) {
       identical(value, mesh.counted_as(log_ps[i], levels[i]))

@@ -1,0 +1,220 @@
+// How far a loop has got through its stretch, and lemmas about that.
+
+part of stretch
+
+// `base` and `keep_up_to` are the tally's before the stretch, which begins at `first` in the list.
+spec data Stretch {
+  base: List<F64>,
+  keep_up_to: F64,
+  first: Int,
+  log_ps: List<F64>,
+  levels: List<F32>,
+  fates: List<Fate>,
+}
+
+spec fn Stretch.new(tally: Tally, first: Int, log_ps: [F64], levels: [F32], mesh: Mesh) -> Stretch {
+  Stretch {
+    base: tally.log_ps,
+    keep_up_to: tally.keep_up_to,
+    first,
+    log_ps,
+    levels,
+    fates: mesh.fates(levels),
+  }
+}
+
+spec fn Stretch.exact(tally: Tally, first: Int, log_ps: [F64], mesh: Mesh) -> Stretch {
+  Stretch.new(tally, first, log_ps, exact_levels(log_ps), mesh)
+}
+
+spec fn Stretch.estimated(
+  tally: Tally,
+  first: Int,
+  scores: [F64],
+  statistic: Statistic,
+  estimator: Estimator,
+  mesh: Mesh,
+) -> Stretch {
+  Stretch.new(tally, first, log_ps_of(scores, statistic), estimated_levels(scores, estimator), mesh)
+}
+
+spec fn exact_levels(log_ps: [F64]) -> [F32] {
+  opaque
+
+  claim result.size == log_ps.size
+  claim every i, level in result { identical(level, level_of(log_ps[i])) }
+
+  log_ps.map(log_p => level_of(log_p))
+}
+
+spec fn estimated_levels(scores: [F64], estimator: Estimator) -> [F32] {
+  opaque
+
+  claim result.size == scores.size
+  claim every i, level in result { identical(level, estimator.level(scores[i])) }
+
+  scores.map(score => estimator.level(score))
+}
+
+spec fn Stretch.is_sifted(self, sieve: Sieve, start: Int, rows: Int) -> Bool {
+  sieve.fates == @fates and sieve.start == start and sieve.rows == rows
+}
+
+// The tally has the tests before `end` that are held back, and no others of this stretch.
+spec fn Stretch.is_added(self, tally: Tally, end: Int) -> Bool {
+  0 <= end <= @log_ps.size
+    and @fates.size == @log_ps.size
+    and 0 <= @first <= @base.size - @log_ps.size
+    and tally.log_ps.size == @base.size
+    and identical(tally.keep_up_to, @keep_up_to)
+    and every i, log_p in tally.log_ps {
+      at = i - @first
+      if not (0 <= at < @log_ps.size) {
+        identical(log_p, @base[i])
+      } else if at < end and @fates[at] is :held {
+        identical(log_p, @log_ps[at])
+      } else {
+        log_p.is_nan()
+      }
+    }
+}
+
+spec fn Stretch.goes_through(self, mesh: Mesh) -> Bool {
+  @levels.size == @log_ps.size
+    and @fates == mesh.fates(@levels)
+    and identical(mesh.hold_up_to, @keep_up_to)
+    and every at, level in @levels { level.is_nan() == @log_ps[at].is_nan() }
+}
+
+spec fn Stretch.is_close_at(self, at: Int, mesh: Mesh) -> Bool {
+  0 <= at < min(@levels.size, @log_ps.size) and is_close(@levels[at], @log_ps[at], mesh.doubt)
+}
+
+// What the tests that are let through are counted as. The others are missing here.
+spec fn Stretch.passed(self, mesh: Mesh) -> [F64] {
+  require @goes_through(mesh)
+
+  range_list(0, @log_ps.size).map(at => {
+    if @fates[at] is :counted(_) { mesh.counted_as(@log_ps[at], @levels[at]) } else { F64.nan() }
+  })
+}
+
+proof fn passed_are_counted(stretch: Stretch, mesh: Mesh, counted: [bands.Band]) {
+  require stretch.goes_through(mesh), mesh.has_counted(counted, stretch.fates)
+
+  spec passed = stretch.passed(mesh)
+  claim passed.size == stretch.log_ps.size and bands.are_bands_of(counted, passed)
+  claim every at, value in passed {
+    match stretch.fates[at] {
+      :counted(_) => stretch.keep_up_to < value <= 0.0
+        and stands_for(value, stretch.log_ps[at], stretch.keep_up_to, stretch.is_close_at(at, mesh))
+      :held => value.is_nan()
+      :skipped => value.is_nan() and stretch.log_ps[at].is_nan()
+    }
+  } by {
+    sieve.counted_is_inside(mesh, stretch.log_ps[at], stretch.levels[at])
+  }
+
+  sieve.counted_are_bands(mesh, counted, stretch.log_ps, stretch.levels, stretch.fates, passed)
+}
+
+// No test is held back between position `k` and the one before it.
+proof fn none_held_between(positions: [Int], fates: [Fate], start: Int, size: Int, k: Int) {
+  require 0 <= start <= fates.size,
+    lists_held(positions, fates[start..], size),
+    0 <= k <= positions.size
+
+  spec from = start + if k == 0 { 0 } else { positions[k - 1] + 1 }
+  spec to = start + (positions.get(k) else size)
+  claim from <= to <= start + size
+  claim every i in from..to { fates[i] is not :held } by {
+    prove if fates[start..][i - start] is :held { positions.has(i - start) }
+  }
+}
+
+// The scores before `end` are in range, and their log probabilities have been written.
+spec fn are_written(log_ps: [F64], scores: [F64], statistic: Statistic, end: Int) -> Bool {
+  end <= min(log_ps.size, scores.size) and every i in 0..end {
+    not is_refused(scores[i], statistic) and identical(log_ps[i], log_ps_of(scores, statistic)[i])
+  }
+}
+
+// These are the scores from `start` up to `end` that are held back, and how far past `start` each
+// is.
+spec fn is_batch(
+  positions: [Int],
+  held: [F64],
+  scores: [F64],
+  fates: [Fate],
+  start: Int,
+  end: Int,
+) -> Bool {
+  0 <= start <= end <= scores.size
+    and fates.size == scores.size
+    and lists_held(positions, fates[start..], end - start)
+    and held.size == positions.size
+    and every k, at in positions { identical(held[k], scores[start + at]) }
+}
+
+proof fn held_lists_join(
+  both: [Int],
+  a: [Int],
+  b: [Int],
+  fates: [Fate],
+  start: Int,
+  middle: Int,
+  end: Int,
+) {
+  require 0 <= start <= middle <= end <= fates.size, both.size == a.size + b.size
+  require lists_held(a, fates[start..], middle - start),
+    lists_held(b, fates[middle..], end - middle)
+  require every j, at in both {
+    at == if j < a.size { a[j] } else { middle - start + b[j - a.size] }
+  }
+
+  claim lists_held(both, fates[start..], end - start)
+
+  prove every at in 0..end - start {
+    if fates[start + at] is :held { both.has(at) }
+  } by {
+    if at < middle - start {
+      prove a.has(at) or fates[start..][at] is not :held
+      if a.find(at) is some(j) { prove both[j] == at }
+    } else {
+      prove b.has(start + at - middle) or fates[middle..][start + at - middle] is not :held
+      if b.find(start + at - middle) is some(j) { prove both[a.size + j] == at }
+    }
+  }
+}
+
+proof fn refused_is_held(score: F64, statistic: Statistic, estimator: Estimator, mesh: Mesh) {
+  require estimator.is_for(statistic)
+  claim if is_refused(score, statistic) { mesh.fate(estimator.level(score)) is :held }
+
+  if is_refused(score, statistic) {
+    estimates.refused_has_no_estimate(estimator, score, statistic)
+    sieve.counted_is_inside(mesh, 0.0, estimator.level(score))
+  }
+}
+
+// The rows that a block's loop sifts are all before the tests that are held back unsifted.
+proof fn row_has_fates(stretch: Stretch, mesh: Mesh, start: Int, row: Int) {
+  require stretch.fates == mesh.fates(stretch.levels), start % block_size == 0
+  require 0 <= start <= stretch.levels.size,
+    0 <= row < rows_in(min(block_size, stretch.levels.size - start))
+
+  spec first = start + row * lanes
+  claim first + lanes <= stretch.levels.size
+  claim every i in first..first + lanes { stretch.fates[i] == mesh.fate(stretch.levels[i]) }
+
+  prove first + lanes <= stretch.levels.size - stretch.levels.size % (2 * lanes)
+}
+
+proof fn exact_levels_are_close(stretch: Stretch, mesh: Mesh) {
+  require identical(stretch.levels, exact_levels(stretch.log_ps))
+  claim every at, level in stretch.levels {
+    level.is_nan() == stretch.log_ps[at].is_nan() and stretch.is_close_at(at, mesh)
+  } by {
+    sieve.level_is_close(stretch.log_ps[at])
+  }
+}

@@ -1,0 +1,307 @@
+// The vector loops of a survey. Each takes one stretch of a list through the sieve, and into a
+// tally. They take that tally and return it, so that threads don't write to the same cache line.
+
+part proofs/stretch
+
+import ../tails { Statistic }
+import ./bands
+import ./estimates { Estimator }
+import ./rows { Refused, Row, is_refused, lanes, log_ps_of, read_row }
+import ./sieve { Fate, Levels, Mesh, Sieve, block_size, is_close, level_of, lists_held, rows_in }
+import ./tally { Tally }
+
+// The stretch begins at `first` in its list. Fails if a log probability is above 0.
+pub simd fn sift_log_ps(log_ps: [F64], first: Size, mesh: Mesh, take tally: Tally) -> Tally
+    fails Refused {
+  proved require is_ready(tally, mesh, first, log_ps.size)
+  claim fails == log_ps.any(log_p => log_p > 0.0)
+  claim if succeeds { has_taken(result, tally, first, log_ps, true) }
+
+  spec stretch = Stretch.exact(tally, first, log_ps, mesh)
+  var sieve = Sieve.new(proof_only(stretch.fates))
+  for start in 0..log_ps.size by block_size {
+    invariant stretch.is_sifted(sieve, start, 0) and stretch.is_added(tally, start)
+
+    block = log_ps[start..].first_items(block_size)
+    for row in 0..rows_in(block.size) {
+      invariant stretch.is_sifted(sieve, start, row)
+
+      proof row_has_fates(stretch, mesh, start, row)
+      sieve.sift(row, levels_of(read_row(block, row * lanes)), mesh)
+    }
+
+    count = sieve.end_block(block.size)
+    add_block(edit tally, sieve.held[..count], block, first + start, proof_only(stretch))
+  }
+
+  proof exact_levels_are_close(stretch, mesh)
+  finish(edit tally, sieve, mesh, first, proof_only(stretch))
+  tally
+}
+
+// The same for scores, whose log probabilities it writes. Fails if one is out of range.
+pub simd fn write_and_sift(
+  scores: [F64],
+  statistic: Statistic,
+  edit log_ps: [F64],
+  first: Size,
+  mesh: Mesh,
+  take tally: Tally,
+) -> Tally fails Refused {
+  require scores.size == log_ps.size
+  proved require is_ready(tally, mesh, first, scores.size)
+  claim fails == scores.any(score => is_refused(score, statistic))
+  claim if succeeds { identical(log_ps, log_ps_of(scores, statistic)) }
+  claim if succeeds { has_taken(result, tally, first, log_ps, true) }
+
+  spec stretch = Stretch.exact(tally, first, log_ps_of(scores, statistic), mesh)
+  curve = rows.curve_for(statistic)
+  var sieve = Sieve.new(proof_only(stretch.fates))
+  for start in 0..scores.size by block_size {
+    invariant stretch.is_sifted(sieve, start, 0) and stretch.is_added(tally, start)
+    invariant are_written(log_ps, scores, statistic, start)
+
+    block = scores[start..].first_items(block_size)
+    for row in 0..rows_in(block.size) {
+      invariant stretch.is_sifted(sieve, start, row)
+      invariant are_written(log_ps, scores, statistic, start + row * lanes)
+
+      values = rows.row_log_ps(read_row(block, row * lanes), statistic, curve)
+      edit results = log_ps[start + row * lanes..start + (row + 1) * lanes]
+      for k in 0..lanes { results[k] = values[k] }
+      proof row_has_fates(stretch, mesh, start, row)
+      sieve.sift(row, levels_of(values), mesh)
+    }
+
+    (sifted, end) = (start + rows_in(block.size) * lanes, start + block.size)
+    if sifted < end {
+      rows.write_log_ps(scores[sifted..end], statistic, edit log_ps[sifted..end])
+    }
+
+    prove are_written(log_ps, scores, statistic, end)
+
+    count = sieve.end_block(block.size)
+    add_block(
+      edit tally,
+      sieve.held[..count],
+      log_ps[start..end],
+      first + start,
+      proof_only(stretch),
+    ) catch _ {
+      panic("a score's probability was above 1")
+    }
+  }
+
+  proof exact_levels_are_close(stretch, mesh)
+  finish(edit tally, sieve, mesh, first, proof_only(stretch))
+  tally
+}
+
+// A block holds back few scores, so they wait until there are this many to fill the vectors with.
+const batch_size = 512
+
+// The same, but it only works out the log probabilities of the tests that are held back.
+pub simd fn sift_scores(
+  scores: [F64],
+  statistic: Statistic,
+  estimator: Estimator,
+  first: Size,
+  mesh: Mesh,
+  take tally: Tally,
+) -> Tally fails Refused {
+  proved require is_ready(tally, mesh, first, scores.size)
+  proved require estimator.is_for(statistic) and mesh.doubt == estimates.doubt
+  claim fails == scores.any(score => is_refused(score, statistic))
+  claim if succeeds {
+    is_exact = estimator.is_close_on(scores, statistic)
+    has_taken(result, tally, first, log_ps_of(scores, statistic), is_exact)
+  }
+
+  spec stretch = Stretch.estimated(tally, first, scores, statistic, estimator, mesh)
+  var sieve = Sieve.new(proof_only(stretch.fates))
+  var batch_start: Size = 0, positions = List<Size>(), held = List<F64>(), log_ps = List<F64>()
+  for start in 0..scores.size by block_size {
+    invariant stretch.is_sifted(sieve, start, 0) and stretch.is_added(tally, batch_start)
+    invariant batch_start <= start
+      and is_batch(positions, held, scores, stretch.fates, batch_start, start)
+    invariant every i in 0..batch_start { not is_refused(scores[i], statistic) }
+
+    block = scores[start..].first_items(block_size)
+    for row in 0..rows_in(block.size) {
+      invariant stretch.is_sifted(sieve, start, row)
+
+      proof row_has_fates(stretch, mesh, start, row)
+      sieve.sift(row, estimator.levels(read_row(block, row * lanes)), mesh)
+    }
+
+    count = sieve.end_block(block.size)
+    spec (earlier, offset) = (positions, start - batch_start)
+    for k, at in sieve.held[..count] {
+      invariant positions.size == earlier.size + k and held.size == positions.size
+      invariant every j, position in positions {
+        position
+            == (if j < earlier.size { earlier[j] } else { offset + sieve.held[j - earlier.size] })
+          and batch_start + position < scores.size
+          and identical(held[j], scores[batch_start + position])
+      }
+
+      positions.push(start - batch_start + at)
+      held.push(block[at])
+    }
+
+    end = start + block.size
+    proof held_lists_join(
+      positions,
+      earlier,
+      sieve.held[..count],
+      stretch.fates,
+      batch_start,
+      start,
+      end,
+    )
+    if held.size >= batch_size or end == scores.size {
+      log_ps.grow_to(held.size, 0.0)
+      rows.write_log_ps(held, statistic, edit log_ps[..held.size])
+      prove every i in batch_start..end { not is_refused(scores[i], statistic) } by {
+        refused_is_held(scores[i], statistic, estimator, mesh)
+        prove if is_refused(scores[i], statistic) { positions.has(i - batch_start) }
+      }
+
+      add_batch(
+        edit tally,
+        positions,
+        log_ps,
+        first + batch_start,
+        proof_only(stretch),
+        proof_only(end),
+      )
+      positions.clear()
+      held.clear()
+      batch_start = end
+    }
+  }
+
+  prove batch_start == scores.size
+  prove every i, score in scores { stretch.levels[i].is_nan() == stretch.log_ps[i].is_nan() } by {
+    estimates.level_tells_missing(estimator, score)
+    rows.only_missing_gives_missing(score, statistic)
+  }
+
+  prove if estimator.is_close_on(scores, statistic) {
+    every at in 0..scores.size { stretch.is_close_at(at, mesh) }
+  }
+
+  finish(edit tally, sieve, mesh, first, proof_only(stretch))
+  tally
+}
+
+inline fn levels_of(log_ps: Row) -> Levels {
+  claim every k in 0..lanes { identical(result[k], level_of(log_ps[k])) }
+
+  var levels: Levels = [0.0; lanes]
+  for k in 0..lanes { levels[k] = level_of(log_ps[k]) }
+  levels
+}
+
+// Adds the tests that were held back from a block, which begins at `first` in the list.
+inline fn add_block(
+  edit tally: Tally,
+  positions: [u16],
+  block: [F64],
+  first: Size,
+  stretch: ProofOnly<Stretch>,
+) fails Refused {
+  spec start = first - stretch.first
+  proved require stretch.is_added(tally, start) and start + block.size <= stretch.log_ps.size
+  proved require every at, log_p in block { identical(log_p, stretch.log_ps[start + at]) }
+  proved require lists_held(positions, stretch.fates[start..], block.size)
+  claim if fails { block.any(log_p => log_p > 0.0) }
+  claim if succeeds { stretch.is_added(tally, start + block.size) }
+
+  proof none_held_between(positions, stretch.fates, start, block.size, 0)
+  for k, at in positions {
+    invariant stretch.is_added(tally, start + (positions.get(k) else block.size))
+
+    if block[at] > 0.0 { fail Refused {} }
+    tally.add(first + at, block[at])
+    proof none_held_between(positions, stretch.fates, start, block.size, k + 1)
+  }
+}
+
+// The same for a batch that ends at `end` in its stretch, with a log probability for each position.
+inline fn add_batch(
+  edit tally: Tally,
+  positions: [Size],
+  log_ps: [F64],
+  first: Size,
+  stretch: ProofOnly<Stretch>,
+  end: ProofOnly<Int>,
+) {
+  spec start = first - stretch.first
+  proved require stretch.is_added(tally, start) and positions.size <= log_ps.size
+  proved require lists_held(positions, stretch.fates[start..], end - start)
+  proved require every k, at in positions { identical(log_ps[k], stretch.log_ps[start + at]) }
+  claim stretch.is_added(tally, end)
+
+  proof none_held_between(positions, stretch.fates, start, end - start, 0)
+  for k, at in positions {
+    invariant stretch.is_added(tally, start + (positions.get(k) else end - start))
+
+    tally.add(first + at, log_ps[k])
+    proof none_held_between(positions, stretch.fates, start, end - start, k + 1)
+  }
+}
+
+// Adds the tests that were let through.
+fn finish(edit tally: Tally, sieve: Sieve, mesh: Mesh, first: Size, stretch: ProofOnly<Stretch>) {
+  spec size = stretch.log_ps.size
+  proved require stretch.is_sifted(sieve, size, 0) and stretch.is_added(tally, size)
+  proved require stretch.first == first and stretch.goes_through(mesh)
+  claim identical(tally.keep_up_to, stretch.keep_up_to) and tally.log_ps.size == stretch.base.size
+  claim every i, log_p in tally.log_ps {
+    at = i - first
+    if 0 <= at < size {
+      is_exact = stretch.is_close_at(at, mesh)
+      stands_for(log_p, stretch.log_ps[at], stretch.keep_up_to, is_exact) and not (log_p > 0.0)
+    } else {
+      identical(log_p, stretch.base[i])
+    }
+  }
+
+  counted = sieve.finish(mesh)
+  spec passed = stretch.passed(mesh)
+  proof passed_are_counted(stretch, mesh, counted)
+  tally.add_counted(counted, first, proof_only(passed))
+}
+
+// The tally has yet to see this stretch, and keeps no test that the mesh lets through.
+pub spec fn is_ready(tally: Tally, mesh: Mesh, first: Int, size: Int) -> Bool {
+  identical(mesh.hold_up_to, tally.keep_up_to)
+    and 0 <= first <= tally.log_ps.size - size
+    and every i in first..first + size { tally.log_ps[i].is_nan() }
+}
+
+// `after` has what `before` had, and a stretch with these log probabilities from `first` on.
+pub spec fn has_taken(
+  after: Tally,
+  before: Tally,
+  first: Int,
+  log_ps: [F64],
+  is_exact: Bool,
+) -> Bool {
+  after.log_ps.size == before.log_ps.size
+    and identical(after.keep_up_to, before.keep_up_to)
+    and every i, log_p in after.log_ps {
+      if first <= i < first + log_ps.size {
+        stands_for(log_p, log_ps[i - first], after.keep_up_to, is_exact)
+      } else {
+        identical(log_p, before.log_ps[i])
+      }
+    }
+}
+
+// An estimate that's too far off can have a test counted as another value, and not kept. Even then
+// it's counted once, and a missing test isn't.
+pub spec fn stands_for(value: F64, log_p: F64, keep_up_to: F64, is_exact: Bool) -> Bool {
+  identical(value, log_p) or (not is_exact and value > keep_up_to and not log_p.is_nan())
+}
