@@ -146,7 +146,7 @@ fn rank_and_adjust(
 
   var ranked = List.filled(count, Discovery { index: 0, log_p: 0.0, adjusted_log_p: 0.0 })
   parallel.parts(edit ranked, bounds, (k, edit tests) => {
-    ranking.rank(found.kept, found.bands.all, shares[k], edit tests)
+    ranking.rank(found, shares[k], edit tests)
     adjust(edit tests, shares[k].ranks_before, penalties)
   })
 

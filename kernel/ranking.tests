@@ -1,5 +1,4 @@
 import random
-import ./survey
 
 // Ranks every test, a share at a time, and compares that with a plain stable sort.
 fn expect_ranked(log_ps: [F64]) {
@@ -11,7 +10,7 @@ fn expect_ranked(log_ps: [F64]) {
     count = bands[share.first..share.end].sum(band => band.count)
     expect count > 0 and share.ranks_before == ranked.size
     ranked.grow_by(count, Discovery { index: 0, log_p: 0.0, adjusted_log_p: 0.0 })
-    rank(found.kept, bands, share, edit ranked[share.ranks_before..])
+    rank(found, share, edit ranked[share.ranks_before..])
   }
 
   order = List.filled_by(log_ps.size, i => i).sorted_by(i => log_ps[i])
