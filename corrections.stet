@@ -19,6 +19,7 @@ type Penalty = F64 where 0.0 <= it < F64.infinity()
 
 // A correction for a known number of tests.
 type Penalties { correction: Correction, test_count: Size, harmonic: F64 }
+  claim identical(@harmonic, harmonic_number(@test_count))
 
 fn Penalties.new(correction: Correction, test_count: Size) -> Penalties {
   Penalties { correction, test_count, harmonic: harmonic_number(test_count) }
@@ -27,6 +28,7 @@ fn Penalties.new(correction: Correction, test_count: Size) -> Penalties {
 // The smallest probability has rank 1. The penalty never grows with the rank.
 fn Penalties.at(self, rank: Int) -> Penalty {
   require 1 <= rank <= @test_count
+  claim identical(result, textbook_penalty(@correction, @test_count, rank))
 
   factor = match @correction {
     :bonferroni => F64(@test_count)
@@ -36,6 +38,20 @@ fn Penalties.at(self, rank: Int) -> Penalty {
   }
 
   factor.ln()
+}
+
+// The logarithm of what the textbook multiplies the probability at this rank by, among `m` tests.
+spec fn textbook_penalty(correction: Correction, m: Size, rank: Int) -> F64 {
+  opaque
+
+  if not (1 <= rank <= m) { return F64.nan() }
+
+  match correction {
+    :bonferroni => F64(m).ln()
+    :holm => F64(m - rank + 1).ln()
+    :benjamini_hochberg => (F64(m) / F64(rank)).ln()
+    :benjamini_yekutieli => (harmonic_number(m) * F64(m) / F64(rank)).ln()
+  }
 }
 
 // A corrected probability is at most 1.

@@ -134,63 +134,6 @@ fn bands_to_rank(bands: Bands, penalties: Penalties, limit: F64) -> (Size, Size)
   none
 }
 
-fn rank_and_adjust(
-  found: Survey,
-  first_band: Size,
-  count: Size,
-  penalties: Penalties,
-) -> List<Discovery> {
-  shares = ranking.shares(found.bands.all, first_band, count)
-  var bounds = shares.map(share => Int(share.ranks_before))
-  bounds.push(count)
-
-  var ranked = List.filled(count, Discovery { index: 0, log_p: 0.0, adjusted_log_p: 0.0 })
-  parallel.parts(edit ranked, bounds, (k, edit tests) => {
-    ranking.rank(found, shares[k], edit tests)
-    adjust(edit tests, shares[k].ranks_before, penalties)
-  })
-
-  for bound in bounds[1..shares.size] { join_adjusted(edit ranked, bound, penalties.correction) }
-  ranked
-}
-
-// Adjusts a run of tests that are in order, as if no others affected them.
-fn adjust(edit ranked: [Discovery], ranks_before: Size, penalties: Penalties) {
-  if penalties.correction.steps_down() {
-    // A test passes only if all those before it do, so it takes the largest corrected value so far.
-    var largest = -F64.infinity()
-    for at, edit test in ranked {
-      corrected = penalized(test.log_p, penalties.at(ranks_before + at + 1))
-      largest = if corrected > largest { corrected } else { largest }
-      test.adjusted_log_p = largest
-    }
-  } else {
-    // A test passes if any after it does, so it takes the smallest corrected value from there on.
-    var smallest = 0.0
-    for at in reverse 0..ranked.size {
-      corrected = penalized(ranked[at].log_p, penalties.at(ranks_before + at + 1))
-      smallest = if corrected < smallest { corrected } else { smallest }
-      ranked[at].adjusted_log_p = smallest
-    }
-  }
-}
-
-// The tests before `bound` have been adjusted, and so have some from there on, but separately. This
-// carries the largest or smallest value across, for as far as it makes a difference.
-fn join_adjusted(edit ranked: [Discovery], bound: Size, correction: Correction) {
-  if correction.steps_down() {
-    for at in bound..ranked.size {
-      if ranked[at].adjusted_log_p >= ranked[at - 1].adjusted_log_p { return }
-      ranked[at].adjusted_log_p = ranked[at - 1].adjusted_log_p
-    }
-  } else {
-    for at in reverse 0..bound {
-      if ranked[at].adjusted_log_p <= ranked[at + 1].adjusted_log_p { return }
-      ranked[at].adjusted_log_p = ranked[at + 1].adjusted_log_p
-    }
-  }
-}
-
 // The verdict goes by a cutoff on the probability, so that it can't come between equal ones.
 fn keep_discoveries(edit ranked: List<Discovery>, limit: F64) {
   last = ranked.last_where(test => test.adjusted_log_p <= limit) else return ranked.clear()

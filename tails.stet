@@ -4,12 +4,12 @@
 
 pub module
 
-part log_p, corrections, discoveries, qq_plot
+part log_p, corrections, discoveries, adjusting, qq_plot, proofs/adjusting
 
 import parallel
 import ./kernel/approximations
-import ./kernel/bands { Bands }
-import ./kernel/ranking
+import ./kernel/bands { Bands, LogP, band_number, count_from_band }
+import ./kernel/ranking { Share, are_in_order, keeps_from, lists_bands, tests_of }
 import ./kernel/rows
 import ./kernel/survey { Survey }
 
