@@ -41,10 +41,10 @@ fn Penalties.at(self, rank: Int) -> Penalty {
 }
 
 // The logarithm of what the textbook multiplies the probability at this rank by, among `m` tests.
-spec fn textbook_penalty(correction: Correction, m: Size, rank: Int) -> F64 {
+spec fn textbook_penalty(correction: Correction, m: Int, rank: Int) -> F64 {
   opaque
 
-  if not (1 <= rank <= m) { return F64.nan() }
+  if not (1 <= rank <= m <= 1 << 56) { return F64.nan() }
 
   match correction {
     :bonferroni => F64(m).ln()

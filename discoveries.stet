@@ -33,19 +33,20 @@ NotLogProbability is Shown {
 // The natural logarithms may come from different statistics, or from elsewhere.
 pub fn discover(log_ps: [F64], correction: Correction, threshold: Threshold) -> Selection
     fails NotLogProbability {
-  tested claim fails == log_ps.any(log_p => log_p > 0.0)
+  claim fails == log_ps.any(log_p => log_p > 0.0)
+  claim if fails refusal { is_first_above_zero(refusal, log_ps) }
 
   // A missing test isn't counted, and isn't discovered.
-  tested claim if succeeds {
+  claim if succeeds {
     result.test_count == log_ps.count(log_p => not log_p.is_nan())
   }
 
-  tested claim if succeeds {
+  claim if succeeds {
     every found in result.discoveries { is_present_in(log_ps, found) }
   }
 
   // Any test whose probability is as small as a discovery's is a discovery too.
-  tested claim if succeeds {
+  claim if succeeds {
     every found in result.discoveries {
       every index, log_p in log_ps {
         if log_p <= found.log_p { has_test(result.discoveries, index) }
@@ -53,35 +54,65 @@ pub fn discover(log_ps: [F64], correction: Correction, threshold: Threshold) -> 
     }
   }
 
-  limit = threshold.ln()
+  // The discoveries are the textbook's, in order, and none has a probability above the threshold.
+  claim if succeeds {
+    are_discoveries(result.discoveries, log_ps, correction, threshold.ln())
+  }
+
+  limit: LogP = threshold.ln()
   if log_ps.size < least_surveyed { return discover_among_few(log_ps, correction, limit) }
 
-  var found = survey_log_ps(log_ps, likely_cutoff(log_ps.size, correction, limit))
-  select(edit found, correction, limit, cutoff => survey_log_ps(log_ps, cutoff))
+  first_try = survey_log_ps(log_ps, likely_cutoff(log_ps.size, correction, limit))
+  select_or_retry(first_try, correction, limit, cutoff => survey_log_ps(log_ps, cutoff)).1
 }
 
 // Setting up a survey takes longer than going through a shorter list.
 const least_surveyed = 1024
 
-fn discover_among_few(log_ps: [F64], correction: Correction, limit: F64) -> Selection
+fn discover_among_few(log_ps: [F64], correction: Correction, limit: LogP) -> Selection
     fails NotLogProbability {
+  claim fails == log_ps.any(log_p => log_p > 0.0)
+  claim if fails refusal { is_first_above_zero(refusal, log_ps) }
+  claim if succeeds { result.test_count == count_tests(log_ps) }
+  claim if succeeds {
+    are_discoveries(result.discoveries, log_ps, correction, limit)
+  }
+
   var test_count: Size = 0, ranked = List<Discovery>()
   for index, log_p in log_ps {
+    invariant test_count == count_tests(log_ps[..index])
+      and every i in 0..index { not (log_ps[i] > 0.0) }
+    invariant lists_up_to(tests_of(ranked), log_ps[..index], limit)
+
     if log_p > 0.0 { fail NotLogProbability { index, value: log_p } }
     if not log_p.is_nan() { test_count += 1 }
+    proof one_more_listed(ranked, log_ps, index, limit)
     if log_p <= limit { ranked.push(Discovery { index, log_p, adjusted_log_p: 0.0 }) }
   }
 
-  if not ranked.is_empty() {
-    ranked.sort_by(test => test.log_p)
-    adjust(edit ranked, 0, Penalties.new(correction, test_count))
-    keep_discoveries(edit ranked, limit)
+  prove identical(log_ps[..log_ps.size], log_ps)
+  proof none_pass_above_limit(ranked, log_ps, correction, limit)
+  if ranked.is_empty() {
+    proof none_to_find(log_ps, correction, limit)
+    return Selection { test_count, discoveries: ranked }
   }
 
+  spec unsorted = ranked
+  ranking.sort_plainly(edit ranked)
+  spec sorted = ranked
+  proof sorted_still_lists(sorted, unsorted, log_ps, limit)
+  penalties = Penalties.new(correction, test_count)
+  adjust(edit ranked, 0, penalties)
+  proof same_tests_same_order(ranked, sorted)
+  keep_discoveries(edit ranked, limit, proof_only(Study { log_ps, penalties, cutoff: limit }))
   Selection { test_count, discoveries: ranked }
 }
 
-fn survey_log_ps(log_ps: [F64], keep_up_to: F64) -> Survey fails NotLogProbability {
+fn survey_log_ps(log_ps: [F64], keep_up_to: LogP) -> Survey fails NotLogProbability {
+  claim fails == log_ps.any(log_p => log_p > 0.0)
+  claim if fails refusal { is_first_above_zero(refusal, log_ps) }
+  claim if succeeds { identical(result.log_ps, log_ps) }
+
   survey.of_log_ps(log_ps, keep_up_to) catch _ {
     index = log_ps.find_where(log_p => log_p > 0.0)
       else panic("a log probability was refused, though none is above 0")
@@ -89,63 +120,124 @@ fn survey_log_ps(log_ps: [F64], keep_up_to: F64) -> Survey fails NotLogProbabili
   }
 }
 
+spec fn is_first_above_zero(refusal: NotLogProbability, log_ps: [F64]) -> Bool {
+  0 <= refusal.index < log_ps.size
+    and identical(refusal.value, log_ps[refusal.index])
+    and refusal.value > 0.0
+    and every i in 0..refusal.index { not (log_ps[i] > 0.0) }
+}
+
 // The largest log probability that a discovery is likely to have, before the tests are counted.
 // It allows for most of them to be missing, and for one in twenty to be a discovery.
-fn likely_cutoff(size: Size, correction: Correction, limit: F64) -> F64 {
+fn likely_cutoff(size: Size, correction: Correction, limit: LogP) -> LogP {
   if size < least_surveyed { return 0.0 }
 
   test_count = size / 16
   limit - Penalties.new(correction, test_count).at(test_count / 20)
 }
 
-// If the survey didn't keep every test that could be a discovery, it's replaced by one that does.
-inline fn select<E>(
-  edit found: Survey,
+// If the first survey didn't keep every test that could be a discovery, this makes one that does.
+// Returns the survey that it used.
+inline fn select_or_retry<E>(
+  take first_try: Survey,
   correction: Correction,
-  limit: F64,
-  survey_again: fn(F64) -> Survey fails E,
-) -> Selection fails E {
+  limit: LogP,
+  survey_again: fn(LogP) -> Survey fails E,
+) -> (Survey, Selection) fails E {
+  selection = select(first_try, correction, limit) catch TooFewKept { cutoff } {
+    drop(first_try)
+    found = survey_again(cutoff)
+    retried = select(found, correction, limit) catch _ { panic("two surveys of a list differed") }
+    return (found, retried)
+  }
+
+  (first_try, selection)
+}
+
+// A survey has to keep the tests up to `cutoff`.
+data TooFewKept { cutoff: LogP }
+
+fn select(found: Survey, correction: Correction, limit: LogP) -> Selection fails TooFewKept {
+  claim if succeeds { result.test_count == count_tests(found.log_ps) }
+  claim if succeeds {
+    are_discoveries(result.discoveries, found.log_ps, correction, limit)
+  }
+
+  claim if succeeds {
+    every test in result.discoveries { test.log_p <= found.kept_up_to }
+  }
+
   test_count = found.bands.test_count()
+  proof bands.all_are_counted(found.bands.all, found.log_ps)
   penalties = Penalties.new(correction, test_count)
-  (first_band, count) = bands_to_rank(found.bands, penalties, limit)
-    else return Selection { test_count, discoveries: [] }
+  (first_band, count) = bands_to_rank(found, penalties, limit) else {
+    proof none_to_find(found.log_ps, correction, limit)
+    return Selection { test_count, discoveries: [] }
+  }
 
   cutoff = found.bands.all[first_band].largest
-  if cutoff > found.kept_up_to { found = survey_again(cutoff) }
+  proof cutoff_ends_band(found.bands.all, found.log_ps, first_band)
+  if cutoff > found.kept_up_to { fail TooFewKept { cutoff } }
 
   var ranked = rank_and_adjust(found, first_band, count, penalties)
-  keep_discoveries(edit ranked, limit)
+  keep_discoveries(
+    edit ranked,
+    limit,
+    proof_only(Study { log_ps: found.log_ps, penalties, cutoff }),
+  )
   Selection { test_count, discoveries: ranked }
 }
 
 // Returns the first band that could have a discovery, and the number of tests from there on.
-fn bands_to_rank(bands: Bands, penalties: Penalties, limit: F64) -> (Size, Size)? {
+fn bands_to_rank(found: Survey, penalties: Penalties, limit: LogP) -> (Size, Size)? {
+  spec all = found.bands.all
+  spec log_ps = found.log_ps
+  proved require penalties.test_count == count_tests(log_ps)
+  claim if result is some((first, count)) {
+    first < all.size and all[first].count > 0 and count == count_from_band(log_ps, first)
+  }
+
+  claim none_pass_after(
+    if result is some((_, count)) { count } else { 0 },
+    log_ps,
+    penalties.correction,
+    limit,
+  )
+
   var last_rank = penalties.test_count
-  for at, band in bands.all {
+  proof bands.all_are_counted(all, log_ps)
+  proof none_pass_after_all(log_ps, penalties.correction, limit)
+  for at, band in found.bands.all {
+    invariant last_rank == count_from_band(log_ps, at)
+    invariant none_pass_after(last_rank, log_ps, penalties.correction, limit)
+
     // No test in a band is smaller than its first, or has a smaller penalty than its last.
     could_pass = band.count > 0
       and band.smallest <= limit
       and penalized(band.smallest, penalties.at(last_rank)) <= limit
     if could_pass { return (at, last_rank) }
 
+    proof none_pass_in_band(all, log_ps, at, penalties.correction, limit)
     last_rank -= band.count
   }
 
+  proof bands.counts_add_up(all, log_ps, all.size)
   none
 }
 
 // The verdict goes by a cutoff on the probability, so that it can't come between equal ones.
-fn keep_discoveries(edit ranked: List<Discovery>, limit: F64) {
-  last = ranked.last_where(test => test.adjusted_log_p <= limit) else return ranked.clear()
-  cutoff = last.log_p
-  ranked.truncate(ranked.partition_point(test => test.log_p <= cutoff))
-}
+fn keep_discoveries(edit ranked: List<Discovery>, limit: LogP, study: ProofOnly<Study>) {
+  proved require study.is_ranked(ranked, limit)
+  claim are_discoveries(ranked, study.log_ps, study.penalties.correction, limit)
+  claim every test in ranked { test.log_p <= study.cutoff }
 
-// A NaN equals nothing, so this also says that the test isn't missing.
-spec fn is_present_in(log_ps: [F64], test: Discovery) -> Bool {
-  test.index < log_ps.size and log_ps[test.index] == test.log_p
-}
+  last = ranked.find_last_where(test => test.adjusted_log_p <= limit) else {
+    proof verdicts_are_right(ranked, study, limit, -1, 0)
+    return ranked.clear()
+  }
 
-spec fn has_test(tests: [Discovery], index: Int) -> Bool {
-  any test in tests { test.index == index }
+  cutoff = ranked[last].log_p
+  count = ranked.partition_point(test => test.log_p <= cutoff)
+  proof verdicts_are_right(ranked, study, limit, last, count)
+  ranked.truncate(count)
 }

@@ -4,14 +4,16 @@
 
 pub module
 
-part log_p, corrections, discoveries, adjusting, qq_plot, proofs/adjusting
+part log_p, corrections, discoveries, adjusting, qq_plot, verdicts
+part proofs/adjusting, proofs/verdicts
 
 import parallel
 import ./kernel/approximations
-import ./kernel/bands { Bands, LogP, band_number, count_from_band }
+import ./kernel/bands { Band, Bands, LogP, are_bands_of, band_number, count_from_band }
 import ./kernel/ranking { Share, are_in_order, keeps_from, lists_bands, tests_of }
 import ./kernel/rows
 import ./kernel/survey { Survey }
+import ./kernel/tally { Test, lists_up_to, times_listed }
 
 // Stands for a test with no result, in a list of scores or of log probabilities. Any NaN does.
 pub const missing: F64 = F64.nan()
@@ -51,16 +53,21 @@ pub fn analyze(
     }
   }
 
-  limit = threshold.ln()
+  limit: LogP = threshold.ln()
   guess = likely_cutoff(scores.size, correction, limit)
   var log_ps = List.filled(scores.size, 0.0)
-  var found = survey.of_new_log_ps(scores, statistic, edit log_ps, guess) catch _ {
+  first_try = survey.of_new_log_ps(scores, statistic, edit log_ps, guess) catch _ {
     fail first_out_of_range(scores, statistic)
   }
 
-  Selection { test_count, discoveries } = select(edit found, correction, limit, cutoff => {
-    survey.of_log_ps(log_ps, cutoff) catch _ { panic("a score's probability was above 1") }
-  })
+  (found, Selection { test_count, discoveries }) = select_or_retry(
+    first_try,
+    correction,
+    limit,
+    cutoff => {
+      survey.of_log_ps(log_ps, cutoff) catch _ { panic("a score's probability was above 1") }
+    },
+  )
 
   Analysis { log_ps, test_count, discoveries, qq_points: plot_of(found.bands) }
 }
@@ -83,14 +90,18 @@ pub fn summarize(
     return Summary { test_count, discoveries, qq_points }
   }
 
-  limit = threshold.ln()
-  var found = survey_scores(scores, statistic, likely_cutoff(scores.size, correction, limit))
-  Selection { test_count, discoveries } =
-    select(edit found, correction, limit, cutoff => survey_scores(scores, statistic, cutoff))
+  limit: LogP = threshold.ln()
+  first_try = survey_scores(scores, statistic, likely_cutoff(scores.size, correction, limit))
+  (found, Selection { test_count, discoveries }) = select_or_retry(
+    first_try,
+    correction,
+    limit,
+    cutoff => survey_scores(scores, statistic, cutoff),
+  )
   Summary { test_count, discoveries, qq_points: plot_of(found.bands) }
 }
 
-fn survey_scores(scores: [F64], statistic: Statistic, keep_up_to: F64) -> Survey
+fn survey_scores(scores: [F64], statistic: Statistic, keep_up_to: LogP) -> Survey
     fails ScoreOutOfRange {
   survey.of_scores(scores, statistic, keep_up_to) catch _ {
     fail first_out_of_range(scores, statistic)
