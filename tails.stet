@@ -10,8 +10,9 @@ part proofs/adjusting, proofs/verdicts
 import parallel
 import ./kernel/approximations
 import ./kernel/bands { Band, Bands, LogP, are_bands_of, band_number, count_from_band }
+import ./kernel/estimates
 import ./kernel/ranking { Share, are_in_order, keeps_from, lists_bands, tests_of }
-import ./kernel/rows
+import ./kernel/rows { log_ps_of }
 import ./kernel/survey { Survey }
 import ./kernel/tally { Test, lists_up_to, times_listed }
 
@@ -35,22 +36,31 @@ pub fn analyze(
   correction: Correction,
   threshold: Threshold,
 ) -> Analysis fails ScoreOutOfRange {
-  // A missing score is never a discovery, and never adds to the number of tests.
-  tested claim if succeeds {
+  claim fails == scores.any(score => is_out_of_range(score, statistic))
+  claim if fails refusal { is_first_out_of_range(refusal, scores, statistic) }
+  claim if succeeds { identical(result.log_ps, log_ps_of(scores, statistic)) }
+
+  // A missing score is never a discovery, and never adds to the number of tests. Every other does.
+  claim if succeeds {
     every found in result.discoveries { not scores[found.index].is_nan() }
   }
 
-  tested claim if succeeds {
-    result.test_count <= scores.count(score => not score.is_nan())
+  claim if succeeds {
+    result.test_count == scores.count(score => not score.is_nan())
   }
 
   // Equal scores get the same verdict.
-  tested claim if succeeds {
+  claim if succeeds {
     every found in result.discoveries {
       every index, score in scores {
         if identical(score, scores[found.index]) { has_test(result.discoveries, index) }
       }
     }
+  }
+
+  // The discoveries are the textbook's, in order, and none has a probability above the threshold.
+  claim if succeeds {
+    are_discoveries(result.discoveries, result.log_ps, correction, threshold.ln())
   }
 
   limit: LogP = threshold.ln()
@@ -69,6 +79,7 @@ pub fn analyze(
     },
   )
 
+  proof same_tests_as_scores(log_ps, scores, statistic)
   Analysis { log_ps, test_count, discoveries, qq_points: plot_of(found.bands) }
 }
 
@@ -83,6 +94,38 @@ pub fn summarize(
   correction: Correction,
   threshold: Threshold,
 ) -> Summary fails ScoreOutOfRange {
+  spec log_ps = log_ps_of(scores, statistic)
+  claim fails == scores.any(score => is_out_of_range(score, statistic))
+  claim if fails refusal { is_first_out_of_range(refusal, scores, statistic) }
+
+  // These hold however far off the estimates are. Only the scores that aren't missing are counted,
+  // and a discovery is one of those, with its own probability, which is at most the threshold.
+  claim if succeeds {
+    result.test_count == scores.count(score => not score.is_nan())
+  }
+
+  claim if succeeds {
+    every found in result.discoveries {
+      is_present_in(log_ps, found)
+        and not scores[found.index].is_nan()
+        and found.log_p <= threshold.ln()
+    }
+  }
+
+  // If each estimate is within its bound, which is only tested, the discoveries are the textbook's,
+  // and equal scores get the same verdict.
+  claim if succeeds and estimates.are_close(scores, statistic) {
+    are_discoveries(result.discoveries, log_ps, correction, threshold.ln())
+  }
+
+  claim if succeeds and estimates.are_close(scores, statistic) {
+    every found in result.discoveries {
+      every index, score in scores {
+        if identical(score, scores[found.index]) { has_test(result.discoveries, index) }
+      }
+    }
+  }
+
   // A survey's first stage works out every log probability anyway.
   if scores.size <= survey.first_stage_size {
     analysis = analyze(scores, statistic, correction, threshold)
@@ -98,11 +141,18 @@ pub fn summarize(
     limit,
     cutoff => survey_scores(scores, statistic, cutoff),
   )
+  proof same_tests_as_scores(found.log_ps, scores, statistic)
   Summary { test_count, discoveries, qq_points: plot_of(found.bands) }
 }
 
 fn survey_scores(scores: [F64], statistic: Statistic, keep_up_to: LogP) -> Survey
     fails ScoreOutOfRange {
+  spec log_ps = log_ps_of(scores, statistic)
+  claim fails == scores.any(score => is_out_of_range(score, statistic))
+  claim if fails refusal { is_first_out_of_range(refusal, scores, statistic) }
+  claim if succeeds { result.stands_for(log_ps) }
+  claim if succeeds and estimates.are_close(scores, statistic) { identical(result.log_ps, log_ps) }
+
   survey.of_scores(scores, statistic, keep_up_to) catch _ {
     fail first_out_of_range(scores, statistic)
   }

@@ -29,6 +29,12 @@ pub type Survey {
   claim are_bands_of(@bands.all, @log_ps)
   claim lists_up_to(joined(@kept), @log_ps, @kept_up_to)
 
+// The survey has the same missing tests as this list, and the same values for those that it kept.
+pub spec fn Survey.stands_for(self, log_ps: [F64]) -> Bool {
+  @log_ps.size == log_ps.size
+    and every i, value in @log_ps { stands_for(value, log_ps[i], @kept_up_to, false) }
+}
+
 const most_parts = 16
 const least_part_size = 32_768
 
@@ -209,11 +215,7 @@ pub fn of_new_log_ps(
 pub fn of_scores(scores: [F64], statistic: Statistic, keep_up_to: LogP) -> Survey fails Refused {
   spec exact = log_ps_of(scores, statistic)
   claim fails == scores.any(score => is_refused(score, statistic))
-  claim if succeeds { result.log_ps.size == scores.size }
-  claim if succeeds {
-    every i, log_p in result.log_ps { stands_for(log_p, exact[i], result.kept_up_to, false) }
-  }
-
+  claim if succeeds { result.stands_for(exact) }
   claim if succeeds and estimates.are_close(scores, statistic) { identical(result.log_ps, exact) }
 
   estimator = Estimator.new(statistic)

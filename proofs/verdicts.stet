@@ -420,3 +420,17 @@ proof fn verdicts_are_right(ranked: [Discovery], study: Study, limit: F64, last:
     }
   }
 }
+
+// Scores that are in range are missing just where their log probabilities are.
+proof fn same_tests_as_scores(values: [F64], scores: [F64], statistic: Statistic) {
+  require values.size == scores.size,
+    every score in scores { not rows.is_refused(score, statistic) }
+  require every i, value in values { value.is_nan() == log_ps_of(scores, statistic)[i].is_nan() }
+  claim every i, score in scores { values[i].is_nan() == score.is_nan() } by {
+    rows.only_missing_gives_missing(score, statistic)
+  }
+
+  claim count_tests(values) == count_tests(scores) by {
+    prove every n in 0..scores.size + 1 { count_tests(values[..n]) == count_tests(scores[..n]) }
+  }
+}
