@@ -1,3 +1,5 @@
+import random
+
 test "analyze goes from scores to discoveries and a plot" {
   scores: List<F64> = [0.3, -40.0, missing, 1.1, 5.6]
   analysis = analyze(scores, :normal(:two_sided), :benjamini_hochberg, 0.05)
@@ -55,4 +57,27 @@ test "a long list's first score that's out of range is the one that's named" {
   if index < 36_000 { scores[36_000] = score }
   expect analyze(scores, statistic, :holm, 0.05) fails ScoreOutOfRange { index, score }
   expect summarize(scores, statistic, :holm, 0.05) fails ScoreOutOfRange { index, score }
+}
+
+// The claims that no discovery is missed take this for granted, since it depends on `ln`.
+test "a penalty never grows with the rank" (seed: u32) {
+  var rng = random.new(seed)
+  for size in [1, 2, 255, 256, 1 + rng.below(1000), 1 + rng.below(1 << rng.below(41))] {
+    for correction in Correction.all {
+      penalties = Penalties.new(correction, size)
+      for first in [1, 1 + rng.below(size), max(size - 100, 1)] {
+        for rank in first..min(first + 100, size) {
+          expect penalties.at(rank + 1) <= penalties.at(rank)
+        }
+      }
+    }
+  }
+}
+
+// The claims share this function with the code, so they'd share a mistake in it.
+test "a harmonic number is the sum that it stands for" {
+  n = each(0, 1, 2, 255, 256, 257, 100_000)
+  var sum = 0.0
+  for k in reverse 1..n + 1 { sum += 1.0 / F64(k) }
+  expect harmonic_number(n).is_near(sum, 1e-14 * sum)
 }

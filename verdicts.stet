@@ -101,3 +101,87 @@ spec fn are_distinct(tests: [Discovery]) -> Bool {
 }
 
 spec fn count_below(log_ps: [F64], log_p: F64) -> Int { log_ps.count(other => other < log_p) }
+
+// A stricter threshold never adds a discovery, by any of the three calls.
+// - Each takes it that `ln` keeps the two thresholds in order, and that the penalties fall.
+// - `summarize` also needs its estimates to be within their bound.
+pub proof fn stricter_discovers_no_more(
+  log_ps: [F64],
+  correction: Correction,
+  strict: Threshold,
+  loose: Threshold,
+) {
+  require strict.ln() <= loose.ln(), penalties_fall(correction, count_tests(log_ps))
+  claim if discover(log_ps, correction, strict) returns few
+      and discover(log_ps, correction, loose) returns many {
+    every found in few.discoveries { has_test(many.discoveries, found.index) }
+  }
+
+  if discover(log_ps, correction, strict) returns few
+      and discover(log_ps, correction, loose) returns many {
+    stricter_finds_no_more(
+      few.discoveries,
+      many.discoveries,
+      log_ps,
+      correction,
+      strict.ln(),
+      loose.ln(),
+    )
+  }
+}
+
+pub proof fn stricter_analyzes_no_more(
+  scores: [F64],
+  statistic: Statistic,
+  correction: Correction,
+  strict: Threshold,
+  loose: Threshold,
+) {
+  require strict.ln() <= loose.ln(), penalties_fall(correction, count_tests(scores))
+  claim if analyze(scores, statistic, correction, strict) returns few
+      and analyze(scores, statistic, correction, loose) returns many {
+    every found in few.discoveries { has_test(many.discoveries, found.index) }
+  }
+
+  if analyze(scores, statistic, correction, strict) returns few
+      and analyze(scores, statistic, correction, loose) returns many {
+    same_tests_as_scores(few.log_ps, scores, statistic)
+    stricter_finds_no_more(
+      few.discoveries,
+      many.discoveries,
+      few.log_ps,
+      correction,
+      strict.ln(),
+      loose.ln(),
+    )
+  }
+}
+
+pub proof fn stricter_summarizes_no_more(
+  scores: [F64],
+  statistic: Statistic,
+  correction: Correction,
+  strict: Threshold,
+  loose: Threshold,
+) {
+  require strict.ln() <= loose.ln(), penalties_fall(correction, count_tests(scores))
+  require estimates.are_close(scores, statistic)
+  claim if summarize(scores, statistic, correction, strict) returns few
+      and summarize(scores, statistic, correction, loose) returns many {
+    every found in few.discoveries { has_test(many.discoveries, found.index) }
+  }
+
+  if summarize(scores, statistic, correction, strict) returns few
+      and summarize(scores, statistic, correction, loose) returns many {
+    log_ps = log_ps_of(scores, statistic)
+    same_tests_as_scores(log_ps, scores, statistic)
+    stricter_finds_no_more(
+      few.discoveries,
+      many.discoveries,
+      log_ps,
+      correction,
+      strict.ln(),
+      loose.ln(),
+    )
+  }
+}

@@ -434,3 +434,34 @@ proof fn same_tests_as_scores(values: [F64], scores: [F64], statistic: Statistic
     prove every n in 0..scores.size + 1 { count_tests(values[..n]) == count_tests(scores[..n]) }
   }
 }
+
+proof fn stricter_finds_no_more(
+  few: [Discovery],
+  many: [Discovery],
+  log_ps: [F64],
+  correction: Correction,
+  strict: F64,
+  loose: F64,
+) {
+  require strict <= loose, penalties_fall(correction, count_tests(log_ps))
+  require are_discoveries(few, log_ps, correction, strict),
+    are_discoveries(many, log_ps, correction, loose)
+  claim every found in few { has_test(many, found.index) } by {
+    prove is_textbook_discovery(found.log_p, log_ps, correction, loose)
+    prove count_below(log_ps, log_ps[found.index]) == count_below(log_ps, found.log_p)
+    prove is_textbook_discovery(log_ps[found.index], log_ps, correction, loose)
+  }
+
+  prove every rank in 1..log_ps.size + 2 {
+    if passes(rank, log_ps, correction, strict) { passes(rank, log_ps, correction, loose) }
+  } by {
+    penalty = textbook_penalty(correction, count_tests(log_ps), rank)
+    unfold passes(rank, log_ps, correction, strict)
+    unfold passes(rank, log_ps, correction, loose)
+    count_at_most(
+      log_ps,
+      log_p => corrected(log_p, penalty) <= strict,
+      log_p => corrected(log_p, penalty) <= loose,
+    )
+  }
+}
