@@ -18,6 +18,9 @@ pub data QqPoint {
 // are skipped between two points, 1 - ln(p) differs by under 1% between the two, so a line through
 // the points shows all that there is to see. It takes linear time, since it doesn't sort.
 pub fn qq_plot(log_ps: [F64]) -> List<QqPoint> fails NotLogProbability {
+  claim fails == log_ps.any(log_p => log_p > 0.0)
+  claim if fails refusal { is_first_above_zero(refusal, log_ps) }
+
   plot_of(survey_log_ps(log_ps, keep_up_to: -F64.infinity()).bands)
 }
 

@@ -16,6 +16,24 @@ test "an estimate is within its bound of the reference" (seed: u32) {
   }
 }
 
+// test/estimates.stet starts at 1e-9, and may step over a span's ends.
+test "the sieve can rely on the estimates of tiny and missing scores, and of a span's ends" {
+  statistic = each(reference.statistics)
+  (measure, low, high) = span_for(statistic)
+  var scores: List<F64> = [0.0, -0.0, 5e-324, 1e-45, 1e-30, 1e-12, F64.nan()]
+  if statistic is :normal(_) { scores.extend([-5e-324, -1e-45, -1e-30, -1e-12]) }
+  for end in [low, high] {
+    for step in -8..=8 {
+      measured = end * (1.0 + F64(step) * 3e-8)
+      scores.push(if measure is :root { measured * measured } else { measured })
+    }
+  }
+
+  for i, log_p in tails.log_p_values(scores, statistic) {
+    expect sieve.is_close(level(scores[i], statistic), log_p, doubt)
+  }
+}
+
 test "a score that's far out, or out of range, has no estimate" {
   statistic = each(reference.statistics)
   for size in [100.0, 1e39, 2e154, F64.infinity()] {

@@ -9,7 +9,7 @@ fn fate_of(level: F32) -> (Int, Int) {
   }
 
   mesh = Mesh.new(seen.all, -9.0, estimates.doubt)
-  var sieve = Sieve.new(proof_only([]))
+  var sieve = Sieve.new(proof_only(mesh.fates([level; 2 * lanes])))
   for row in 0..2 { sieve.sift(row, [level; lanes], mesh) }
   held = sieve.end_block(2 * lanes)
   (sieve.finish(mesh).sum(band => band.count), held)
