@@ -30,7 +30,6 @@ fn rank_and_adjust(
   })
 
   proof shares_join(ranked, found, shares, bounds, first_band, penalties, shares.size)
-  prove identical(ranked[..count], ranked)
   spec apart = ranked
   for k in 1..shares.size {
     invariant identical(tests_of(ranked), tests_of(apart)) and are_linked(ranked, 0, penalties)
@@ -58,11 +57,7 @@ fn rank_and_adjust_share(
   claim is_share_done(tests, log_ps, share, penalties)
 
   ranking.rank(found, share, edit tests)
-  spec ranked = tests
-  proof ranked_are_in_bands(tests, log_ps, share.first, share.end)
   adjust(edit tests, share.ranks_before, penalties)
-  proof same_tests_same_order(tests, ranked)
-  proof unfold is_share_done(tests, log_ps, share, penalties)
 }
 
 // Adjusts a run of tests that are in order, as if no others affected them.

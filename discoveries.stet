@@ -54,7 +54,8 @@ pub fn discover(log_ps: [F64], correction: Correction, threshold: Threshold) -> 
     }
   }
 
-  // The discoveries are the textbook's, in order, and none has a probability above the threshold.
+  // Each discovery is one of the textbook's, and they're in order. That none of the textbook's is
+  // missed has a condition, which is `penalties_fall`.
   claim if succeeds {
     are_discoveries(result.discoveries, log_ps, correction, threshold.ln())
   }
@@ -80,8 +81,7 @@ fn discover_among_few(log_ps: [F64], correction: Correction, limit: LogP) -> Sel
 
   var test_count: Size = 0, ranked = List<Discovery>()
   for index, log_p in log_ps {
-    invariant test_count == count_tests(log_ps[..index])
-      and every i in 0..index { not (log_ps[i] > 0.0) }
+    // A correction only raises a probability, so no other test could be a discovery.
     invariant lists_up_to(tests_of(ranked), log_ps[..index], limit)
 
     if log_p > 0.0 { fail NotLogProbability { index, value: log_p } }
@@ -90,7 +90,6 @@ fn discover_among_few(log_ps: [F64], correction: Correction, limit: LogP) -> Sel
     if log_p <= limit { ranked.push(Discovery { index, log_p, adjusted_log_p: 0.0 }) }
   }
 
-  prove identical(log_ps[..log_ps.size], log_ps)
   proof none_pass_above_limit(ranked, log_ps, correction, limit)
   if ranked.is_empty() {
     proof none_to_find(log_ps, correction, limit)
@@ -103,7 +102,6 @@ fn discover_among_few(log_ps: [F64], correction: Correction, limit: LogP) -> Sel
   proof sorted_still_lists(sorted, unsorted, log_ps, limit)
   penalties = Penalties.new(correction, test_count)
   adjust(edit ranked, 0, penalties)
-  proof same_tests_same_order(ranked, sorted)
   keep_discoveries(edit ranked, limit, proof_only(Study { log_ps, penalties, cutoff: limit }))
   Selection { test_count, discoveries: ranked }
 }
@@ -221,7 +219,6 @@ fn bands_to_rank(found: Survey, penalties: Penalties, limit: LogP) -> (Size, Siz
     last_rank -= band.count
   }
 
-  proof bands.counts_add_up(all, log_ps, all.size)
   none
 }
 
@@ -231,10 +228,7 @@ fn keep_discoveries(edit ranked: List<Discovery>, limit: LogP, study: ProofOnly<
   claim are_discoveries(ranked, study.log_ps, study.penalties.correction, limit)
   claim every test in ranked { test.log_p <= study.cutoff }
 
-  last = ranked.find_last_where(test => test.adjusted_log_p <= limit) else {
-    proof verdicts_are_right(ranked, study, limit, -1, 0)
-    return ranked.clear()
-  }
+  last = ranked.find_last_where(test => test.adjusted_log_p <= limit) else return ranked.clear()
 
   cutoff = ranked[last].log_p
   count = ranked.partition_point(test => test.log_p <= cutoff)

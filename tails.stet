@@ -14,7 +14,7 @@ import ./kernel/estimates
 import ./kernel/ranking { Share, are_in_order, keeps_from, lists_bands, tests_of }
 import ./kernel/rows { log_ps_of }
 import ./kernel/survey { Survey }
-import ./kernel/tally { Test, lists_up_to, times_listed }
+import ./kernel/tally { lists_up_to, times_listed }
 
 // Stands for a test with no result, in a list of scores or of log probabilities. Any NaN does.
 pub const missing: F64 = F64.nan()
@@ -58,7 +58,8 @@ pub fn analyze(
     }
   }
 
-  // The discoveries are the textbook's, in order, and none has a probability above the threshold.
+  // Each discovery is one of the textbook's, and they're in order. That none of the textbook's is
+  // missed has a condition, which is `penalties_fall`.
   claim if succeeds {
     are_discoveries(result.discoveries, result.log_ps, correction, threshold.ln())
   }
@@ -112,8 +113,8 @@ pub fn summarize(
     }
   }
 
-  // If each estimate is within its bound, which is only tested, the discoveries are the textbook's,
-  // and equal scores get the same verdict.
+  // If each estimate is within its bound, which is only tested, then all that `analyze` claims of
+  // its discoveries holds here too.
   claim if succeeds and estimates.are_close(scores, statistic) {
     are_discoveries(result.discoveries, log_ps, correction, threshold.ln())
   }

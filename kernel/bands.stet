@@ -41,13 +41,6 @@ pub fn Bands.merge(edit self, others: [Band]) {
   @all.grow_to(others.size, Band {})
   for at, band in others {
     invariant @all.size == max(old @all.size, others.size)
-    invariant every b, merged in @all {
-      if b < at {
-        is_sum(merged, band_at(old @all, b), others[b])
-      } else {
-        identical(merged, band_at(old @all, b))
-      }
-    }
 
     @all[at].merge(band)
   }

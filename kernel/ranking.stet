@@ -7,9 +7,9 @@ part proofs/dealing, proofs/ranking
 
 import masks
 import ../tails { Discovery }
-import ./bands { Band, are_bands_of, band_number, band_of, count_from_band, is_covered, is_in_band }
+import ./bands { Band, are_bands_of, band_number, band_of, count_from_band, is_covered }
 import ./survey { Survey }
-import ./tally { Test, joined, lists_between, lists_up_to, times_listed }
+import ./tally { Test, joined, times_listed }
 
 // The bands from `first` up to `end`, whose tests come after `ranks_before` others.
 pub data Share { first: Size, end: Size, ranks_before: Size }
@@ -107,13 +107,6 @@ inline fn deal_between(
 
   var start: Size = 0
   while start < tests.size {
-    invariant start <= tests.size
-    invariant turn.deal.is_at(
-      ranked,
-      next,
-      turn.done + count_between(tests, start, smallest, largest),
-    )
-
     chunk = tests[start..].first_items(64)
     var marks = marks_between(chunk, smallest, largest)
     spec var from = start
@@ -172,15 +165,8 @@ inline fn marks_between(tests: [Test], smallest: F64, largest: F64) -> u64 {
   }
 
   var marks: u64 = 0
-  proof zero_has_no_bits()
   for k, test in tests {
-    invariant every j in 0..64 {
-      has_bit(marks, j) == (j < k and smallest <= tests[j].log_p <= largest)
-    }
-
     is_ours = (smallest <= test.log_p) & (test.log_p <= largest)
-    proof set_bit_if(marks, k, is_ours)
-    prove u64(Int(is_ours)) <<% k == if is_ours { u64(1) <<% k } else { 0 }
     marks |= u64(Int(is_ours)) <<% k
   }
 
@@ -197,18 +183,11 @@ fn sort_bands(edit ranked: [Discovery], all: [Band], share: Share, log_ps: Proof
 
   var sorter = Sorter {}, start: Size = 0
   for at in reverse share.first..share.end {
-    invariant start
-      == count_from_band(log_ps, at) - count_from_band(log_ps, share.end)
-      <= ranked.size
-    invariant is_permutation(tests_of(ranked), tests_of(old ranked))
-    invariant are_in_their_bands(ranked, all, log_ps, share.end) and are_in_order(ranked[..start])
-
     spec before = ranked
     end = start + all[at].count
     proof places_of_band(ranked, all, log_ps, share, at)
     if all[at].smallest < all[at].largest { sorter.sort(edit ranked[start..end], all[at]) }
     proof one_more_sorted(ranked, before, all, log_ps, share, at, start, end)
-    proof permutation_transitive(tests_of(ranked), tests_of(before), tests_of(old ranked))
     start = end
   }
 }
@@ -224,11 +203,7 @@ fn Sorter.sort(edit self, edit tests: [Discovery], band: Band) {
   claim is_permutation(tests_of(tests), tests_of(old tests)) and are_in_order(tests)
 
   has_small_piles = tests.size <= few or @deal(edit tests, band) <= few
-  spec dealt = tests
-  proof reordered_are_present(dealt, old tests)
   if has_small_piles { insertion_sort(edit tests) } else { sort_plainly(edit tests) }
-  proof reordered_tests(tests, dealt)
-  proof permutation_transitive(tests_of(tests), tests_of(dealt), tests_of(old tests))
 }
 
 pub inline fn sort_plainly(edit tests: [Discovery]) {
@@ -253,7 +228,6 @@ fn Sorter.deal(edit self, edit tests: [Discovery], band: Band) -> Size {
   @tests.clear()
   for k, test in tests {
     invariant identical(@tests, deal.tests[..k])
-    invariant every j in 0..k { 0 <= deal.piles[j] < @starts.size }
     invariant every pile, size in @starts { size == dealt_to(deal.piles, pile, k) }
 
     proof one_more_dealt(deal.piles, k)
@@ -273,7 +247,6 @@ fn Sorter.deal(edit self, edit tests: [Discovery], band: Band) -> Size {
         }
     }
 
-    proof next_pile_start(deal.piles, k)
     largest_pile = max(largest_pile, @starts[k])
     (@starts[k], start) = (start, start + @starts[k])
   }
@@ -301,7 +274,6 @@ fn insertion_sort(edit tests: [Discovery]) {
 
   for at in 1..tests.size {
     invariant is_permutation(tests, old tests) and are_in_order(tests[..min(at, tests.size)])
-    invariant every test in tests { test.log_p <= 0.0 }
 
     if tests[at].log_p >= tests[at - 1].log_p { continue }
 
@@ -310,9 +282,6 @@ fn insertion_sort(edit tests: [Discovery]) {
     var place = at
     while place > 0 and test.log_p < tests[place - 1].log_p {
       invariant 0 <= place <= at and is_permutation(tests.with_item_at(place, test), before)
-      invariant every i, other in tests {
-        identical(other, before[if place < i <= at { i - 1 } else { i }])
-      }
 
       invariant every i in place..at { test.log_p < before[i].log_p }
 

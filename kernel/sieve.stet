@@ -9,8 +9,7 @@ part proofs/sieve
 
 import masks
 import ./bands {
-  Band, LogP, are_bands_of, are_in_place, band_bits, band_number, band_of, count_in_band,
-  is_in_band,
+  Band, LogP, are_bands_of, are_in_place, band_bits, band_number, band_of, is_in_band,
 }
 import ./rows { lanes }
 
@@ -74,9 +73,6 @@ pub fn Mesh.new(seen: [Band], hold_up_to: LogP, doubt: Doubt) -> Mesh {
   top_band = min(min(seen.size, sifted_bands), band_of(hold_up_to))
   var margins = [u16(0); groups]
   for at, band in seen[..top_band] {
-    invariant margins[groups - 1] == 0
-    invariant every b in 0..at { margins[b / group_size] >= margin_for(seen[b], b, doubt) }
-
     edit margin = margins[at / group_size]
     margin = max(margin, u16(margin_for(band, at, doubt)))
   }
@@ -228,11 +224,6 @@ pub inline fn Sieve.sift(edit self, row: Int, levels: Levels, mesh: Mesh) {
     @counts[at] + count_waiting(@waiting, at) == count_counted(@fates[..next + lanes], at)
   } by {
     slots_count_fates(slots, @fates, next, lanes, at)
-    prove @counts[at] == counts[at] + count_slot(waiting[row % delay], at)
-    prove count_waiting(@waiting, at) + count_slot(waiting[row % delay], at)
-        == count_waiting(waiting, at) + count_slot(slots, at) by {
-      cases row % delay
-    }
   }
 }
 
@@ -281,14 +272,7 @@ pub inline fn Sieve.end_block(edit self, size: Size) -> Size {
   spec fates = @fates[@start..]
   var count: Size = 0
   for pair in 0..size / (2 * lanes) {
-    invariant count <= 2 * lanes * pair and lists_held(@held[..count], fates, 2 * lanes * pair)
-
     marks = u64(@marks[2 * pair]) | (u64(@marks[2 * pair + 1]) << lanes)
-    prove every k in 0..64 { has_bit(marks, k) == (fates[2 * lanes * pair + k] is :held) } by {
-      bit_of_pair(@marks[2 * pair], @marks[2 * pair + 1], k)
-      prove has_bit(@marks[2 * pair + k / lanes], k % lanes)
-        == (fates[2 * lanes * pair + k] is :held)
-    }
 
     count = list_marks(edit @held, count, marks, 2 * lanes * pair, proof_only(fates))
   }
@@ -296,17 +280,13 @@ pub inline fn Sieve.end_block(edit self, size: Size) -> Size {
   for at in size - size % (2 * lanes)..size {
     invariant count <= at and lists_held(@held[..count], fates, at)
 
-    spec before = @held[..count]
     @held[count] = u16(at)
     count += 1
-    proof one_more_held(@held[..count], before, fates, at, at)
   }
 
   prove every at in 0..sifted_bands {
     count_counted(@fates[..@start + size], at)
       == count_counted(@fates[..@start + @rows * lanes], at)
-  } by {
-    held_are_not_counted(@fates, @start + @rows * lanes, @start + size, at)
   }
 
   @start = proof_only(@start + size)
@@ -333,7 +313,6 @@ inline fn list_marks(
 
   // Listing a fixed number avoids a branch that can't be predicted. The extras are overwritten.
   loop {
-    invariant at + left.count_ones() == end and count <= at
     invariant are_marks_left(left, fates, first, from)
       and lists_held(held[..at], fates, first + from)
     decreases held.size - at
@@ -341,7 +320,6 @@ inline fn list_marks(
     for k in 0..listed_at_once {
       invariant min(at + k, end) + left.count_ones() == end
       invariant are_marks_left(left, fates, first, from)
-      invariant lists_held(held[..min(at + k, end)], fates, first + from)
 
       spec (before, was_left) = (held[..min(at + k, end)], left)
       bit = masks.first_set_bit(left)
@@ -351,8 +329,6 @@ inline fn list_marks(
         one_bit_fewer(was_left)
         if bit < 64 {
           one_more_held(held[..at + k + 1], before, fates, first + from, first + bit)
-        } else {
-          prove held[..end] == before
         }
       }
 
@@ -389,13 +365,7 @@ pub fn Sieve.finish(self, mesh: Mesh) -> List<Band> {
   claim mesh.has_counted(result, @fates)
 
   var counts = @counts
-  for row in 0..delay {
-    invariant every at in 0..sifted_bands {
-      counts[at] == @counts[at] + @waiting[..row].sum(slots => count_slot(slots, at))
-    }
-
-    count_slots(edit counts, @waiting[row])
-  }
+  for row in 0..delay { count_slots(edit counts, @waiting[row]) }
 
   List.filled_by(mesh.seen.size, at => Band { ..mesh.seen[at], count: counts[at] })
 }

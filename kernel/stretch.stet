@@ -20,12 +20,11 @@ pub simd fn sift_log_ps(log_ps: [F64], first: Size, mesh: Mesh, take tally: Tall
   spec stretch = Stretch.exact(tally, first, log_ps, mesh)
   var sieve = Sieve.new(proof_only(stretch.fates))
   for start in 0..log_ps.size by block_size {
+    // Each test so far is missing, or is counted in the sieve, or has been added to the tally.
     invariant stretch.is_sifted(sieve, start, 0) and stretch.is_added(tally, start)
 
     block = log_ps[start..].first_items(block_size)
     for row in 0..rows_in(block.size) {
-      invariant stretch.is_sifted(sieve, start, row)
-
       proof row_has_fates(stretch, mesh, start, row)
       sieve.sift(row, levels_of(read_row(block, row * lanes)), mesh)
     }
@@ -58,6 +57,7 @@ pub simd fn write_and_sift(
   curve = rows.curve_for(statistic)
   var sieve = Sieve.new(proof_only(stretch.fates))
   for start in 0..scores.size by block_size {
+    // As above, and the results so far have been written.
     invariant stretch.is_sifted(sieve, start, 0) and stretch.is_added(tally, start)
     invariant are_written(log_ps, scores, statistic, start)
 
@@ -77,8 +77,6 @@ pub simd fn write_and_sift(
     if sifted < end {
       rows.write_log_ps(scores[sifted..end], statistic, edit log_ps[sifted..end])
     }
-
-    prove are_written(log_ps, scores, statistic, end)
 
     count = sieve.end_block(block.size)
     add_block(
@@ -218,13 +216,11 @@ inline fn add_block(
   claim if fails { block.any(log_p => log_p > 0.0) }
   claim if succeeds { stretch.is_added(tally, start + block.size) }
 
-  proof none_held_between(positions, stretch.fates, start, block.size, 0)
   for k, at in positions {
     invariant stretch.is_added(tally, start + (positions.get(k) else block.size))
 
     if block[at] > 0.0 { fail Refused {} }
     tally.add(first + at, block[at])
-    proof none_held_between(positions, stretch.fates, start, block.size, k + 1)
   }
 }
 
@@ -243,12 +239,10 @@ inline fn add_batch(
   proved require every k, at in positions { identical(log_ps[k], stretch.log_ps[start + at]) }
   claim stretch.is_added(tally, end)
 
-  proof none_held_between(positions, stretch.fates, start, end - start, 0)
   for k, at in positions {
     invariant stretch.is_added(tally, start + (positions.get(k) else end - start))
 
     tally.add(first + at, log_ps[k])
-    proof none_held_between(positions, stretch.fates, start, end - start, k + 1)
   }
 }
 

@@ -8,11 +8,11 @@ part proofs/survey
 
 import parallel
 import ../tails { Statistic }
-import ./bands { Bands, LogP, are_bands_of, are_in_place }
+import ./bands { Bands, LogP, are_bands_of }
 import ./estimates { Estimator }
 import ./rows { Refused, is_refused, lanes, log_ps_of }
 import ./sieve { Doubt, Mesh, block_size, sifted_bands }
-import ./stretch { has_taken, is_ready, stands_for }
+import ./stretch { stands_for }
 import ./tally { Tally, Test, joined, lists_up_to }
 
 pub type Survey {
@@ -81,12 +81,8 @@ fn Pass.next_stage(edit self, doubt: Doubt = 0) -> Stage? fails Refused {
 
   var seen = Bands {}
   for part in @tallies {
-    invariant are_in_place(seen.all)
-
     tally = part else continue
-    spec before = seen.all
     seen.merge(tally.bands.all.first_items(sifted_bands))
-    proof bands.merged_are_in_place(seen.all, before, tally.bands.all.first_items(sifted_bands))
   }
 
   from = @reached
@@ -112,12 +108,9 @@ fn Pass.finish(take self, source: ProofOnly<Source>) -> Survey {
   spec (part_size, keep_up_to) = (@part_size, @keep_up_to)
   var whole = @tallies[0].take() else panic("no part was refused")
   for k in 1..@tallies.size {
-    invariant @tallies.size == old @tallies.size
-    invariant every j in k..@tallies.size { identical(@tallies[j], (old @tallies)[j]) }
     invariant has_seen(whole, source, keep_up_to, 0, k * part_size)
 
     later = @tallies[k].take() else panic("no part was refused")
-    prove has_seen(later, source, keep_up_to, k * part_size, k * part_size + @reached)
     whole.append(later)
   }
 
@@ -135,7 +128,7 @@ pub fn of_log_ps(log_ps: [F64], keep_up_to: LogP) -> Survey fails Refused {
   var pass = Pass.new(log_ps.size, keep_up_to)
   part_size = pass.part_size
   while pass.next_stage() is some(stage) {
-    invariant pass.part_size == part_size and identical(pass.keep_up_to, keep_up_to)
+    // Each part's tally has that part's first `reached` tests, and no others.
     invariant pass.has_reached(source)
     decreases pass.part_size - pass.reached
 

@@ -3,7 +3,6 @@
 part proofs/tally
 
 import ./bands { Band, Bands, LogP, are_bands_of, is_overlay, lone_bands }
-import ./sieve { Fate, Mesh, Sieve }
 
 pub data Test { index: Size, log_p: F64 }
 
@@ -39,10 +38,8 @@ pub inline fn Tally.add(edit self, index: Size, log_p: F64) {
   @log_ps = proof_only(@log_ps.with_item_at(index, log_p))
   @bands.add(log_p)
   proof {
-    bands.lone_bands_are_of(log_p)
-    bands.merged_are_of(@bands.all, bands_before, lone_bands(log_p), @log_ps, before, index, [
-      log_p,
-    ])
+    added = lone_bands(log_p)
+    bands.merged_are_of(@bands.all, bands_before, added, @log_ps, before, index, [log_p])
     one_more_test(kept_before, before, @keep_up_to, Test { index, log_p })
   }
 
@@ -52,8 +49,6 @@ pub inline fn Tally.add(edit self, index: Size, log_p: F64) {
       @kept.push(@newest.take())
       @newest.reserve_exact(kept_list_size)
     }
-
-    prove identical(joined(@kept) + @newest, kept_before + [Test { index, log_p }])
   }
 }
 
@@ -88,7 +83,6 @@ pub fn Tally.append(edit self, take later: Tally) {
   @kept.push(@newest.take())
   @kept.append(kept)
   @newest = newest
-  prove identical(joined(@kept) + @newest, kept_before + kept_later)
   proof lists_join(kept_before, kept_later, @log_ps, before, added, @keep_up_to)
 }
 

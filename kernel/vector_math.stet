@@ -50,15 +50,12 @@ pub inline fn ln(x: F64) -> F64 {
   mantissa = F64.from_bits((shifted & mantissa_mask) + bits_of_root_half)
   prove 0.7 <= mantissa <= 1.5
   prove two_to_52 <= biased <= two_to_52 + 4096.0
-  prove -2000.0 <= exponent <= 4000.0
 
   // 2 s is written as excess - s * excess. `excess` is exact, so only a small term has s's
   // rounding.
   excess = mantissa - 1.0
   s = excess / (mantissa + 1.0)
-  prove s.abs() <= 0.5
   small = (s * s).mul_add(polynomial(ln_series, s * s), -excess)
-  prove small.abs() <= 10.0
   exponent.mul_add(ln_2, s.mul_add(small, excess))
 }
 

@@ -12,8 +12,6 @@ proof fn same_tests_same_order(after: [Discovery], before: [Discovery]) {
   require identical(tests_of(after), tests_of(before))
   claim are_same_tests(after, before)
   claim if are_in_order(before) { are_in_order(after) }
-
-  prove every at, _ in after { identical(tests_of(after)[at], tests_of(before)[at]) }
 }
 
 proof fn ranked_are_in_bands(ranked: [Discovery], log_ps: [F64], first: Int, end: Int) {
@@ -23,8 +21,6 @@ proof fn ranked_are_in_bands(ranked: [Discovery], log_ps: [F64], first: Int, end
   } by {
     prove identical(tests_of(ranked)[at].log_p, test.log_p)
   }
-
-  ranking.listed_are_in_bands(tests_of(ranked), log_ps, first, end)
 }
 
 spec fn is_share_done(
@@ -59,17 +55,6 @@ proof fn bounds_of_shares(found: Survey, shares: [Share], bounds: [Int], first: 
   prove every k, share in shares { bounds[k] == count_from_band(found.log_ps, share.end) } by {
     bands.counts_add_up(found.bands.all, found.log_ps, share.end)
   }
-
-  prove every k, share in shares {
-    bounds[k + 1] == count_from_band(found.log_ps, share.first)
-      and bounds[k] <= bounds[k + 1] <= bounds[shares.size]
-  } by {
-    if k + 1 < shares.size { prove shares[k + 1].end == share.first }
-    ranking.later_bands_have_fewer(found.log_ps, share.first, share.end)
-    ranking.later_bands_have_fewer(found.log_ps, first, share.first)
-  }
-
-  prove shares[0].end == found.bands.all.size and shares[0].ranks_before == 0
 }
 
 // The first `k` shares are one ranking, except that the adjusted values may fall at a bound.
@@ -98,17 +83,11 @@ proof fn shares_join(
 
   share = shares[k - 1]
   last = ranked[bounds[k - 1]..bounds[k]]
-  prove is_share_done(last, found.log_ps, share, penalties)
-  unfold is_share_done(last, found.log_ps, share, penalties)
-  if k == 1 {
-    prove identical(done, last)
-  } else {
+  if k > 1 {
     earlier = ranked[..bounds[k - 1]]
     shares_join(ranked, found, shares, bounds, first, penalties, k - 1)
-    prove identical(done, earlier + last)
     rankings_join(earlier, last, found.log_ps, share.first, share.end, found.bands.all.size)
     links_join(earlier, last, penalties)
-    prove bounds[1..k] == bounds[1..k - 1] + [bounds[k - 1]]
   }
 }
 
@@ -126,28 +105,13 @@ proof fn rankings_join(
   claim lists_bands(tests_of(a + b), log_ps, first, end) and are_in_order(a + b)
 
   ranked_are_in_bands(a, log_ps, middle, end)
-  ranked_are_in_bands(b, log_ps, first, middle)
-  prove identical(tests_of(a + b), tests_of(a) + tests_of(b))
-  prove every x in a {
-    every y in b { x.log_p <= y.log_p }
-  } by {
-    bands.bands_are_ordered(y.log_p, x.log_p)
-  }
 }
 
 proof fn links_join(a: [Discovery], b: [Discovery], penalties: Penalties) {
   require are_linked(a, 0, penalties), are_adjusted(b, a.size, penalties)
-  claim every at in 0..a.size + b.size { is_linked(a + b, at, 0, penalties) } by {
-    if at < a.size {
-      prove is_linked(a, at, 0, penalties)
-    } else {
-      prove is_linked(b, at - a.size, a.size, penalties)
-    }
-  }
+  claim every at in 0..a.size + b.size { is_linked(a + b, at, 0, penalties) }
 
   claim every at in 1..a.size + b.size {
     if at > a.size or rises_at(a, at) { rises_at(a + b, at) }
-  } by {
-    if at > a.size { prove rises_at(b, at - a.size) }
   }
 }

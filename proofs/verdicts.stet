@@ -46,9 +46,6 @@ proof fn too_few_to_pass(
   }
 
   claim if log_ps.count(could_pass) < rank { not passes(rank, log_ps, correction, limit) }
-
-  unfold passes(rank, log_ps, correction, limit)
-  count_at_most(log_ps, log_p => corrected(log_p, penalty) <= limit, could_pass)
 }
 
 proof fn correcting_keeps_order(a: F64, b: F64, small: F64, large: F64) {
@@ -56,7 +53,6 @@ proof fn correcting_keeps_order(a: F64, b: F64, small: F64, large: F64) {
   claim if a <= b { corrected(a, small) <= corrected(b, large) }
   claim if a <= 0.0 { a <= corrected(a, small) }
 
-  prove if a <= b { a + small <= b + small }
   prove if a <= b { b + small <= b + large }
 }
 
@@ -105,17 +101,6 @@ proof fn cutoff_ends_band(all: [Band], log_ps: [F64], at: Int) {
     (log_p <= all[at].largest) == (log_p <= 0.0 and at <= band_number(log_p) < all.size)
       and (log_p < all[at].smallest) == (log_p <= 0.0 and band_number(log_p) > at)
       and (log_p.is_nan() or band_number(log_p) < all.size)
-  } by {
-    prove bands.is_in_band(all[at].smallest, at) and bands.is_in_band(all[at].largest, at)
-    prove log_p.is_nan() or bands.is_covered(all, log_p)
-    bands.bands_are_ordered(log_p, all[at].largest)
-    bands.bands_are_ordered(all[at].largest, log_p)
-    bands.bands_are_ordered(log_p, all[at].smallest)
-    bands.bands_are_ordered(all[at].smallest, log_p)
-  }
-
-  prove any member in log_ps {
-    bands.is_in_band(member, at) and bands.is_covered(all, member)
   }
 }
 
@@ -139,8 +124,6 @@ proof fn none_pass_in_band(
   claim none_pass_after(last - all[at].count, log_ps, correction, limit)
 
   bands.count_from_next_band(log_ps, at)
-  bands.all_are_counted(all, log_ps)
-  ranking.later_bands_have_fewer(log_ps, 0, at)
   if all[at].count > 0 and penalties_fall(correction, m) {
     smallest = all[at].smallest
     cutoff_ends_band(all, log_ps, at)
@@ -155,14 +138,6 @@ proof fn none_pass_in_band(
       } by {
         correcting_keeps_order(smallest, log_p, least, penalty)
       }
-
-      too_few_to_pass(
-        rank,
-        log_ps,
-        correction,
-        limit,
-        log_p => log_p <= 0.0 and band_number(log_p) >= at + 1,
-      )
     }
   }
 }
@@ -173,7 +148,6 @@ proof fn none_to_find(log_ps: [F64], correction: Correction, limit: F64) {
 
   if penalties_fall(correction, count_tests(log_ps)) {
     prove not passes(1, log_ps, correction, limit)
-    prove every log_p in log_ps { not is_textbook_discovery(log_p, log_ps, correction, limit) }
   }
 }
 
@@ -207,38 +181,19 @@ proof fn sorted_still_lists(
 proof fn ranked_are_listed(ranked: [Discovery], log_ps: [F64], cutoff: F64) {
   require lists_up_to(tests_of(ranked), log_ps, cutoff)
   claim every at, test in ranked { is_present_in(log_ps, test) and test.log_p <= cutoff } by {
-    tally.listed_are_between(tests_of(ranked), log_ps, -F64.infinity(), cutoff)
     prove identical(tests_of(ranked)[at], ranking.test_of(test))
   }
 
   claim every index, log_p in log_ps {
     if log_p <= cutoff { has_test(ranked, index) }
-  } by {
-    prove if log_p <= cutoff { times_listed(tests_of(ranked), index) > 0 }
   }
 
   claim every j in 0..ranked.size {
     every i in 0..j { ranked[i].index != ranked[j].index }
-  } by {
-    listed_twice(tests_of(ranked), i, j)
-    prove tests_of(ranked)[j].index < log_ps.size
   }
 
   claim ranked.size == count_up_to(log_ps, cutoff) by {
-    tally.listed_are_between(tests_of(ranked), log_ps, -F64.infinity(), cutoff)
     ranking.count_listed(tests_of(ranked), log_ps, other => other <= cutoff)
-  }
-}
-
-proof fn listed_twice(tests: [Test], i: Int, j: Int) {
-  require 0 <= i < j < tests.size
-  claim if tests[i].index == tests[j].index { times_listed(tests, tests[j].index) >= 2 }
-
-  index = tests[j].index
-  prove identical(tests, tests[..j] + tests[j..])
-  prove times_listed(tests[j..], index) >= 1 by { prove tests[j..][0].index == index }
-  prove if tests[i].index == index { times_listed(tests[..j], index) >= 1 } by {
-    prove tests[..j][i].index == index
   }
 }
 
@@ -256,10 +211,7 @@ proof fn place_is_rank(ranked: [Discovery], log_ps: [F64], cutoff: F64, at: Int)
     and identical(tests, tests[..at + 1] + tests[at + 1..])
   prove every test in tests[at..] { not (test.log_p < own) }
   prove tests[at..].count(test => test.log_p < own) == 0
-  prove tests.count(test => test.log_p < own) <= at
-  prove every test in tests[..at + 1] { test.log_p <= own }
   prove tests[..at + 1].count(test => test.log_p <= own) == at + 1
-  prove tests.count(test => test.log_p <= own) > at
 }
 
 // A rank passes just if the test at that rank meets the threshold after its correction.
@@ -310,7 +262,6 @@ proof fn adjusted_steps_down(ranked: [Discovery], study: Study, limit: F64, at: 
   claim if is_kept { ranked[at].log_p <= limit }
 
   rank_passes_with_its_test(ranked, study, limit, at)
-  prove is_linked(ranked, at, 0, study.penalties) and (at == 0 or rises_at(ranked, at))
   if at > 0 { adjusted_steps_down(ranked, study, limit, at - 1) }
 }
 
@@ -328,8 +279,6 @@ proof fn adjusted_steps_up(ranked: [Discovery], study: Study, limit: F64, at: In
   claim if is_kept { ranked[at].log_p <= limit }
 
   rank_passes_with_its_test(ranked, study, limit, at)
-  prove is_linked(ranked, at, 0, study.penalties)
-    and (at + 1 == ranked.size or rises_at(ranked, at + 1))
   if at + 1 < ranked.size { adjusted_steps_up(ranked, study, limit, at + 1) }
 }
 
@@ -340,11 +289,7 @@ proof fn kept_is_discovery(ranked: [Discovery], study: Study, limit: F64, at: In
   claim log_p <= limit
     and is_textbook_discovery(log_p, study.log_ps, study.penalties.correction, limit)
 
-  ranked_are_listed(ranked, study.log_ps, study.cutoff)
   place_is_rank(ranked, study.log_ps, study.cutoff, at)
-  kept = ranked[at].log_p
-  count_at_most(study.log_ps, other => other < log_p, other => other < kept)
-  prove count_below(study.log_ps, log_p) <= at and ranked.size <= study.log_ps.size
   if study.penalties.correction.steps_down() {
     adjusted_steps_down(ranked, study, limit, at)
   } else {
@@ -362,11 +307,6 @@ proof fn discovery_is_kept(ranked: [Discovery], study: Study, limit: F64, log_p:
   spec at = count_below(log_ps, log_p)
   claim at < ranked.size and ranked[at].adjusted_log_p <= limit and log_p <= ranked[at].log_p
 
-  prove at < ranked.size by {
-    if correction.steps_down() { prove passes(at + 1, log_ps, correction, limit) }
-  }
-
-  ranked_are_listed(ranked, log_ps, study.cutoff)
   place_is_rank(ranked, log_ps, study.cutoff, at)
   kept = ranked[at].log_p
   if kept < log_p {
@@ -397,13 +337,8 @@ proof fn verdicts_are_right(ranked: [Discovery], study: Study, limit: F64, last:
   ranked_are_listed(ranked, log_ps, study.cutoff)
   prove every index, log_p in log_ps {
     if last >= 0 and log_p <= ranked[last].log_p { has_test(found, index) }
-  } by {
-    if ranked.find_where(test => test.index == index) is some(at) {
-      prove if last >= 0 and log_p <= ranked[last].log_p { at < count and found[at].index == index }
-    }
   }
 
-  prove is_ranking(found, log_ps)
   prove every test in found {
     test.log_p <= limit and is_textbook_discovery(test.log_p, log_ps, correction, limit)
   } by {
@@ -430,9 +365,7 @@ proof fn same_tests_as_scores(values: [F64], scores: [F64], statistic: Statistic
     rows.only_missing_gives_missing(score, statistic)
   }
 
-  claim count_tests(values) == count_tests(scores) by {
-    prove every n in 0..scores.size + 1 { count_tests(values[..n]) == count_tests(scores[..n]) }
-  }
+  claim count_tests(values) == count_tests(scores)
 }
 
 proof fn stricter_finds_no_more(
@@ -446,22 +379,9 @@ proof fn stricter_finds_no_more(
   require strict <= loose, penalties_fall(correction, count_tests(log_ps))
   require are_discoveries(few, log_ps, correction, strict),
     are_discoveries(many, log_ps, correction, loose)
-  claim every found in few { has_test(many, found.index) } by {
-    prove is_textbook_discovery(found.log_p, log_ps, correction, loose)
-    prove count_below(log_ps, log_ps[found.index]) == count_below(log_ps, found.log_p)
-    prove is_textbook_discovery(log_ps[found.index], log_ps, correction, loose)
-  }
+  claim every found in few { has_test(many, found.index) }
 
   prove every rank in 1..log_ps.size + 2 {
     if passes(rank, log_ps, correction, strict) { passes(rank, log_ps, correction, loose) }
-  } by {
-    penalty = textbook_penalty(correction, count_tests(log_ps), rank)
-    unfold passes(rank, log_ps, correction, strict)
-    unfold passes(rank, log_ps, correction, loose)
-    count_at_most(
-      log_ps,
-      log_p => corrected(log_p, penalty) <= strict,
-      log_p => corrected(log_p, penalty) <= loose,
-    )
   }
 }

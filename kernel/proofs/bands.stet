@@ -7,14 +7,6 @@ pub proof fn bands_are_ordered(a: F64, b: F64) {
   claim if a <= b <= 0.0 { band_number(a) >= band_number(b) }
 
   prove if a <= b <= 0.0 { 1.0 - a >= 1.0 - b >= 1.0 }
-  prove if a <= b <= 0.0 { (1.0 - a).bits() >= (1.0 - b).bits() >= 1.0.bits() }
-  unfold band_number(a)
-  unfold band_number(b)
-}
-
-pub proof fn lone_bands_are_of(log_p: F64) {
-  require log_p <= 0.0
-  claim are_bands_of(lone_bands(log_p), [log_p])
 }
 
 pub proof fn merged_are_in_place(merged: [Band], a: [Band], b: [Band]) {
@@ -64,11 +56,6 @@ pub proof fn merged_are_of(
   prove every at, band in merged { band.count == count_in_band(whole, at) } by {
     overlay_adds_counts(whole, base, first, part, at, whole.size)
     none_beyond(a, base, at)
-    none_beyond(b, part, at)
-  }
-
-  prove every log_p in whole { log_p.is_nan() or is_covered(merged, log_p) } by {
-    prove log_p.is_nan() or is_covered(a, log_p) or is_covered(b, log_p)
   }
 }
 
@@ -86,10 +73,7 @@ pub proof fn counts_add_up(bands: [Band], log_ps: [F64], at: Int) {
   decreases bands.size - at
   claim bands[at..].sum(band => band.count) == count_from_band(log_ps, at)
 
-  if at < bands.size {
-    counts_add_up(bands, log_ps, at + 1)
-    count_from_next_band(log_ps, at)
-  }
+  if at < bands.size { counts_add_up(bands, log_ps, at + 1) }
 }
 
 pub proof fn all_are_counted(bands: [Band], log_ps: [F64]) {

@@ -54,10 +54,6 @@ proof fn next_pile_start(piles: [Int], pile: Int) {
   claim pile_start(piles, pile + 1) == pile_start(piles, pile) + dealt_to(piles, pile, piles.size)
 }
 
-proof fn piles_are_ordered(piles: [Int], a: Int, b: Int) {
-  claim if a <= b { pile_start(piles, a) <= pile_start(piles, b) }
-}
-
 proof fn piles_grow(piles: [Int], k: Int, later: Int) {
   require 0 <= k < later <= piles.size
   claim dealt_to(piles, piles[k], k) < dealt_to(piles, piles[k], later)
@@ -73,8 +69,6 @@ proof fn one_more_dealt(piles: [Int], done: Int) {
 
   claim every k in 0..done { place_of(piles, k) != place_of(piles, done) } by {
     piles_grow(piles, k, done)
-    piles_are_ordered(piles, piles[k] + 1, piles[done])
-    piles_are_ordered(piles, piles[done] + 1, piles[k])
   }
 }
 
@@ -96,13 +90,9 @@ proof fn all_dealt(deal: Deal, ranked: [Discovery], next: [Int]) {
   }
 
   every_place_once(places)
-  prove every place in 0..n {
-    any k in 0..n { places[k] == place }
-  }
 
   tests = tests_of(ranked)
   nothing = Test { index: 0, log_p: 0.0 }
-  permutation_map(range_list(0, n), places, place => tests.get(place) else nothing)
   prove identical(range_list(0, n).map(place => tests.get(place) else nothing), tests)
   prove identical(places.map(place => tests.get(place) else nothing), deal.tests)
 }
@@ -122,20 +112,7 @@ proof fn every_place_once(places: [Int]) {
     all.count_of(place) == 1 and places.count_of(place) == 1
   } by {
     prove 0 <= place < places.size and all[place] == place
-    distinct_once(all, place)
-    distinct_once(places, place)
   }
-}
-
-proof fn distinct_once(xs: [Int], x: Int) {
-  require every j in 0..xs.size {
-    every i in 0..j { xs[i] != xs[j] }
-  }
-
-  decreases xs.size
-  claim xs.count_of(x) == Int(xs.has(x))
-
-  if xs.size > 0 { distinct_once(xs[..xs.size - 1], x) }
 }
 
 spec fn Deal.by_bits(tests: [Test], top: u64, shift: Int) -> Deal {

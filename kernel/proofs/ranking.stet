@@ -28,13 +28,6 @@ proof fn next_between(tests: [Test], at: Int, low: F64, high: F64) {
   claim count_between(tests, at + 1, low, high) == done + 1
   claim done < between(tests, low, high).size
     and identical(between(tests, low, high)[done], tests[at])
-
-  prove identical(tests, tests[..at + 1] + tests[at + 1..])
-  filter_join(tests[..at + 1], tests[at + 1..], test => low <= test.log_p <= high)
-  prove identical(
-    between(tests[..at + 1], low, high),
-    between(tests[..at], low, high) + [tests[at]],
-  )
 }
 
 proof fn one_more_list(lists: [List<Test>], k: Int, low: F64, high: F64) {
@@ -46,15 +39,7 @@ proof fn one_more_list(lists: [List<Test>], k: Int, low: F64, high: F64) {
   claim between(joined(lists[..k + 1]), low, high).size == done + ours.size <= all.size
   claim every j, test in ours { identical(test, all[done + j]) }
 
-  prove identical(joined(lists[..k + 1]), joined(lists[..k]) + lists[k])
   prove identical(lists, lists[..k + 1] + lists[k + 1..])
-  flat_map_join(lists[..k + 1], lists[k + 1..], tests => tests)
-  filter_join(joined(lists[..k]), lists[k], test => low <= test.log_p <= high)
-  filter_join(joined(lists[..k + 1]), joined(lists[k + 1..]), test => low <= test.log_p <= high)
-  prove identical(
-    all,
-    between(joined(lists[..k]), low, high) + ours + between(joined(lists[k + 1..]), low, high),
-  )
 }
 
 spec fn Deal.into_bands(tests: [Test], share: Share) -> Deal {
@@ -88,40 +73,17 @@ proof fn share_is_between(found: Survey, share: Share, smallest: F64, largest: F
   prove every log_p in found.log_ps {
     (smallest <= log_p <= largest)
       == (log_p <= 0.0 and share.first <= band_number(log_p) < share.end)
-  } by {
-    bands.bands_are_ordered(smallest, log_p)
-    bands.bands_are_ordered(log_p, largest)
-    bands.bands_are_ordered(largest, smallest)
-    prove log_p.is_nan() or is_covered(found.bands.all, log_p)
   }
 
   prove every index, log_p in found.log_ps {
     times_listed(ours, index)
       == if smallest <= log_p <= largest { times_listed(joined(found.kept), index) } else { 0 }
-  } by {
-    times_between(joined(found.kept), index, log_p, smallest, largest)
-  }
-}
-
-proof fn times_between(tests: [Test], index: Int, log_p: F64, low: F64, high: F64) {
-  require every test in tests {
-    if test.index == index { identical(test.log_p, log_p) }
-  }
-
-  decreases tests.size
-  claim times_listed(between(tests, low, high), index)
-    == if low <= log_p <= high { times_listed(tests, index) } else { 0 }
-
-  if tests.size > 0 {
-    times_between(tests[..tests.size - 1], index, log_p, low, high)
   }
 }
 
 pub proof fn listed_are_in_bands(tests: [Test], log_ps: [F64], first: Int, end: Int) {
   require lists_bands(tests, log_ps, first, end)
   claim every test in tests { test.log_p <= 0.0 and first <= band_number(test.log_p) < end }
-
-  prove every test in tests { times_listed(tests, test.index) > 0 }
 }
 
 // If each test that's wanted is listed once, they can be counted in either list.
@@ -141,12 +103,6 @@ pub proof fn count_listed(tests: [Test], log_ps: [F64], is_wanted: fn(F64) -> Bo
   } by {
     if n > 0 { one_more_index(tests, n - 1, log_ps[n - 1], is_wanted) }
   }
-
-  count_same(
-    tests,
-    test => test.index < log_ps.size and is_wanted(test.log_p),
-    test => is_wanted(test.log_p),
-  )
 }
 
 proof fn one_more_index(tests: [Test], index: Int, log_p: F64, is_wanted: fn(F64) -> Bool) {
@@ -180,15 +136,12 @@ proof fn pile_starts_at_band(deal: Deal, log_ps: [F64], share: Share, pile: Int)
   claim pile_start(deal.piles, pile) == places_before(log_ps, share, pile)
 
   first = share.end - pile
-  listed_are_in_bands(deal.tests, log_ps, share.first, share.end)
   count_listed(
     deal.tests,
     log_ps,
     log_p => log_p <= 0.0 and first <= band_number(log_p) < share.end,
   )
   count_in_bands(log_ps, first, share.end)
-  prove pile_start(deal.piles, pile)
-    == deal.tests.count(test => test.log_p <= 0.0 and first <= band_number(test.log_p) < share.end)
 }
 
 proof fn piles_are_bands(deal: Deal, log_ps: [F64], share: Share) {
@@ -202,7 +155,6 @@ proof fn piles_are_bands(deal: Deal, log_ps: [F64], share: Share) {
   }
 
   listed_are_in_bands(deal.tests, log_ps, share.first, share.end)
-  pile_starts_at_band(deal, log_ps, share, share.end - share.first)
 }
 
 // Each test is among its band's places, in a share that ends at band `end`.
@@ -249,17 +201,6 @@ proof fn reordered_lists_bands(after: [Test], before: [Test], log_ps: [F64], fir
 pub proof fn reordered_tests(after: [Discovery], before: [Discovery]) {
   require is_permutation(after, before)
   claim is_permutation(tests_of(after), tests_of(before))
-
-  permutation_map(after, before, found => test_of(found))
-}
-
-proof fn reordered_are_present(after: [Discovery], before: [Discovery]) {
-  require is_permutation(tests_of(after), tests_of(before)),
-    every test in before { test.log_p <= 0.0 }
-  claim every test in after { test.log_p <= 0.0 }
-
-  permutation_all(tests_of(after), tests_of(before), test => test.log_p <= 0.0)
-  prove every k, _ in after { tests_of(after)[k].log_p <= 0.0 }
 }
 
 // A band's places have just its tests, and the places before them have smaller ones.
@@ -276,15 +217,10 @@ proof fn places_of_band(ranked: [Discovery], all: [Band], log_ps: [F64], share: 
       and (place < end) == (band_number(found.log_p) >= at)
   } by {
     own = band_number(found.log_p)
-    later_bands_have_fewer(log_ps, at + 1, own)
-    later_bands_have_fewer(log_ps, own + 1, at + 1)
-    later_bands_have_fewer(log_ps, at, own)
     later_bands_have_fewer(log_ps, own + 1, at)
   }
 
   bands.count_from_next_band(log_ps, at)
-  later_bands_have_fewer(log_ps, share.first, at)
-  later_bands_have_fewer(log_ps, at + 1, share.end)
 }
 
 proof fn one_more_sorted(
@@ -311,27 +247,10 @@ proof fn one_more_sorted(
 
   places_of_band(before, all, log_ps, share, at)
   run = tests_of(after[start..end])
-  permutation_all(
-    run,
-    tests_of(before[start..end]),
-    test => is_covered(all, test.log_p) and band_number(test.log_p) == at,
-  )
   prove every place in start..end {
     is_covered(all, after[place].log_p) and band_number(after[place].log_p) == at
   } by {
     prove identical(run[place - start].log_p, after[place].log_p)
-  }
-
-  prove every j in 0..end {
-    every i in 0..j { after[i].log_p <= after[j].log_p }
-  } by {
-    if j < start {
-      prove before[..start][i].log_p <= before[..start][j].log_p
-    } else if i >= start {
-      prove after[start..end][i - start].log_p <= after[start..end][j - start].log_p
-    } else {
-      bands.bands_are_ordered(after[j].log_p, after[i].log_p)
-    }
   }
 
   (left, right) = (tests_of(before[..start]), tests_of(before[end..]))

@@ -18,10 +18,7 @@ pub proof fn counted_is_inside(mesh: Mesh, log_p: F64, level: F32) {
   claim if is_close(level, log_p, mesh.doubt) { identical(value, log_p) }
   claim if level == unknown_level { mesh.fate(level) is :held }
 
-  unfold mesh.counted_as(log_p, level)
-  unfold mesh.fate(level)
   if mesh.fate(level) is :counted(at) {
-    counted_is_between(mesh, level)
     counted_in_its_band(mesh, log_p, level)
     places_are_ordered(log_p, mesh.seen[at].smallest)
     places_are_ordered(mesh.seen[at].largest, log_p)
@@ -35,12 +32,6 @@ proof fn counted_is_between(mesh: Mesh, level: F32) {
       and place_of(level_of(mesh.seen[at].largest)) + mesh.doubt < place_of(level)
       and place_of(level) < place_of(level_of(mesh.seen[at].smallest)) - mesh.doubt
   }
-
-  unfold mesh.fate(level)
-  if mesh.fate(level) is :counted(at) {
-    prove 0 <= at < mesh.seen.size
-    prove mesh.margins[at / group_size] >= margin_for(mesh.seen[at], at, mesh.doubt)
-  }
 }
 
 proof fn counted_in_its_band(mesh: Mesh, log_p: F64, level: F32) {
@@ -51,15 +42,11 @@ proof fn counted_in_its_band(mesh: Mesh, log_p: F64, level: F32) {
       and mesh.seen[at].smallest <= value <= mesh.seen[at].largest
   }
 
-  unfold mesh.counted_as(log_p, level)
   counted_is_between(mesh, level)
   if mesh.fate(level) is :counted(at) {
     band = mesh.seen[at]
     places_are_ordered(band.largest, band.smallest)
-    prove band.smallest < band.largest
     prove is_in_band(band.smallest, at) and is_in_band(band.largest, at)
-    bands.bands_are_ordered(band.smallest, value)
-    bands.bands_are_ordered(value, band.largest)
   }
 }
 
@@ -69,11 +56,6 @@ proof fn places_are_ordered(a: F64, b: F64) {
   prove if a <= b { level_of(a) >= level_of(b) }
 }
 
-pub proof fn level_is_close(log_p: F64) {
-  claim level_of(log_p).is_nan() == log_p.is_nan()
-  claim every doubt: Doubt { is_close(level_of(log_p), log_p, doubt) }
-}
-
 // The vector loops' bits give the fate that `Mesh.fate` describes.
 proof fn bits_give_fate(mesh: Mesh, level: F32) {
   spec bits = mesh.bits_of(level)
@@ -81,16 +63,6 @@ proof fn bits_give_fate(mesh: Mesh, level: F32) {
   claim is_held == (mesh.fate(level) is :held)
   claim is_held or is_slot_for(slot_of(bits), mesh.fate(level))
   claim if mesh.fate(level) is :counted(at) { 0 <= at < sifted_bands }
-
-  unfold mesh.fate(level)
-  if level.is_nan() {
-    prove bits == missing_level.bits()
-  } else {
-    place = min(place_of(level), mesh.seen.size * places)
-    prove bits == F32(2).bits() + place
-    prove slot_of(bits) == place / places
-    prove gap_of(bits) == min(place % places, places - 1 - place % places)
-  }
 }
 
 // What the sieve has counted are the bands of the tests that it let through.
@@ -120,22 +92,6 @@ pub proof fn counted_are_bands(
   } by {
     counted_in_its_band(mesh, log_ps[i], levels[i])
   }
-
-  prove every at, band in counted { band.count == count_in_band(passed, at) } by {
-    fates_count_bands(fates, passed, at, fates.size)
-  }
-}
-
-proof fn fates_count_bands(fates: [Fate], passed: [F64], at: Int, n: Int) {
-  require passed.size == fates.size, 0 <= n <= fates.size
-  require every i, value in passed {
-    is_in_band(value, at) == (fates[i] is :counted(b) and b == at)
-  }
-
-  decreases n
-  claim count_counted(fates[..n], at) == count_in_band(passed[..n], at)
-
-  if n > 0 { fates_count_bands(fates, passed, at, n - 1) }
 }
 
 spec fn count_counted(fates: [Fate], at: Int) -> Int {
@@ -161,11 +117,6 @@ proof fn slots_count_fates(slots: [Int], fates: [Fate], first: Int, n: Int, at: 
   if n > 0 { slots_count_fates(slots, fates, first, n - 1, at) }
 }
 
-proof fn one_more_slot(slots: [Int], n: Int, at: Int) {
-  require 0 <= n < slots.size
-  claim count_slot(slots[..n + 1], at) == count_slot(slots[..n], at) + Int(slots[n] == at)
-}
-
 proof fn eight_more_slots(slots: [Int], n: Int, at: Int) {
   require 0 <= n <= slots.size - 8
   claim count_slot(slots[..n + 8], at)
@@ -181,17 +132,7 @@ proof fn eight_more_slots(slots: [Int], n: Int, at: Int) {
 
   prove every k in n..n + 8 {
     count_slot(slots[..k + 1], at) == count_slot(slots[..k], at) + Int(slots[k] == at)
-  } by {
-    one_more_slot(slots, k, at)
   }
-}
-
-proof fn held_are_not_counted(fates: [Fate], from: Int, to: Int, at: Int) {
-  require 0 <= from <= to <= fates.size, every i in from..to { fates[i] is :held }
-  decreases to - from
-  claim count_counted(fates[..to], at) == count_counted(fates[..from], at)
-
-  if from < to { held_are_not_counted(fates, from, to - 1, at) }
 }
 
 // The marks that are left are those of the tests from `first + from` on that are held back.
@@ -212,12 +153,6 @@ pub proof fn no_more_held(positions: [Int], fates: [Fate], end: Int, new_end: In
   require lists_held(positions, fates, end), end <= new_end <= fates.size
   require every i in end..new_end { fates[i] is not :held }
   claim lists_held(positions, fates, new_end)
-}
-
-proof fn bit_of_pair(low: u32, high: u32, k: Int) {
-  require 0 <= k < 64
-  claim has_bit(u64(low) | (u64(high) <<% 32), k)
-    == if k < 32 { has_bit(low, k) } else { has_bit(high, k - 32) }
 }
 
 proof fn one_bit_fewer(marks: u64) {

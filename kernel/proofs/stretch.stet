@@ -118,20 +118,6 @@ proof fn passed_are_counted(stretch: Stretch, mesh: Mesh, counted: [bands.Band])
   sieve.counted_are_bands(mesh, counted, stretch.log_ps, stretch.levels, stretch.fates, passed)
 }
 
-// No test is held back between position `k` and the one before it.
-proof fn none_held_between(positions: [Int], fates: [Fate], start: Int, size: Int, k: Int) {
-  require 0 <= start <= fates.size,
-    lists_held(positions, fates[start..], size),
-    0 <= k <= positions.size
-
-  spec from = start + if k == 0 { 0 } else { positions[k - 1] + 1 }
-  spec to = start + (positions.get(k) else size)
-  claim from <= to <= start + size
-  claim every i in from..to { fates[i] is not :held } by {
-    prove if fates[start..][i - start] is :held { positions.has(i - start) }
-  }
-}
-
 // The scores before `end` are in range, and their log probabilities have been written.
 spec fn are_written(log_ps: [F64], scores: [F64], statistic: Statistic, end: Int) -> Bool {
   end <= min(log_ps.size, scores.size) and every i in 0..end {
@@ -173,18 +159,6 @@ proof fn held_lists_join(
   }
 
   claim lists_held(both, fates[start..], end - start)
-
-  prove every at in 0..end - start {
-    if fates[start + at] is :held { both.has(at) }
-  } by {
-    if at < middle - start {
-      prove a.has(at) or fates[start..][at] is not :held
-      if a.find(at) is some(j) { prove both[j] == at }
-    } else {
-      prove b.has(start + at - middle) or fates[middle..][start + at - middle] is not :held
-      if b.find(start + at - middle) is some(j) { prove both[a.size + j] == at }
-    }
-  }
 }
 
 proof fn refused_is_held(score: F64, statistic: Statistic, estimator: Estimator, mesh: Mesh) {
@@ -193,7 +167,6 @@ proof fn refused_is_held(score: F64, statistic: Statistic, estimator: Estimator,
 
   if is_refused(score, statistic) {
     estimates.refused_has_no_estimate(estimator, score, statistic)
-    sieve.counted_is_inside(mesh, 0.0, estimator.level(score))
   }
 }
 
@@ -206,15 +179,11 @@ proof fn row_has_fates(stretch: Stretch, mesh: Mesh, start: Int, row: Int) {
   spec first = start + row * lanes
   claim first + lanes <= stretch.levels.size
   claim every i in first..first + lanes { stretch.fates[i] == mesh.fate(stretch.levels[i]) }
-
-  prove first + lanes <= stretch.levels.size - stretch.levels.size % (2 * lanes)
 }
 
 proof fn exact_levels_are_close(stretch: Stretch, mesh: Mesh) {
   require identical(stretch.levels, exact_levels(stretch.log_ps))
   claim every at, level in stretch.levels {
     level.is_nan() == stretch.log_ps[at].is_nan() and stretch.is_close_at(at, mesh)
-  } by {
-    sieve.level_is_close(stretch.log_ps[at])
   }
 }

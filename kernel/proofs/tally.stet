@@ -28,13 +28,10 @@ proof fn lists_join(a: [Test], b: [Test], whole: [F64], base: [F64], part: [F64]
   require part.size == base.size, is_overlay(whole, base, 0, part)
   claim lists_up_to(a + b, whole, high)
 
-  listed_are_between(a, base, -F64.infinity(), high)
   listed_are_between(b, part, -F64.infinity(), high)
 }
 
 pub proof fn listed_are_between(tests: [Test], log_ps: [F64], low: F64, high: F64) {
   require lists_between(tests, log_ps, low, high)
   claim every test in tests { low <= test.log_p <= high }
-
-  prove every test in tests { times_listed(tests, test.index) > 0 }
 }
