@@ -74,20 +74,43 @@ These times are from a shared Intel Xeon with AVX-512, where they vary by a quar
 If the scores are sorted, or rounded to two decimal places, nearly every test needs a close look, and `analyze` and `summarize` both take about 17 ms on four cores. Five scores take about 2 µs. bench/unusual.stet times such lists.
 
 ## What's proved
-These are about `log_p_values` and `write_log_p_values`.
-- A score's ln(p) depends only on that score and the statistic, and not on its position or neighbors. So equal scores get equal results. That 0 and -0 do is only tested.
-- A missing score's ln(p) is missing.
-- They fail exactly when a score is out of range, and `write_log_p_values` then changes nothing.
+These hold for lists of any length, in the tuned code itself. They're about calls that return or fail, so they don't rule out a panic.
+
+**Refusals.** Each call fails exactly when a score is out of range, or for `discover` and `qq_plot`, when a log probability is above 0. The failure names the first such value. `write_log_p_values` then changes nothing.
+
+**Probabilities,** from `log_p_values`, `write_log_p_values` and `analyze`:
+- A score's ln(p) depends only on that score and the statistic, and not on its position or neighbors.
+- It's missing if the score is, and only then.
+
+**The number of tests,** from `discover`, `analyze` and `summarize`, is exactly the number that aren't missing.
+
+**Discoveries,** from `discover` and `analyze`:
+- Each is a test that isn't missing, with its own ln(p), which is at most the threshold's logarithm. They're listed once each, smallest first.
+- Any test whose ln(p) is as small as a discovery's is a discovery too. So equal scores get the same verdict.
+- Each is a discovery by the textbook procedure, as verdicts.stet states it, in logarithms.
+- None of the textbook's discoveries is missed, *if the penalties fall.*
+- A stricter threshold never adds a discovery, *if the penalties fall, and `ln` keeps the two thresholds in order.*
+
+**Discoveries from `summarize`** are always tests that aren't missing, with their own ln(p), at most the threshold's logarithm. The rest of that list holds for it too, *if its estimates are within their bound.* An estimate that's far off can't change the number of tests, or get a bad score accepted.
+
+**Every loop ends.** `stet review --guards` would list one that isn't proved to.
+
+### Where the proofs stop
+The conditions in italics are only tested.
+- **The penalties fall** if the logarithm of what a correction multiplies by is finite, isn't negative, and never grows with the rank. That, and the thresholds' order, depend on the prelude's `ln` never falling as its argument grows, which it doesn't promise. Tests try neighboring ranks, and thresholds one float apart.
+- **The estimates' bound** is 88 steps of a 32-bit float, or about 2e-5 in 2 - 2 ln(p) where p is large. test/estimates.stet tries one 32-bit score in 61 for every statistic, or with the argument `all`, each one from 1e-9 up.
+
+The textbook procedure in the claims shares `ln` and `harmonic_number` with the code, and those are only tested. The proofs take it that the helpers which they call, such as `Estimator.new`, return.
 
 ## What's only tested
-- **The error bound,** and that a score in range never gives a missing result. The built code is compared with the reference at nearly four million scores, and the reference with 60-digit arithmetic.
-- **All that `summarize`, `analyze`, `discover` and `qq_plot` return,** and which inputs they refuse. Their answers are compared to the last bit with those of tests/plain.stet, which takes one score at a time and sorts every test, on lists of many shapes and up to ten million long.
-- **A missing score is never a discovery, and never adds to the number of tests. Equal scores get the same verdict, and any test whose ln(p) is as small as a discovery's is a discovery too.** These are the `tested claim`s on `analyze` and `discover`.
-- **Which tests are discoveries,** their order and their adjusted values. They're compared with textbook versions of the corrections, and the discoveries also at ten million tests.
-- **A stricter threshold never adds a discovery.** That's tried on thresholds one float apart, where verdicts change.
-- **The error of `summarize`'s estimates,** on which its bands depend. test/estimates.stet tries one 32-bit score in 61 for every statistic, or with the argument `all`, each one from 1e-9 up.
+- **The error bound.** The built code is compared with the reference at nearly four million scores, and the reference with 60-digit arithmetic.
+- **That 0 and -0 get the same result.** The proofs take two scores to be equal if they have the same bits.
+- **The adjusted values that are returned, and that ties are listed in the order they were given.** They're compared with textbook versions of the corrections.
 - **The plot,** against one made by sorting every test, and `probability_text`.
+- **That the calls agree to the last bit, and don't panic.** Their answers are compared with those of tests/plain.stet, which takes one score at a time and sorts every test, on lists of many shapes and up to ten million long.
 
-Some indexes, counts, ranks and penalties are checked at run time, and so are a threshold and degrees that you pass without `of`.
+The rules on ties, missing scores and close thresholds are also tried with no conditions, on short lists in tests/rules.tests, and through `summarize` on long ones in test/rules.stet.
+
+Some indexes, counts, ranks and penalties are checked at run time, and so are a threshold and degrees that you pass without `of`. So are two things that tests never see fail: that a ln(p) which is about to be ranked isn't above 0, and that a list never needs a third pass, once the second has kept the tests that the first one missed.
 
 The Python scripts in scripts/ wrote kernel/fitted.stet and tests/exact_values.txt. They need mpmath, and nothing else needs them.
