@@ -93,7 +93,7 @@ These hold for lists of any length, in the tuned code itself. They're about call
 
 **Discoveries from `summarize`** are always tests that aren't missing, with their own ln(p), at most the threshold's logarithm. The rest of that list holds for it too, *if its estimates are within their bound.* An estimate that's far off can't change the number of tests, or get a bad score accepted.
 
-**Every loop ends.** `stet review --guards` would list one that isn't proved to.
+**Every loop ends.**
 
 ### Where the proofs stop
 The conditions in italics are only tested.

@@ -4,6 +4,9 @@
 
 pub module
 
+// No list can hang a caller.
+must terminate
+
 part log_p, corrections, discoveries, adjusting, qq_plot, verdicts
 part proofs/adjusting, proofs/verdicts
 
