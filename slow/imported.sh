@@ -16,3 +16,26 @@ readme_block() { sed -n "/^\`\`\`$1\$/,/^\`\`\`\$/p" "$package/README.md" | grep
 readme_block stet > src/main.stet
 stet release
 test "$(out/main)" = "$(readme_block text)"
+
+# What a release proves depends on which calls the program makes, so this tries each by itself.
+for call in \
+  'tails.summarize(values, :chi_squared(3), :holm, 0.05).test_count' \
+  'tails.analyze(values, :normal(:upper), :bonferroni, 0.05).test_count' \
+  'tails.log_p_values(values, :normal(:lower)).size' \
+  'tails.write_log_p_values([1.0, 2.0], :chi_squared(1), edit values)' \
+  'tails.discover(values, :benjamini_yekutieli, 0.05).test_count' \
+  'tails.qq_plot(values).size' \
+  'tails.probability_text(values[0])'
+do
+  cat > src/main.stet <<END
+import stats/tails
+
+fn main() {
+  var values: List<F64> = [0.0, 0.0]
+  _ = $call
+}
+END
+  stet check --fix
+  stet release
+  out/main
+done
