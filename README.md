@@ -1,7 +1,7 @@
 # tails
 A Stet package that turns millions of test statistics into tail probabilities, corrects for the number of tests, and returns the discoveries with the data for a Q-Q plot. It works in logarithms throughout, so a z-score of 40 gets its probability of 7.31e-350 and not 0.
 
-Add it to a program with `stet add PATH/TO/THIS/FOLDER stats/tails`.
+Add it to a program with `stet add PATH/TO/THIS/FOLDER stats/tails`. That program's first `stet release` takes a minute or two, since it proves part of the package again.
 
 ```stet
 import stats/tails { missing, probability_text }
@@ -112,5 +112,7 @@ The textbook procedure in the claims shares `ln` and `harmonic_number` with the 
 The rules on ties, missing scores and close thresholds are also tried with no conditions, on short lists in tests/rules.tests, and through `summarize` on long ones in test/rules.stet.
 
 Some indexes, counts, ranks and penalties are checked at run time, and so are a threshold and degrees that you pass without `of`. So are two things that tests never see fail: that a ln(p) which is about to be ranked isn't above 0, and that a list never needs a third pass, once the second has kept the tests that the first one missed.
+
+slow/imported.sh adds the package to a new program, and releases that with each call. Run it after you change a proof.
 
 The Python scripts in scripts/ wrote kernel/fitted.stet and tests/exact_values.txt. They need mpmath, and nothing else needs them.

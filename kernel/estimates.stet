@@ -136,7 +136,14 @@ inline fn Measure.of(self, score: F32) -> F32 {
   }
 }
 
-pub spec fn Estimator.level(self, score: F64) -> F32 { @level_by(@measure, score) }
+// The proofs' estimate of one score. A program that imports the package can't be released unless
+// this is proved to return.
+pub fn Estimator.level(self, score: F64) -> F32 {
+  claim never panics
+  claim terminates
+
+  @level_by(@measure, score)
+}
 
 pub spec fn Estimator.is_for(self, statistic: Statistic) -> Bool {
   if statistic is :chi_squared(_) {
