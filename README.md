@@ -98,16 +98,18 @@ These hold for lists of any length, in the tuned code itself. They're about call
 ### Where the proofs stop
 The conditions in italics are only tested.
 - **The penalties fall** if the logarithm of what a correction multiplies by is finite, isn't negative, and never grows with the rank. That, and the thresholds' order, depend on the prelude's `ln` never falling as its argument grows, which it doesn't promise. Tests try neighboring ranks, and thresholds one float apart.
-- **The estimates' bound** is 88 steps of a 32-bit float, or about 2e-5 in 2 - 2 ln(p) where p is large. test/estimates.stet tries one 32-bit score in 61 for every statistic, or with the argument `all`, each one from 1e-9 up.
+- **The estimates' bound** is 88 steps of a 32-bit float, or about 2e-5 in 2 - 2 ln(p) where p is large. An estimate depends only on the score rounded to 32 bits, and test/optimized.sh tries every such score from 1e-9 up, for every statistic.
 
 The textbook procedure in the claims shares `ln` and `harmonic_number` with the code, and those are only tested. The proofs take it that the helpers which they call, such as `Estimator.new`, return.
 
 ## What's only tested
-- **The error bound.** The built code is compared with the reference at nearly four million scores, and the reference with 60-digit arithmetic.
+- **The error bound.** The vector code is compared with the reference at nearly four million scores, and the reference with 60-digit arithmetic.
 - **That 0 and -0 get the same result.** The proofs take two scores to be equal if they have the same bits.
 - **The adjusted values that are returned, and that ties are listed in the order they were given.** They're compared with textbook versions of the corrections.
 - **The plot,** against one made by sorting every test, and `probability_text`.
 - **That the calls agree to the last bit, and don't panic.** Their answers are compared with those of tests/plain.stet, which takes one score at a time and sorts every test, on lists of many shapes and up to ten million long.
+
+`stet test` runs vector code a lane at a time, so test/optimized.sh repeats the comparisons with the reference and with tests/plain.stet on optimized builds, with and without AVX-512.
 
 The rules on ties, missing scores and close thresholds are also tried with no conditions, on short lists in tests/rules.tests, and through `summarize` on long ones in test/rules.stet.
 

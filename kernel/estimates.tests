@@ -16,7 +16,7 @@ test "an estimate is within its bound of the reference" (seed: u32) {
   }
 }
 
-// test/estimates.stet starts at 1e-9, and may step over a span's ends.
+// test/estimates.stet starts at 1e-9, and without `all` it may step over a span's ends.
 test "the sieve can rely on the estimates of tiny and missing scores, and of a span's ends" {
   statistic = each(reference.statistics)
   (measure, low, high) = span_for(statistic)

@@ -1,4 +1,4 @@
-// Sweeps every statistic's range with the built vector code, and compares it with the reference.
+// Sweeps every statistic's range, and compares the results with the reference.
 import parallel
 import tails { Statistic }
 import ../tests/reference
