@@ -53,3 +53,14 @@ test "log probabilities from elsewhere get the plain version's answers" (seed: u
   expected = Analysis { log_ps, test_count, discoveries, qq_points: qq_plot(log_ps) }
   expect_same_parts(log_ps, correction, threshold, expected)
 }
+
+// The tests are so close that one of them sets every adjusted value, and they lie on both sides of
+// a band's edge, where the ranking is shared out among threads.
+test "an adjusted value is carried from one thread's tests to another's" {
+  log_ps = List.filled_by(4096, i => -31.0 + 1e-6 * (F64(i) - 2047.5))
+  correction = each(Correction.all)
+  Selection { test_count, discoveries } = discover(log_ps, correction, 0.05)
+  expect discoveries.size == log_ps.size
+  expected = Analysis { log_ps, test_count, discoveries, qq_points: qq_plot(log_ps) }
+  expect_same_parts(log_ps, correction, 0.05, expected)
+}
