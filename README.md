@@ -97,7 +97,7 @@ These hold for lists of any length, in the tuned code itself. They're about call
 
 ### Where the proofs stop
 The conditions in italics are only tested.
-- **The penalties fall** if the logarithm of what a correction multiplies by is finite, isn't negative, and never grows with the rank. That, and the thresholds' order, depend on the prelude's `ln` never falling as its argument grows, which it doesn't promise. Tests try neighboring ranks, and thresholds one float apart.
+- **The penalties fall** if the logarithm of what a correction multiplies by is finite, isn't negative, and never grows with the rank. That, and the thresholds' order, depend on the prelude's `ln` never falling as its argument grows, which it doesn't promise. Tests try neighboring ranks, and thresholds one float apart, both at random and where a logarithm's pieces meet.
 - **The estimates' bound** is 88 steps of a 32-bit float, or about 2e-5 in 2 - 2 ln(p) where p is large. An estimate depends only on the score rounded to 32 bits, and test/optimized.sh tries every such score from 1e-9 up, for every statistic.
 
 The textbook procedure in the claims shares `ln` and `harmonic_number` with the code, and those are only tested. The proofs take it that the helpers which they call, such as `Estimator.new`, return.

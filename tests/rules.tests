@@ -109,6 +109,20 @@ test "the next float up never has a smaller logarithm" (seed: u32) {
   }
 }
 
+// A logarithm is worked out in pieces, and is likeliest to fall where two meet, which random
+// thresholds never hit. That's at a power of two, near √2 times one, or at a table's next entry.
+test "the logarithm doesn't fall where its pieces meet" {
+  seams = List.filled_by(256, i => 1.0 + F64(i) / 256.0)
+    + List.filled_by(32, i => 2.0.sqrt().ldexp(20).floor().ldexp(-20) + F64(i - 16).ldexp(-20))
+    + [2.0.sqrt()]
+  for exponent in -1074..=0 {
+    for seam in seams {
+      threshold = seam.ldexp(exponent)
+      expect threshold.nextafter(0.0).ln() <= threshold.ln() <= threshold.nextafter(2.0).ln()
+    }
+  }
+}
+
 test "tied scores that straddle the threshold stand or fall together" {
   // Each has p = 0.0278, which passes at rank 2 of 3 but not at rank 1.
   scores: List<F64> = [2.2, 0.0, -2.2]
