@@ -81,7 +81,7 @@ fn Pass.next_stage(edit self, doubt: Doubt = 0) -> Stage? fails Refused {
 
   var seen = Bands {}
   for part in @tallies {
-    tally = part else continue
+    tally = part else panic("no part was refused")
     seen.merge(tally.bands.all.first_items(sifted_bands))
   }
 
