@@ -29,14 +29,14 @@ For a simulated study of a million markers, with its plot, build the demo: `stet
 |-|-|
 | `summarize(scores, statistic, correction, threshold)` | Returns the number of tests, the discoveries and the plot. It's the fastest call, so use it unless you need ln(p) for every score. |
 | `analyze(scores, statistic, correction, threshold)` | Returns the same, and ln(p) for every score. It does the next three in one pass. |
-| `log_p_values(scores, statistic)` | Returns ln(p) for each score. `write_log_p_values` fills a list that you already have. |
+| `log_p_values(scores, statistic)` | Returns ln(p) for each score. `write_log_p_values` fills a list that you already have, and panics unless that's the same size. |
 | `discover(log_ps, correction, threshold)` | Returns the number of tests, and each discovery's index, ln(p) and adjusted ln(p), smallest p first. |
 | `qq_plot(log_ps)` | Returns ranks with their expected and observed -log10(p). It leaves out a point only between two that are very close, so ten million tests typically give about 2,000. Join them with a line. |
 | `probability_text(log_p)` | Writes a probability of any size. |
 
 - A **statistic** is `:normal(:two_sided)`, `:normal(:upper)`, `:normal(:lower)` or `:chi_squared(degrees)`. If a study has several, call `log_p_values` for each, and join the lists before you call `discover`.
 - A **correction** is `:bonferroni` or `:holm`, which bound the chance of any false discovery, or `:benjamini_hochberg` or `:benjamini_yekutieli`, which bound the false discovery rate.
-- A **threshold** is from 0 to 1. Check one that comes from input with `Threshold.of(x)`, and degrees with `Degrees.of(n)`.
+- A **threshold** is from 0 to 1, and at 1 every test is a discovery. Check one that comes from input with `Threshold.of(x)`, and degrees with `Degrees.of(n)`.
 - A **missing** score is any NaN. It keeps its place in the list, and its ln(p) is missing too.
 
 ## Range and error
@@ -87,7 +87,7 @@ These hold for lists of any length, in the tuned code itself. They're about call
 **Discoveries,** from `discover` and `analyze`:
 - Each is a test that isn't missing, with its own ln(p), which is at most the threshold's logarithm. They're listed once each, smallest first.
 - Any test whose ln(p) is as small as a discovery's is a discovery too. So equal scores get the same verdict.
-- Each is a discovery by the textbook procedure, as verdicts.stet states it, in logarithms.
+- Each is a discovery by the textbook procedure, as verdicts.stet states it: in logarithms, and with each corrected probability capped at 1.
 - None of the textbook's discoveries is missed, *if the penalties fall.*
 - A stricter threshold never adds a discovery, *if the penalties fall, and `ln` keeps the two thresholds in order.*
 
@@ -100,11 +100,11 @@ The conditions in italics are only tested.
 - **The penalties fall** if the logarithm of what a correction multiplies by is finite, isn't negative, and never grows with the rank. That, and the thresholds' order, depend on the prelude's `ln` never falling as its argument grows, which it doesn't promise. Tests try neighboring ranks, and thresholds one float apart, both at random and where a logarithm's pieces meet.
 - **The estimates' bound** is 88 steps of a 32-bit float, or about 2e-5 in 2 - 2 ln(p) where p is large. An estimate depends only on the score rounded to 32 bits, and test/optimized.sh tries every such score from 1e-9 up, for every statistic.
 
-The textbook procedure in the claims shares `ln` and `harmonic_number` with the code, and those are only tested. The proofs take it that the helpers which they call, such as `Estimator.new`, return.
+The textbook procedure in the claims shares `ln` and `harmonic_number` with the code, and those are only tested. The proofs take it that the helpers which they call, such as `Estimator.new`, return. Tests call that one with every statistic.
 
 ## What's only tested
 - **The error bound.** The vector code is compared with the reference at nearly four million scores, and the reference with 60-digit arithmetic.
-- **That 0 and -0 get the same result.** The proofs take two scores to be equal if they have the same bits.
+- **That 0 and -0 get the same result.** The proofs take two scores to be equal if they have the same bits. A test tries the two zeros with every statistic.
 - **The adjusted values that are returned, and that ties are listed in the order they were given.** They're compared with textbook versions of the corrections.
 - **The plot,** against one made by sorting every test, and `probability_text`.
 - **That the calls agree to the last bit, and don't panic.** Their answers are compared with those of tests/plain.stet, which takes one score at a time and sorts every test, on lists of many shapes and up to ten million long.

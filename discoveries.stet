@@ -10,7 +10,8 @@ pub data Discovery {
   index: Size,
   log_p: F64,
 
-  // The logarithm of the strictest threshold at which this is still a discovery.
+  // The logarithm of the strictest threshold at which this is still a discovery. Its `exp` may
+  // round to a threshold that's slightly too strict.
   adjusted_log_p: F64,
 }
 

@@ -1,5 +1,6 @@
 // The right verdicts, in the terms that the claims use. These only count tests, and share nothing
-// with the code that sorts and adjusts them but `harmonic_number` and the prelude's `ln`.
+// with the code that sorts and adjusts them but `harmonic_number` and the prelude's `ln`. Like that
+// code, they cap a corrected probability at 1, so every test passes a threshold of 1.
 
 part of tails
 
