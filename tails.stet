@@ -7,13 +7,15 @@ pub module
 // No list can hang a caller.
 must terminate
 
-part log_p, corrections, discoveries, adjusting, qq_plot, verdicts
+part log_p, corrections, discoveries, adjusting, qq_plot, control, verdicts
 part proofs/adjusting, proofs/verdicts
 
 import parallel
 import ./kernel/approximations
 import ./kernel/bands { Band, Bands, LogP, are_bands_of, band_number, count_from_band }
 import ./kernel/estimates
+import ./kernel/median { Middle }
+import ./kernel/null_medians { null_medians }
 import ./kernel/ranking { Share, are_in_order, keeps_from, lists_bands, tests_of }
 import ./kernel/rows { log_ps_of }
 import ./kernel/survey { Survey }

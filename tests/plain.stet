@@ -3,6 +3,7 @@
 import math { pi }
 import tails { Analysis, Correction, Discovery, QqPoint, Selection, Statistic, Summary }
 import ../kernel/fitted
+import ../kernel/null_medians { null_medians }
 import ../kernel/vector_math { exp, ln, ln_2, polynomial }
 
 // The scores have to be in range, or missing.
@@ -135,6 +136,17 @@ pub fn qq_plot(log_ps: [F64]) -> List<QqPoint> {
   }
 
   points
+}
+
+// This is infinite if it's too large for a float.
+pub fn inflation_factor(scores: [F64], statistic: Statistic) -> F64? {
+  tests = scores.filter(score => not score.is_nan())
+  if tests.is_empty() { return none }
+
+  sorted = tests.map(score => if statistic is :normal(_) { score * score } else { score }).sorted()
+  (low, high) = (sorted[(sorted.size - 1) / 2], sorted[sorted.size / 2])
+  degrees = if statistic is :chi_squared(count) { count } else { 1 }
+  (low + (high - low) / 2.0) / null_medians[degrees - 1]
 }
 
 // Unlike `==`, this tells 0 from -0, and takes one missing value as the same as another.

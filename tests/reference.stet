@@ -46,6 +46,19 @@ fn upper(z: F64) -> F64 {
   (-two_sided(z).exp() / 2.0).log1p()
 }
 
+// The score that chance exceeds half of the time, by bisection. For a normal score, it's the
+// square.
+pub fn null_median(statistic: Statistic) -> F64 {
+  degrees = if statistic is :chi_squared(count) { count } else { 1 }
+  var low = 0.0, high = F64(degrees)
+  for _ in 0..60 {
+    middle = (low + high) / 2.0
+    if chi_squared(middle, degrees) > 0.5.ln() { low = middle } else { high = middle }
+  }
+
+  low
+}
+
 // The error in the README's terms: absolute down to a logarithm of -1, and relative below that.
 pub fn error(found: F64, expected: F64) -> F64 {
   (found - expected).abs() / max(1.0, expected.abs())
