@@ -30,3 +30,22 @@ pub fn inflation_factor(scores: [F64], statistic: Statistic) -> Inflation?
   if factor == F64.infinity() { fail FactorTooLarge {} }
   factor
 }
+
+// Returns the scores as they'd be without this much inflation. It divides a chi-squared score by
+// the factor, and a normal one by its square root. A factor below 1 leaves them as they are.
+pub fn corrected_scores(scores: [F64], statistic: Statistic, factor: Inflation) -> List<F64>
+    fails ScoreOutOfRange {
+  check_range(scores, statistic)
+  divisor = divisor_for(factor, statistic)
+  parallel.map(scores, score => score / divisor)
+}
+
+// A factor below 1 would make the scores look more significant than they are.
+fn applied(factor: Inflation) -> Inflation { max(factor, 1.0) }
+
+fn divisor_for(factor: Inflation, statistic: Statistic) -> F64 {
+  match statistic {
+    :normal(_) => applied(factor).sqrt()
+    :chi_squared(_) => applied(factor)
+  }
+}

@@ -67,12 +67,15 @@ pub fn write_log_p_values(scores: [F64], statistic: Statistic, edit log_ps: [F64
     every i, score in scores { identical(log_ps[i], rows.log_p_alone(score, statistic)) }
   }
 
+  check_range(scores, statistic)
+  write_pieces(scores, statistic, edit log_ps)
+}
+
+fn check_range(scores: [F64], statistic: Statistic) fails ScoreOutOfRange {
   pieces = scores.chunks(piece_size(scores.size)).list()
   if parallel.map(pieces, piece => rows.has_refused(piece, statistic)).has(true) {
     fail first_out_of_range(scores, statistic)
   }
-
-  write_pieces(scores, statistic, edit log_ps)
 }
 
 // Checks the scores as it goes, so it may have written some results if it fails.

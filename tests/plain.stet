@@ -149,6 +149,12 @@ pub fn inflation_factor(scores: [F64], statistic: Statistic) -> F64? {
   (low + (high - low) / 2.0) / null_medians[degrees - 1]
 }
 
+pub fn corrected_scores(scores: [F64], statistic: Statistic, factor: F64) -> List<F64> {
+  if factor < 1.0 { return copy scores }
+
+  scores.map(score => if statistic is :normal(_) { score / factor.sqrt() } else { score / factor })
+}
+
 // Unlike `==`, this tells 0 from -0, and takes one missing value as the same as another.
 pub fn is_same(a: Analysis, b: Analysis) -> Bool {
   a.log_ps.map(log_p => log_p.bits()) == b.log_ps.map(log_p => log_p.bits())
