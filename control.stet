@@ -5,6 +5,12 @@ part of tails
 // An inflation factor, as it's measured. It's 0 if most of the scores are.
 pub type Inflation = F64 where 0.0 <= it < F64.infinity()
 
+// A factor that a caller states. `Factor.of(x)` checks one that comes from input.
+pub type Factor = F64 where 0.0 < it < F64.infinity()
+
+// Which factor to correct by: the one that's measured from the same scores, or one from elsewhere.
+pub type Control = measured | stated(Factor)
+
 // The scores are in range, but their inflation factor is too large for a float.
 pub data FactorTooLarge {}
 
@@ -40,8 +46,45 @@ pub fn corrected_scores(scores: [F64], statistic: Statistic, factor: Inflation) 
   parallel.map(scores, score => score / divisor)
 }
 
+pub data ControlledAnalysis {
+  // Of the corrected scores.
+  analysis: Analysis,
+
+  // This may be below 1. There's none if the factor was stated, or if there are no tests.
+  measured_factor: Inflation?,
+
+  // This is 1 if the scores were left as they are.
+  applied_factor: Factor,
+}
+
+// Returns what `inflation_factor`, `corrected_scores` and `analyze` would, one after another.
+pub fn analyze_with_control(
+  scores: [F64],
+  statistic: Statistic,
+  correction: Correction,
+  threshold: Threshold,
+  control: Control,
+) -> ControlledAnalysis fails ScoreOutOfRange | FactorTooLarge {
+  (measured_factor, applied_factor) = control.factors(scores, statistic)
+  corrected = corrected_scores(scores, statistic, applied_factor)
+  analysis = analyze(corrected, statistic, correction, threshold)
+  ControlledAnalysis { analysis, measured_factor, applied_factor }
+}
+
+// Returns the factor that was measured, and the one to apply.
+fn Control.factors(self, scores: [F64], statistic: Statistic) -> (Inflation?, Factor)
+    fails ScoreOutOfRange | FactorTooLarge {
+  match self {
+    :stated(factor) => (none, applied(factor))
+    :measured => {
+      factor = inflation_factor(scores, statistic) else return (none, 1.0)
+      (factor, applied(factor))
+    }
+  }
+}
+
 // A factor below 1 would make the scores look more significant than they are.
-fn applied(factor: Inflation) -> Inflation { max(factor, 1.0) }
+fn applied(factor: Inflation) -> Factor { max(factor, 1.0) }
 
 fn divisor_for(factor: Inflation, statistic: Statistic) -> F64 {
   match statistic {

@@ -1,7 +1,10 @@
 // The package's answers, worked out in the plainest way: one score at a time, and by sorting every
 // test. The tuned code has to give the same answers, to the last bit.
 import math { pi }
-import tails { Analysis, Correction, Discovery, QqPoint, Selection, Statistic, Summary }
+import tails {
+  Analysis, Control, ControlledAnalysis, Correction, Discovery, QqPoint, Selection, Statistic,
+  Summary,
+}
 import ../kernel/fitted
 import ../kernel/null_medians { null_medians }
 import ../kernel/vector_math { exp, ln, ln_2, polynomial }
@@ -153,6 +156,19 @@ pub fn corrected_scores(scores: [F64], statistic: Statistic, factor: F64) -> Lis
   if factor < 1.0 { return copy scores }
 
   scores.map(score => if statistic is :normal(_) { score / factor.sqrt() } else { score / factor })
+}
+
+pub fn analyze_with_control(
+  scores: [F64],
+  statistic: Statistic,
+  correction: Correction,
+  threshold: F64,
+  control: Control,
+) -> ControlledAnalysis {
+  measured_factor = if control is :measured { inflation_factor(scores, statistic) } else { none }
+  factor: F64 = if control is :stated(stated) { stated } else { measured_factor else 1.0 }
+  analysis = analyze(corrected_scores(scores, statistic, factor), statistic, correction, threshold)
+  ControlledAnalysis { analysis, measured_factor, applied_factor: max(factor, 1.0) }
 }
 
 // Unlike `==`, this tells 0 from -0, and takes one missing value as the same as another.

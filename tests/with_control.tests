@@ -1,0 +1,130 @@
+// Analyzing a study with control, in one call.
+import random
+import sim
+import tails {
+  Analysis, Control, ControlledAnalysis, Correction, Factor, FactorTooLarge, ScoreOutOfRange,
+  Statistic, missing, probability_text,
+}
+import ./plain
+import ./reference { statistics }
+import ./shapes { Shape }
+
+type Study { scores: List<F64>, statistic: Statistic, correction: Correction = :bonferroni }
+
+fn Study.analyze(self) -> Analysis { tails.analyze(@scores, @statistic, @correction, 0.05) }
+
+// Also checks the answer against the separate calls and the plain version.
+fn Study.with_control(self, control: Control) -> ControlledAnalysis {
+  found = tails.analyze_with_control(@scores, @statistic, @correction, 0.05, control)
+  expected = plain.analyze_with_control(@scores, @statistic, @correction, 0.05, control)
+  expect plain.is_same(found.analysis, expected.analysis)
+  expect found.measured_factor == expected.measured_factor
+  expect found.applied_factor == expected.applied_factor
+
+  factor: F64 = match control {
+    :stated(stated) => stated
+    :measured => tails.inflation_factor(@scores, @statistic) else 1.0
+  }
+
+  corrected = Study { ..self, scores: tails.corrected_scores(@scores, @statistic, factor) }
+  expect plain.is_same(found.analysis, corrected.analyze())
+  found
+}
+
+fn indexes(analysis: Analysis) -> List<Int> { analysis.discoveries.map(found => found.index) }
+
+test "measured control drops a discovery that was only inflation" {
+  study = Study { scores: [0.5, -1.0, missing, 0.2, 3.0, -40.0], statistic: :normal(:two_sided) }
+  expect indexes(study.analyze()) == [5, 4]
+
+  ControlledAnalysis { analysis, measured_factor, applied_factor } = study.with_control(:measured)
+  expect measured_factor == applied_factor and applied_factor.is_near(2.19810933831773, 1e-14)
+  expect analysis.test_count == 5 and indexes(analysis) == [5]
+  expect analysis.discoveries[0].log_p.is_near(-367.47137963438, 1e-11)
+  expect probability_text(analysis.discoveries[0].log_p) == "2.57e-160"
+  expect analysis.log_ps[1].exp().is_near(0.5, 1e-14) and analysis.log_ps[2].is_nan()
+}
+
+test "the adjusted values and the plot are those of the corrected scores" {
+  study = Study { scores: [1.0, 2.0, 4.0, 30.0], statistic: :chi_squared(2), correction: :holm }
+  ControlledAnalysis { analysis, applied_factor, .. } = study.with_control(:measured)
+  expect applied_factor.is_near(2.16404256133345, 1e-14) and indexes(analysis) == [3]
+  expect analysis.discoveries[0].log_p.exp().is_near(1.0 / 1024.0, 1e-16)
+  expect analysis.discoveries[0].adjusted_log_p.exp().is_near(1.0 / 256.0, 1e-16)
+  expect analysis.qq_points[0].observed.is_near(3.0103, 1e-6)
+}
+
+test "a factor below 1 is reported, and never applied" {
+  study = Study { scores: [0.1, 0.2, 30.0], statistic: :chi_squared(1) }
+  measured = study.with_control(:measured)
+  expect measured.measured_factor?.is_near(0.439621867663547, 1e-14) == true
+  for found in [measured, study.with_control(:stated(0.9))] {
+    expect found.applied_factor == 1.0 and plain.is_same(found.analysis, study.analyze())
+  }
+
+  zeros = Study { ..study, scores: [0.0, 0.0, 30.0] }.with_control(:measured)
+  expect zeros.measured_factor == 0.0 and zeros.applied_factor == 1.0
+}
+
+test "a stated factor is applied, and nothing is measured" {
+  scores: List<F64> = [-6.0, -6.0, 0.1, -3.0, 2.0]
+  study = Study { scores, statistic: :normal(:lower), correction: :benjamini_hochberg }
+  expect indexes(study.analyze()) == [0, 1, 3]
+
+  found = study.with_control(:stated(4.0))
+  expect found.measured_factor is none and found.applied_factor == 4.0
+  expect indexes(found.analysis) == [0, 1]
+  expect found.analysis.discoveries.all(each => each.log_p.is_near(-6.6077262215103, 1e-12))
+}
+
+test "a stated factor has to be finite and above 0" {
+  expect Factor.of(each(0.0, -0.0, -1.0, F64.infinity(), F64.nan())) is none
+  expect Factor.of(each(5e-324, 0.9, F64.max_value())) is not none
+}
+
+test "with no tests, no factor is measured or applied" {
+  study = Study { scores: List.filled(each(0, 3), missing), statistic: :chi_squared(1) }
+  found = study.with_control(:measured)
+  expect found.measured_factor is none and found.applied_factor == 1.0
+  expect found.analysis.test_count == 0 and found.analysis.discoveries.is_empty()
+}
+
+fn Study.expect_refused(self, control: Control, index: Int) {
+  score = @scores[index]
+  expect tails.analyze_with_control(
+    @scores,
+    @statistic,
+    @correction,
+    0.05,
+    control,
+  ) fails ScoreOutOfRange { index, score }
+}
+
+test "a factor that's too large is refused, unless one is stated" {
+  study = Study { scores: [1.7e308, 1.7e308], statistic: :chi_squared(1) }
+  expect tails.analyze_with_control(
+    study.scores,
+    study.statistic,
+    :holm,
+    0.05,
+    :measured,
+  ) fails FactorTooLarge {}
+  expect indexes(study.with_control(:stated(2.0)).analysis) == [0, 1]
+  expect Study { ..study, statistic: :chi_squared(32) }.with_control(:measured).applied_factor
+    > 5e306
+}
+
+test "a score that's out of range is refused first, though control would bring it into range" {
+  control = each(Control.measured, Control.stated(100.0))
+  Study { scores: [1.7e308, 1.7e308, -1.0], statistic: :chi_squared(1) }.expect_refused(control, 2)
+  Study { scores: [1.0, 2e154], statistic: :normal(:two_sided) }.expect_refused(control, 1)
+  Study { scores: [9.0, -5e-324, -1.0], statistic: :chi_squared(1) }.expect_refused(control, 1)
+}
+
+test "lists of every shape get the plain version's answers" (seed: u32, shape: Shape) {
+  var rng = random.new(seed)
+  statistic = sim.one_of(statistics)
+  scores = shapes.scores(edit rng, shape, statistic, rng.below(1 << rng.below(14)))
+  control = sim.one_of([Control.measured, :measured, :stated(0.5 + rng.float()), :stated(1e300)])
+  _ = Study { scores, statistic, correction: sim.one_of(Correction.all) }.with_control(control)
+}
