@@ -42,8 +42,11 @@ pub fn inflation_factor(scores: [F64], statistic: Statistic) -> Inflation?
 pub fn corrected_scores(scores: [F64], statistic: Statistic, factor: Inflation) -> List<F64>
     fails ScoreOutOfRange {
   check_range(scores, statistic)
-  divisor = divisor_for(factor, statistic)
-  parallel.map(scores, score => score / divisor)
+  divide(scores, statistic, divisor_for(factor, statistic))
+}
+
+fn divide(scores: [F64], statistic: Statistic, divisor: Divisor) -> List<F64> {
+  parallel.map(scores, score => rows.divided(score, statistic, divisor))
 }
 
 pub data ControlledAnalysis {
@@ -66,9 +69,39 @@ pub fn analyze_with_control(
   control: Control,
 ) -> ControlledAnalysis fails ScoreOutOfRange | FactorTooLarge {
   (measured_factor, applied_factor) = control.factors(scores, statistic)
-  corrected = corrected_scores(scores, statistic, applied_factor)
-  analysis = analyze(corrected, statistic, correction, threshold)
+  divisor = divisor_for(applied_factor, statistic)
+  analysis = analyze_divided(scores, statistic, divisor, correction, threshold)
   ControlledAnalysis { analysis, measured_factor, applied_factor }
+}
+
+fn analyze_divided(
+  scores: [F64],
+  statistic: Statistic,
+  divisor: Divisor,
+  correction: Correction,
+  threshold: Threshold,
+) -> Analysis fails ScoreOutOfRange {
+  if divisor == 1.0 { return analyze(scores, statistic, correction, threshold) }
+
+  analyze(divide(scores, statistic, divisor), statistic, correction, threshold)
+}
+
+// The factors are as in `ControlledAnalysis`.
+pub data ControlledSummary { summary: Summary, measured_factor: Inflation?, applied_factor: Factor }
+
+// Returns the same count, discoveries, plot and factors as `analyze_with_control`. It corrects each
+// score as it reads it, so it holds no copy of a long list.
+pub fn summarize_with_control(
+  scores: [F64],
+  statistic: Statistic,
+  correction: Correction,
+  threshold: Threshold,
+  control: Control,
+) -> ControlledSummary fails ScoreOutOfRange | FactorTooLarge {
+  (measured_factor, applied_factor) = control.factors(scores, statistic)
+  divisor = divisor_for(applied_factor, statistic)
+  summary = summarize_divided(scores, statistic, divisor, correction, threshold)
+  ControlledSummary { summary, measured_factor, applied_factor }
 }
 
 // Returns the factor that was measured, and the one to apply.
@@ -86,7 +119,7 @@ fn Control.factors(self, scores: [F64], statistic: Statistic) -> (Inflation?, Fa
 // A factor below 1 would make the scores look more significant than they are.
 fn applied(factor: Inflation) -> Factor { max(factor, 1.0) }
 
-fn divisor_for(factor: Inflation, statistic: Statistic) -> F64 {
+fn divisor_for(factor: Inflation, statistic: Statistic) -> Divisor {
   match statistic {
     :normal(_) => applied(factor).sqrt()
     :chi_squared(_) => applied(factor)

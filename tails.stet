@@ -17,7 +17,7 @@ import ./kernel/estimates
 import ./kernel/median { Middle }
 import ./kernel/null_medians { null_medians }
 import ./kernel/ranking { Share, are_in_order, keeps_from, lists_bands, tests_of }
-import ./kernel/rows { log_ps_of }
+import ./kernel/rows { Divisor, all_divided, log_ps_of }
 import ./kernel/survey { Survey }
 import ./kernel/tally { lists_up_to, times_listed }
 
@@ -132,34 +132,47 @@ pub fn summarize(
     }
   }
 
-  // A survey's first stage works out every log probability anyway.
+  summarize_divided(scores, statistic, 1.0, correction, threshold)
+}
+
+// Summarizes the scores as they'd be if each were divided, without making a list of those.
+fn summarize_divided(
+  scores: [F64],
+  statistic: Statistic,
+  divisor: Divisor,
+  correction: Correction,
+  threshold: Threshold,
+) -> Summary fails ScoreOutOfRange {
+  // A survey's first stage works out every log probability anyway, and so short a copy costs
+  // little.
   if scores.size <= survey.first_stage_size {
-    analysis = analyze(scores, statistic, correction, threshold)
+    analysis = analyze_divided(scores, statistic, divisor, correction, threshold)
     Analysis { test_count, discoveries, qq_points, .. } = take analysis
     return Summary { test_count, discoveries, qq_points }
   }
 
   limit: LogP = threshold.ln()
-  first_try = survey_scores(scores, statistic, likely_cutoff(scores.size, correction, limit))
+  guess = likely_cutoff(scores.size, correction, limit)
   (found, Selection { test_count, discoveries }) = select_or_retry(
-    first_try,
+    survey_scores(scores, statistic, divisor, guess),
     correction,
     limit,
-    cutoff => survey_scores(scores, statistic, cutoff),
+    cutoff => survey_scores(scores, statistic, divisor, cutoff),
   )
-  proof same_tests_as_scores(found.log_ps, scores, statistic)
+  proof same_tests_as_scores(found.log_ps, all_divided(scores, statistic, divisor), statistic)
   Summary { test_count, discoveries, qq_points: plot_of(found.bands) }
 }
 
-fn survey_scores(scores: [F64], statistic: Statistic, keep_up_to: LogP) -> Survey
+fn survey_scores(scores: [F64], statistic: Statistic, divisor: Divisor, keep_up_to: LogP) -> Survey
     fails ScoreOutOfRange {
-  spec log_ps = log_ps_of(scores, statistic)
+  spec divided = all_divided(scores, statistic, divisor)
+  spec log_ps = log_ps_of(divided, statistic)
   claim fails == scores.any(score => is_out_of_range(score, statistic))
   claim if fails refusal { is_first_out_of_range(refusal, scores, statistic) }
   claim if succeeds { result.stands_for(log_ps) }
-  claim if succeeds and estimates.are_close(scores, statistic) { identical(result.log_ps, log_ps) }
+  claim if succeeds and estimates.are_close(divided, statistic) { identical(result.log_ps, log_ps) }
 
-  survey.of_scores(scores, statistic, keep_up_to) catch _ {
+  survey.of_scores(scores, statistic, divisor, keep_up_to) catch _ {
     fail first_out_of_range(scores, statistic)
   }
 }

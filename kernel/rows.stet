@@ -72,6 +72,18 @@ pub inline fn read_row(values: [F64], at: Size) -> Row {
   row
 }
 
+// What control divides the scores by. It's 1 if there's no control.
+pub type Divisor = F64 where 1.0 <= it < F64.infinity()
+
+// A score that's out of range is left as it is, so that it's still refused.
+pub inline fn divided(score: F64, statistic: Statistic, divisor: Divisor) -> F64 {
+  if (divisor == 1.0) | is_refused(score, statistic) { score } else { score / divisor }
+}
+
+pub inline fn divided_row(scores: Row, statistic: Statistic, divisor: Divisor) -> Row {
+  map_lanes(scores, score => divided(score, statistic, divisor))
+}
+
 pub fn curve_for(statistic: Statistic) -> Curve {
   match statistic {
     :normal(_) => Curve.new(1)
@@ -214,6 +226,15 @@ pub spec fn log_ps_of(scores: [F64], statistic: Statistic) -> [F64] {
   claim every i, log_p in result { identical(log_p, log_p_alone(scores[i], statistic)) }
 
   scores.map(score => log_p_alone(score, statistic))
+}
+
+pub spec fn all_divided(scores: [F64], statistic: Statistic, divisor: Divisor) -> [F64] {
+  opaque
+
+  claim result.size == scores.size
+  claim every i, score in result { identical(score, divided(scores[i], statistic, divisor)) }
+
+  scores.map(score => divided(score, statistic, divisor))
 }
 
 spec fn lane_log_p(score: F64, statistic: Statistic, curve: Curve) -> F64 {

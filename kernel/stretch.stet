@@ -6,7 +6,7 @@ part proofs/stretch
 import ../tails { Statistic }
 import ./bands
 import ./estimates { Estimator }
-import ./rows { Refused, Row, is_refused, lanes, log_ps_of, read_row }
+import ./rows { Divisor, Refused, Row, is_refused, lanes, log_ps_of, read_row }
 import ./sieve { Fate, Levels, Mesh, Sieve, block_size, is_close, level_of, lists_held, rows_in }
 import ./tally { Tally }
 
@@ -98,16 +98,19 @@ pub simd fn write_and_sift(
 // A block holds back few scores, so they wait until there are this many to fill the vectors with.
 const batch_size = 512
 
-// The same, but it only works out the log probabilities of the tests that are held back.
+// The same, but it only works out the log probabilities of the tests that are held back. It divides
+// each score as it reads it.
 pub simd fn sift_scores(
-  scores: [F64],
+  given: [F64],
   statistic: Statistic,
+  divisor: Divisor,
   estimator: Estimator,
   first: Size,
   mesh: Mesh,
   take tally: Tally,
 ) -> Tally fails Refused {
-  proved require is_ready(tally, mesh, first, scores.size)
+  spec scores = rows.all_divided(given, statistic, divisor)
+  proved require is_ready(tally, mesh, first, given.size)
   proved require estimator.is_for(statistic) and mesh.doubt == estimates.doubt
   claim fails == scores.any(score => is_refused(score, statistic))
   claim if succeeds {
@@ -118,18 +121,30 @@ pub simd fn sift_scores(
   spec stretch = Stretch.estimated(tally, first, scores, statistic, estimator, mesh)
   var sieve = Sieve.new(proof_only(stretch.fates))
   var batch_start: Size = 0, positions = List<Size>(), held = List<F64>(), log_ps = List<F64>()
-  for start in 0..scores.size by block_size {
+  for start in 0..given.size by block_size {
     invariant stretch.is_sifted(sieve, start, 0) and stretch.is_added(tally, batch_start)
     invariant batch_start <= start
       and is_batch(positions, held, scores, stretch.fates, batch_start, start)
     invariant every i in 0..batch_start { not is_refused(scores[i], statistic) }
 
-    block = scores[start..].first_items(block_size)
-    for row in 0..rows_in(block.size) {
-      invariant stretch.is_sifted(sieve, start, row)
+    block = given[start..].first_items(block_size)
 
-      proof row_has_fates(stretch, mesh, start, row)
-      sieve.sift(row, estimator.levels(read_row(block, row * lanes)), mesh)
+    // Making this choice for each row slows a survey that has nothing to divide.
+    if divisor == 1.0 {
+      for row in 0..rows_in(block.size) {
+        invariant stretch.is_sifted(sieve, start, row)
+
+        proof row_has_fates(stretch, mesh, start, row)
+        sieve.sift(row, estimator.levels(read_row(block, row * lanes)), mesh)
+      }
+    } else {
+      for row in 0..rows_in(block.size) {
+        invariant stretch.is_sifted(sieve, start, row)
+
+        proof row_has_fates(stretch, mesh, start, row)
+        divided = rows.divided_row(read_row(block, row * lanes), statistic, divisor)
+        sieve.sift(row, estimator.levels(divided), mesh)
+      }
     }
 
     count = sieve.end_block(block.size)
@@ -144,7 +159,7 @@ pub simd fn sift_scores(
       }
 
       positions.push(start - batch_start + at)
-      held.push(block[at])
+      held.push(rows.divided(block[at], statistic, divisor))
     }
 
     end = start + block.size
@@ -157,7 +172,7 @@ pub simd fn sift_scores(
       start,
       end,
     )
-    if held.size >= batch_size or end == scores.size {
+    if held.size >= batch_size or end == given.size {
       log_ps.grow_to(held.size, 0.0)
       rows.write_log_ps(held, statistic, edit log_ps[..held.size])
       prove every i in batch_start..end { not is_refused(scores[i], statistic) } by {

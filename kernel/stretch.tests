@@ -12,8 +12,15 @@ test "scores whose probability is nearly 1 are all counted, though the mesh lets
   blank = Mesh.new([], -9.0, 0)
   seen = sift_log_ps(tails.log_p_values(scores, statistic), 0, blank, Tally.new(scores.size, -9.0))
   mesh = Mesh.new(seen.bands.all, -9.0, estimates.doubt)
-  found =
-    sift_scores(scores, statistic, Estimator.new(statistic), 0, mesh, Tally.new(scores.size, -9.0))
+  found = sift_scores(
+    scores,
+    statistic,
+    1.0,
+    Estimator.new(statistic),
+    0,
+    mesh,
+    Tally.new(scores.size, -9.0),
+  )
   expect found.bands.test_count() == scores.count(score => not score.is_nan())
   expect found.bands == seen.bands
 }

@@ -10,7 +10,7 @@ import parallel
 import ../tails { Statistic }
 import ./bands { Bands, LogP, are_bands_of }
 import ./estimates { Estimator }
-import ./rows { Refused, is_refused, lanes, log_ps_of }
+import ./rows { Divisor, Refused, is_refused, lanes, log_ps_of }
 import ./sieve { Doubt, Mesh, block_size, sifted_bands }
 import ./stretch { stands_for }
 import ./tally { Tally, Test, joined, lists_up_to }
@@ -203,9 +203,11 @@ pub fn of_new_log_ps(
   pass.finish(proof_only(source))
 }
 
-// Surveys scores without keeping their log probabilities, and only works out those of the tests
-// that the sieve holds back. Fails if a score is out of range.
-pub fn of_scores(scores: [F64], statistic: Statistic, keep_up_to: LogP) -> Survey fails Refused {
+// Surveys the divided scores without keeping them or their log probabilities, and only works out
+// those of the tests that the sieve holds back. Fails if a score is out of range.
+pub fn of_scores(given: [F64], statistic: Statistic, divisor: Divisor, keep_up_to: LogP) -> Survey
+    fails Refused {
+  spec scores = rows.all_divided(given, statistic, divisor)
   spec exact = log_ps_of(scores, statistic)
   claim fails == scores.any(score => is_refused(score, statistic))
   claim if succeeds { result.stands_for(exact) }
@@ -213,7 +215,7 @@ pub fn of_scores(scores: [F64], statistic: Statistic, keep_up_to: LogP) -> Surve
 
   estimator = Estimator.new(statistic)
   spec source = Source.of_scores(scores, statistic, estimator.is_close_on(scores, statistic))
-  var pass = Pass.new(scores.size, keep_up_to)
+  var pass = Pass.new(given.size, keep_up_to)
   part_size = pass.part_size
   while pass.next_stage(estimates.doubt) is some(stage) {
     invariant pass.part_size == part_size and identical(pass.keep_up_to, keep_up_to)
@@ -224,10 +226,18 @@ pub fn of_scores(scores: [F64], statistic: Statistic, keep_up_to: LogP) -> Surve
     parallel.each_index(tallies.size, k => {
       invariant are_midway(tallies, k, stage, part_size, source)
 
-      (first, end) = stage.stretch(k * part_size, scores.size)
+      (first, end) = stage.stretch(k * part_size, given.size)
       tally = tallies[k].take() else panic("no part was refused")
       tallies[k] = some(
-        stretch.sift_scores(scores[first..end], statistic, estimator, first, stage.mesh, tally)
+        stretch.sift_scores(
+          given[first..end],
+          statistic,
+          divisor,
+          estimator,
+          first,
+          stage.mesh,
+          tally,
+        )
       ) catch _ {
         none
       }

@@ -63,7 +63,7 @@ test "scores that are too near a band's edge for an estimate to tell get the rig
   var log_ps = List.filled(size, 0.0)
   expected = of_new_log_ps(scores, statistic, edit log_ps, -0.75)
   expect_exact(log_ps, -0.75)
-  for found in [of_log_ps(log_ps, -0.75), of_scores(scores, statistic, -0.75)] {
+  for found in [of_log_ps(log_ps, -0.75), of_scores(scores, statistic, 1.0, -0.75)] {
     expect found.bands == expected.bands and found.kept == expected.kept
     expect found.kept_up_to == expected.kept_up_to
   }

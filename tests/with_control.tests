@@ -5,6 +5,7 @@ import tails {
   Analysis, Control, ControlledAnalysis, Correction, Factor, FactorTooLarge, ScoreOutOfRange,
   Statistic, missing, probability_text,
 }
+import ./biobank { Trait }
 import ./plain
 import ./reference { statistics }
 import ./shapes { Shape }
@@ -13,13 +14,18 @@ type Study { scores: List<F64>, statistic: Statistic, correction: Correction = :
 
 fn Study.analyze(self) -> Analysis { tails.analyze(@scores, @statistic, @correction, 0.05) }
 
-// Also checks the answer against the separate calls and the plain version.
+// Also checks the answer against the plain version, the summary and the separate calls.
 fn Study.with_control(self, control: Control) -> ControlledAnalysis {
   found = tails.analyze_with_control(@scores, @statistic, @correction, 0.05, control)
   expected = plain.analyze_with_control(@scores, @statistic, @correction, 0.05, control)
   expect plain.is_same(found.analysis, expected.analysis)
   expect found.measured_factor == expected.measured_factor
   expect found.applied_factor == expected.applied_factor
+
+  summarized = tails.summarize_with_control(@scores, @statistic, @correction, 0.05, control)
+  expect plain.is_summary_of(summarized.summary, expected.analysis)
+  expect summarized.measured_factor == expected.measured_factor
+  expect summarized.applied_factor == expected.applied_factor
 
   factor: F64 = match control {
     :stated(stated) => stated
@@ -98,11 +104,25 @@ fn Study.expect_refused(self, control: Control, index: Int) {
     0.05,
     control,
   ) fails ScoreOutOfRange { index, score }
+  expect tails.summarize_with_control(
+    @scores,
+    @statistic,
+    @correction,
+    0.05,
+    control,
+  ) fails ScoreOutOfRange { index, score }
 }
 
 test "a factor that's too large is refused, unless one is stated" {
   study = Study { scores: [1.7e308, 1.7e308], statistic: :chi_squared(1) }
   expect tails.analyze_with_control(
+    study.scores,
+    study.statistic,
+    :holm,
+    0.05,
+    :measured,
+  ) fails FactorTooLarge {}
+  expect tails.summarize_with_control(
     study.scores,
     study.statistic,
     :holm,
@@ -127,4 +147,31 @@ test "lists of every shape get the plain version's answers" (seed: u32, shape: S
   scores = shapes.scores(edit rng, shape, statistic, rng.below(1 << rng.below(14)))
   control = sim.one_of([Control.measured, :measured, :stated(0.5 + rng.float()), :stated(1e300)])
   _ = Study { scores, statistic, correction: sim.one_of(Correction.all) }.with_control(control)
+}
+
+// A summary of a list this long goes by estimates, and corrects the scores as it reads them.
+const long = 70_001
+
+test "a biobank's traits get the plain version's answers" {
+  simulated = Trait.new(each(0, 1, 7, 8, 9))
+  var scores = List.filled(long, 0.0)
+  simulated.simulate(edit scores)
+  study = Study { scores, statistic: simulated.statistic, correction: simulated.correction }
+  expect study.with_control(each(Control.measured, Control.stated(1.4))).applied_factor > 1.0
+}
+
+test "a long list's first score that's out of range is refused, though control would mend it" {
+  (statistic, score) = each(
+    (Statistic.normal(:two_sided), 2e154),
+    (Statistic.normal(:upper), -2e154),
+    (Statistic.chi_squared(1), -5e-324),
+  )
+
+  // The largest factor brings 2e154 down to an ordinary score, which has an estimate.
+  control = each(Control.measured, Control.stated(4.0), Control.stated(1.7e308))
+  var scores = List.filled_by(long, i => F64(i % 1009) / 200.0)
+  index = each(34_000, long - 1)
+  scores[index] = score
+  if index < 36_000 { scores[36_000] = score }
+  Study { scores, statistic }.expect_refused(control, index)
 }
