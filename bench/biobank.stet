@@ -1,6 +1,6 @@
 // Times a biobank study: 200 traits of ten million scores each, analyzed in turn. It takes about
 // 1.6 GB. The checksum covers every answer, so two builds should print the same one. It calls
-// `summarize`, or with the argument `analyze`, that.
+// `summarize`, or with the argument `analyze`, that. The argument `control` adds measured control.
 import tails { Analysis, Summary }
 import unix { Process }
 import ../tests/biobank { Trait }
@@ -55,13 +55,21 @@ fn checksum_of(start: u64, summary: Summary) -> u64 {
   sum
 }
 
-fn summarize(study: Trait, scores: [F64], uses_analyze: Bool) -> Summary {
+fn summarize(study: Trait, scores: [F64], uses_analyze: Bool, has_control: Bool) -> Summary {
+  Trait { statistic, correction, .. } = study
   if not uses_analyze {
-    return tails.summarize(scores, study.statistic, study.correction, 0.05)
+    if not has_control { return tails.summarize(scores, statistic, correction, 0.05) }
+
+    return tails.summarize_with_control(scores, statistic, correction, 0.05, :measured).summary
   }
 
   // The log probabilities aren't wanted, and freeing them is part of the time.
-  analysis = tails.analyze(scores, study.statistic, study.correction, 0.05)
+  analysis = if has_control {
+    tails.analyze_with_control(scores, statistic, correction, 0.05, :measured).analysis
+  } else {
+    tails.analyze(scores, statistic, correction, 0.05)
+  }
+
   Analysis { test_count, discoveries, qq_points, .. } = take analysis
   Summary { test_count, discoveries, qq_points }
 }
@@ -73,6 +81,7 @@ fn peak_bytes() -> Int {
 
 fn main() {
   uses_analyze = Env.args().any(arg => arg == "analyze")
+  has_control = Env.args().any(arg => arg == "control")
   var batch = List.filled_by(batch_size, _ => List.filled(marker_count, 1.0))
   var checksum: u64 = 0, all = Total {}, kinds = Map<Text, Total>()
   scores_bytes = peak_bytes()
@@ -81,7 +90,7 @@ fn main() {
     for k, scores in batch {
       study = Trait.new(first + k)
       start = Clock.monotonic()
-      summary = summarize(study, scores, uses_analyze)
+      summary = summarize(study, scores, uses_analyze, has_control)
       time = Clock.monotonic() - start
 
       checksum = checksum_of(checksum, summary)

@@ -29,6 +29,12 @@ fn time_analysis(name: Str, scores: [F64], threshold: F64, statistic: Statistic 
     summary = tails.summarize(scores, statistic, :benjamini_hochberg, threshold)
     summary.discoveries.size + summary.qq_points.size
   })
+
+  time("  with measured control", calls, () => {
+    found =
+      tails.summarize_with_control(scores, statistic, :benjamini_hochberg, threshold, :measured)
+    found.summary.discoveries.size + found.summary.qq_points.size
+  })
 }
 
 fn main() {

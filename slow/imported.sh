@@ -21,6 +21,10 @@ test "$(out/main)" = "$(readme_block text)"
 for call in \
   'tails.summarize(values, :chi_squared(3), :holm, 0.05).test_count' \
   'tails.analyze(values, :normal(:upper), :bonferroni, 0.05).test_count' \
+  'tails.summarize_with_control(values, :chi_squared(1), :holm, 0.05, :measured).applied_factor' \
+  'tails.analyze_with_control(values, :normal(:upper), :holm, 0.05, :stated(1.2)).applied_factor' \
+  'tails.inflation_factor(values, :normal(:two_sided))' \
+  'tails.corrected_scores(values, :chi_squared(2), 1.2).size' \
   'tails.log_p_values(values, :normal(:lower)).size' \
   'tails.write_log_p_values([1.0, 2.0], :chi_squared(1), edit values)' \
   'tails.discover(values, :benjamini_yekutieli, 0.05).test_count' \

@@ -1,6 +1,6 @@
 // Runs a study of ten million scores through each call, checks the answers, and prints the times.
 import random
-import tails { Correction, Statistic }
+import tails { Control, Correction, Statistic }
 import ../tests/textbook
 
 const size = 10_000_000
@@ -56,6 +56,45 @@ fn check_plot(log_ps: [F64]) {
   check(points.all(point => point.observed == -sorted[point.rank - 1] / 10.0.ln()), "the plot")
 }
 
+fn factor_of(name: Str, scores: [F64]) -> F64 {
+  timed("inflation_factor, {name}", () => tails.inflation_factor(scores, :chi_squared(1)))
+    else panic("there are tests")
+}
+
+fn check_factors() {
+  var scores = List.filled_by(size, i => F64(i) / 5_000_000.0), rng = random.new(8)
+  factor = factor_of("rising", scores)
+  check(factor.is_near(2.1981091185068, 1e-13), "the factor")
+  check(factor_of("falling", scores.reversed()) == factor, "the factor, in reverse")
+  rng.shuffle(edit scores)
+  check(factor_of("shuffled", scores) == factor, "the factor, shuffled")
+  scores.grow_by(1_000_000, tails.missing)
+  rng.shuffle(edit scores)
+  check(factor_of("with gaps", scores) == factor, "the factor, with missing scores")
+  check(factor_of("all tied", List.filled(size, 1.0)).is_near(2.19810933831773, 1e-14), "ties")
+}
+
+fn check_control(zs: [F64]) {
+  statistic: Statistic = :normal(:two_sided)
+  factor = tails.inflation_factor(zs, statistic) else panic("there are tests")
+  corrected = timed("corrected_scores", () => tails.corrected_scores(zs, statistic, factor))
+  expected = tails.summarize(corrected, statistic, :holm, 0.05)
+  check(factor > 1.0 and not expected.discoveries.is_empty(), "the study for control")
+  for control in [Control.measured, :stated(factor)] {
+    kind = if control is :measured { "measured" } else { "stated" }
+    analyzed = timed(
+      "analyze_with_control, {kind}",
+      () => tails.analyze_with_control(zs, statistic, :holm, 0.05, control),
+    )
+    summarized = timed(
+      "summarize_with_control, {kind}",
+      () => tails.summarize_with_control(zs, statistic, :holm, 0.05, control),
+    )
+    check(analyzed.analysis.discoveries == expected.discoveries, "analyze_with_control")
+    check(summarized.summary == expected, "summarize_with_control")
+  }
+}
+
 fn main() {
   zs = simulate_scores()
   squares = zs.map(z => z * z)
@@ -81,4 +120,7 @@ fn main() {
   // The slowest case is when every test is a discovery, and has to be sorted.
   all = timed("discover everything", () => tails.discover(log_ps, :benjamini_hochberg, 1.0))
   check(all.discoveries.size == all.test_count, "a threshold of 1")
+
+  check_factors()
+  check_control(zs.map(z => 1.1 * z))
 }

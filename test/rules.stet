@@ -1,7 +1,8 @@
 // The rules in NOTES.md, on lists that are long enough for the sieve to let most tests through.
-// tests/rules.tests tries them on short lists, which never reach it.
+// tests/rules.tests tries them on short lists, which never reach it. With the argument `control`,
+// this tries them with control.
 import random
-import tails { Correction, Statistic, Summary, Threshold, missing }
+import tails { Control, Correction, Statistic, Summary, Threshold, missing }
 import ../tests/shapes { Shape }
 
 const statistics: List<Statistic> = [
@@ -13,15 +14,17 @@ const statistics: List<Statistic> = [
   :chi_squared(5),
 ]
 
-type Study { scores: List<F64>, statistic: Statistic, correction: Correction }
+type Study { scores: List<F64>, statistic: Statistic, correction: Correction, control: Control? }
 
 fn Study.summarize(self, threshold: Threshold) -> Summary {
-  tails.summarize(@scores, @statistic, @correction, threshold)
+  control = @control else return tails.summarize(@scores, @statistic, @correction, threshold)
+  tails.summarize_with_control(@scores, @statistic, @correction, threshold, control).summary
 }
 
 fn Study.check(self, is_right: Bool, rule: Str, threshold: F64) {
   if not is_right {
-    panic("{rule}, as {@statistic} with {@correction} at {threshold}")
+    kind = if @control is none { "without" } else { "with" }
+    panic("{rule} {kind} control, as {@statistic} with {@correction} at {threshold}")
   }
 }
 
@@ -104,6 +107,7 @@ fn check_rules(take study: Study, edit rng: random.Rng) {
 }
 
 fn main() {
+  has_control = Env.args().any(arg => arg == "control")
   var rng = random.new(1)
   for statistic in statistics {
     for correction in Correction.all {
@@ -112,7 +116,11 @@ fn main() {
 
       // Under the lower tail, a positive effect is no discovery.
       sided = if statistic is :normal(:lower) { scores.map(score => -score) } else { scores }
-      check_rules(Study { scores: sided, statistic, correction }, edit rng)
+
+      // Measured control would leave no discoveries where every score is an effect.
+      chosen: Control = if shape is :all_effects { :stated(1.3) } else { :measured }
+      control = if has_control { some(chosen) } else { none }
+      check_rules(Study { scores: sided, statistic, correction, control }, edit rng)
     }
   }
 

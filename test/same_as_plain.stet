@@ -1,4 +1,5 @@
-// Compares the built code with the plain version, on lists too long for an ordinary test.
+// Compares the built code with the plain version, on lists too long for an ordinary test. With the
+// argument `control`, it compares the calls with control.
 import random
 import tails { Analysis, Correction, Selection, Statistic }
 import ../tests/biobank { Trait }
@@ -7,16 +8,41 @@ import ../tests/reference
 import ../tests/shapes { Shape }
 
 fn check(name: Str, scores: [F64], statistic: Statistic, correction: Correction, threshold: F64) {
+  is_right = if Env.args().any(arg => arg == "control") {
+    is_same_with_control(scores, statistic, correction, threshold)
+  } else {
+    is_same(scores, statistic, correction, threshold)
+  }
+
+  if not is_right {
+    panic("{name} differs, as {statistic} with {correction} at {threshold}")
+  }
+}
+
+fn is_same(scores: [F64], statistic: Statistic, correction: Correction, threshold: F64) -> Bool {
   expected = plain.analyze(scores, statistic, correction, threshold)
   log_ps = tails.log_p_values(scores, statistic)
   Selection { test_count, discoveries } = tails.discover(log_ps, correction, threshold)
   qq_points = tails.qq_plot(log_ps)
-  is_right = plain.is_same(tails.analyze(scores, statistic, correction, threshold), expected)
+  plain.is_same(tails.analyze(scores, statistic, correction, threshold), expected)
     and plain.is_summary_of(tails.summarize(scores, statistic, correction, threshold), expected)
     and plain.is_same(Analysis { log_ps, test_count, discoveries, qq_points }, expected)
-  if not is_right {
-    panic("{name} differs, as {statistic} with {correction} at {threshold}")
-  }
+}
+
+fn is_same_with_control(
+  scores: [F64],
+  statistic: Statistic,
+  correction: Correction,
+  threshold: F64,
+) -> Bool {
+  expected = plain.analyze_with_control(scores, statistic, correction, threshold, :measured)
+  analyzed = tails.analyze_with_control(scores, statistic, correction, threshold, :measured)
+  summarized = tails.summarize_with_control(scores, statistic, correction, threshold, :measured)
+  factors = (expected.measured_factor, expected.applied_factor)
+  plain.is_same(analyzed.analysis, expected.analysis)
+    and plain.is_summary_of(summarized.summary, expected.analysis)
+    and (analyzed.measured_factor, analyzed.applied_factor) == factors
+    and (summarized.measured_factor, summarized.applied_factor) == factors
 }
 
 fn main() {
