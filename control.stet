@@ -41,11 +41,42 @@ pub fn inflation_factor(scores: [F64], statistic: Statistic) -> Inflation?
 // the factor, and a normal one by its square root. A factor below 1 leaves them as they are.
 pub fn corrected_scores(scores: [F64], statistic: Statistic, factor: Inflation) -> List<F64>
     fails ScoreOutOfRange {
+  claim fails == scores.any(score => is_out_of_range(score, statistic))
+  claim if fails refusal { is_first_out_of_range(refusal, scores, statistic) }
+  claim if succeeds { result.size == scores.size }
+  claim if succeeds {
+    every i, score in scores {
+      identical(result[i], textbook_corrected(score, statistic, factor))
+    }
+  }
+
+  // Control never makes a score more extreme, changes its sign, or makes a test of a missing one.
+  claim if succeeds {
+    every i, score in scores {
+      if score.is_nan() {
+        result[i].is_nan()
+      } else {
+        0.0 <= result[i] <= score or score <= result[i] <= 0.0
+      }
+    }
+  }
+
   check_range(scores, statistic)
+  spec divided = all_divided(scores, statistic, divisor_for(factor, statistic))
+  prove every i, score in scores {
+    identical(divided[i], textbook_corrected(score, statistic, factor))
+      and (score.is_nan() or 0.0 <= divided[i] <= score or score <= divided[i] <= 0.0)
+  } by {
+    divided_is_textbook(score, statistic, factor)
+    divided_is_nearer_zero(score, statistic, divisor_for(factor, statistic))
+  }
+
   divide(scores, statistic, divisor_for(factor, statistic))
 }
 
 fn divide(scores: [F64], statistic: Statistic, divisor: Divisor) -> List<F64> {
+  claim identical(result, all_divided(scores, statistic, divisor))
+
   parallel.map(scores, score => rows.divided(score, statistic, divisor))
 }
 
@@ -81,6 +112,12 @@ fn analyze_divided(
   correction: Correction,
   threshold: Threshold,
 ) -> Analysis fails ScoreOutOfRange {
+  claim fails == scores.any(score => is_out_of_range(score, statistic))
+  claim if fails refusal { is_first_out_of_range(refusal, scores, statistic) }
+  claim if succeeds {
+    identical(result, analyze(divide(scores, statistic, divisor), statistic, correction, threshold))
+  }
+
   if divisor == 1.0 { return analyze(scores, statistic, correction, threshold) }
 
   analyze(divide(scores, statistic, divisor), statistic, correction, threshold)
@@ -124,4 +161,10 @@ fn divisor_for(factor: Inflation, statistic: Statistic) -> Divisor {
     :normal(_) => applied(factor).sqrt()
     :chi_squared(_) => applied(factor)
   }
+}
+
+spec fn textbook_corrected(score: F64, statistic: Statistic, factor: F64) -> F64 {
+  if factor <= 1.0 { return score }
+
+  if statistic is :normal(_) { score / factor.sqrt() } else { score / factor }
 }

@@ -72,6 +72,9 @@ pub fn write_log_p_values(scores: [F64], statistic: Statistic, edit log_ps: [F64
 }
 
 fn check_range(scores: [F64], statistic: Statistic) fails ScoreOutOfRange {
+  claim fails == scores.any(score => is_out_of_range(score, statistic))
+  claim if fails refusal { is_first_out_of_range(refusal, scores, statistic) }
+
   pieces = scores.chunks(piece_size(scores.size)).list()
   if parallel.map(pieces, piece => rows.has_refused(piece, statistic)).has(true) {
     fail first_out_of_range(scores, statistic)

@@ -8,7 +8,7 @@ pub module
 must terminate
 
 part log_p, corrections, discoveries, adjusting, qq_plot, control, verdicts
-part proofs/adjusting, proofs/verdicts
+part proofs/adjusting, proofs/control, proofs/verdicts
 
 import parallel
 import ./kernel/approximations
@@ -143,6 +143,13 @@ fn summarize_divided(
   correction: Correction,
   threshold: Threshold,
 ) -> Summary fails ScoreOutOfRange {
+  spec divided = all_divided(scores, statistic, divisor)
+  claim fails == scores.any(score => is_out_of_range(score, statistic))
+  claim if fails refusal { is_first_out_of_range(refusal, scores, statistic) }
+  claim if succeeds {
+    is_summary(result, divided, statistic, correction, threshold.ln())
+  }
+
   // A survey's first stage works out every log probability anyway, and so short a copy costs
   // little.
   if scores.size <= survey.first_stage_size {
@@ -159,8 +166,26 @@ fn summarize_divided(
     limit,
     cutoff => survey_scores(scores, statistic, divisor, cutoff),
   )
-  proof same_tests_as_scores(found.log_ps, all_divided(scores, statistic, divisor), statistic)
+  proof same_tests_as_scores(found.log_ps, divided, statistic)
   Summary { test_count, discoveries, qq_points: plot_of(found.bands) }
+}
+
+// All that `summarize` claims of its answer.
+spec fn is_summary(
+  summary: Summary,
+  scores: [F64],
+  statistic: Statistic,
+  correction: Correction,
+  limit: F64,
+) -> Bool {
+  log_ps = log_ps_of(scores, statistic)
+  summary.test_count == count_tests(scores)
+    and (every found in summary.discoveries {
+      is_present_in(log_ps, found) and not scores[found.index].is_nan() and found.log_p <= limit
+    })
+    and if estimates.are_close(scores, statistic) {
+      are_discoveries(summary.discoveries, log_ps, correction, limit)
+    }
 }
 
 fn survey_scores(scores: [F64], statistic: Statistic, divisor: Divisor, keep_up_to: LogP) -> Survey

@@ -174,6 +174,7 @@ pub proof fn stricter_summarizes_no_more(
   if summarize(scores, statistic, correction, strict) returns few
       and summarize(scores, statistic, correction, loose) returns many {
     log_ps = log_ps_of(scores, statistic)
+    same_tests_as_scores(log_ps, scores, statistic)
     stricter_finds_no_more(
       few.discoveries,
       many.discoveries,

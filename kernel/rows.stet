@@ -77,10 +77,15 @@ pub type Divisor = F64 where 1.0 <= it < F64.infinity()
 
 // A score that's out of range is left as it is, so that it's still refused.
 pub inline fn divided(score: F64, statistic: Statistic, divisor: Divisor) -> F64 {
+  claim is_refused(result, statistic) == is_refused(score, statistic)
+  claim result.is_nan() == score.is_nan()
+
   if (divisor == 1.0) | is_refused(score, statistic) { score } else { score / divisor }
 }
 
 pub inline fn divided_row(scores: Row, statistic: Statistic, divisor: Divisor) -> Row {
+  claim every k in 0..lanes { identical(result[k], divided(scores[k], statistic, divisor)) }
+
   map_lanes(scores, score => divided(score, statistic, divisor))
 }
 

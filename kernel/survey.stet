@@ -227,6 +227,7 @@ pub fn of_scores(given: [F64], statistic: Statistic, divisor: Divisor, keep_up_t
       invariant are_midway(tallies, k, stage, part_size, source)
 
       (first, end) = stage.stretch(k * part_size, given.size)
+      prove identical(rows.all_divided(given[first..end], statistic, divisor), scores[first..end])
       tally = tallies[k].take() else panic("no part was refused")
       tallies[k] = some(
         stretch.sift_scores(
