@@ -23,6 +23,12 @@ FactorTooLarge is Shown {
 // short list, or on one that was filtered by p, so measure the whole study.
 pub fn inflation_factor(scores: [F64], statistic: Statistic) -> Inflation?
     fails ScoreOutOfRange | FactorTooLarge {
+  claim (fails ScoreOutOfRange) == scores.any(score => is_out_of_range(score, statistic))
+  claim if fails ScoreOutOfRange(refusal) { is_first_out_of_range(refusal, scores, statistic) }
+  claim (fails FactorTooLarge) == is_too_large(scores, statistic)
+  claim if succeeds { identical(result, textbook_factor(scores, statistic)) }
+  claim if succeeds { (result is none) == (count_tests(scores) == 0) }
+
   middle = median.middle(scores, statistic) catch _ { fail first_out_of_range(scores, statistic) }
   Middle { lower, upper } = try middle
   (low, high, degrees) = match statistic {
@@ -167,4 +173,44 @@ spec fn textbook_corrected(score: F64, statistic: Statistic, factor: F64) -> F64
   if factor <= 1.0 { return score }
 
   if statistic is :normal(_) { score / factor.sqrt() } else { score / factor }
+}
+
+// This is infinite if it's too large for a float.
+spec fn textbook_factor(scores: [F64], statistic: Statistic) -> F64? {
+  require scores.size <= Size.max_items()
+
+  sizes = median.sorted_sizes(scores)
+  if sizes.is_empty() { return none }
+
+  (lower, upper) = (sizes[(sizes.size - 1) / 2], sizes[sizes.size / 2])
+  match statistic {
+    :normal(_) => midpoint(lower * lower, upper * upper) / null_medians[0]
+    :chi_squared(degrees) => midpoint(lower, upper) / null_medians[degrees - 1]
+  }
+}
+
+spec fn midpoint(low: F64, high: F64) -> F64 { low + (high - low) / 2.0 }
+
+// A score that's out of range is refused first.
+spec fn is_too_large(scores: [F64], statistic: Statistic) -> Bool {
+  require scores.size <= Size.max_items()
+
+  not scores.any(score => is_out_of_range(score, statistic))
+    and textbook_factor(scores, statistic) == F64.infinity()
+}
+
+// Two lists with the same tests have the same factor, whatever their order and their missing
+// scores.
+pub proof fn factor_depends_only_on_tests(one: [F64], other: [F64], statistic: Statistic) {
+  require is_permutation(
+    one.filter(score => not score.is_nan()),
+    other.filter(score => not score.is_nan()),
+  )
+  claim is_too_large(one, statistic) == is_too_large(other, statistic)
+  claim if inflation_factor(one, statistic) returns first
+      and inflation_factor(other, statistic) returns second {
+    identical(first, second)
+  }
+
+  median.same_tests_sort_alike(one, other, statistic)
 }

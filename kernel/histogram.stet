@@ -35,6 +35,8 @@ const short_size = 4096
 // Returns two values that the middle two scores are at or between. At most a sixteenth of a long
 // list is strictly between them.
 pub fn window_around_middle(scores: [F64]) -> (F64, F64) {
+  claim identical(result, (result.0.abs(), result.1.abs()))
+
   if scores.size <= short_size { return (0.0, F64.infinity()) }
 
   counts = first_grid.count(scores)
