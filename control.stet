@@ -105,6 +105,21 @@ pub fn analyze_with_control(
   threshold: Threshold,
   control: Control,
 ) -> ControlledAnalysis fails ScoreOutOfRange | FactorTooLarge {
+  claim (fails ScoreOutOfRange) == scores.any(score => is_out_of_range(score, statistic))
+  claim if fails ScoreOutOfRange(refusal) { is_first_out_of_range(refusal, scores, statistic) }
+  claim (fails FactorTooLarge) == (control is :measured and is_too_large(scores, statistic))
+  claim if succeeds {
+    control.gives(result.measured_factor, result.applied_factor, scores, statistic)
+  }
+
+  claim if succeeds { result.analysis.test_count == count_tests(scores) }
+
+  // So all that `analyze` claims holds of the corrected scores.
+  claim if succeeds {
+    corrected = corrected_scores(scores, statistic, result.applied_factor)
+    identical(result.analysis, analyze(corrected, statistic, correction, threshold))
+  }
+
   (measured_factor, applied_factor) = control.factors(scores, statistic)
   divisor = divisor_for(applied_factor, statistic)
   analysis = analyze_divided(scores, statistic, divisor, correction, threshold)
@@ -141,6 +156,19 @@ pub fn summarize_with_control(
   threshold: Threshold,
   control: Control,
 ) -> ControlledSummary fails ScoreOutOfRange | FactorTooLarge {
+  claim (fails ScoreOutOfRange) == scores.any(score => is_out_of_range(score, statistic))
+  claim if fails ScoreOutOfRange(refusal) { is_first_out_of_range(refusal, scores, statistic) }
+  claim (fails FactorTooLarge) == (control is :measured and is_too_large(scores, statistic))
+  claim if succeeds {
+    control.gives(result.measured_factor, result.applied_factor, scores, statistic)
+  }
+
+  claim if succeeds { result.summary.test_count == count_tests(scores) }
+  claim if succeeds {
+    corrected = corrected_scores(scores, statistic, result.applied_factor)
+    is_summary(result.summary, corrected, statistic, correction, threshold.ln())
+  }
+
   (measured_factor, applied_factor) = control.factors(scores, statistic)
   divisor = divisor_for(applied_factor, statistic)
   summary = summarize_divided(scores, statistic, divisor, correction, threshold)
@@ -197,6 +225,21 @@ spec fn is_too_large(scores: [F64], statistic: Statistic) -> Bool {
 
   not scores.any(score => is_out_of_range(score, statistic))
     and textbook_factor(scores, statistic) == F64.infinity()
+}
+
+// These are the factors to report and to apply.
+spec fn Control.gives(
+  self,
+  measured: F64?,
+  applied: F64,
+  scores: [F64],
+  statistic: Statistic,
+) -> Bool {
+  require scores.size <= Size.max_items()
+
+  factor: F64 = if self is :stated(stated) { stated } else { measured else 1.0 }
+  identical(measured, if self is :measured { textbook_factor(scores, statistic) } else { none })
+    and applied == if factor > 1.0 { factor } else { 1.0 }
 }
 
 // Two lists with the same tests have the same factor, whatever their order and their missing

@@ -185,3 +185,69 @@ pub proof fn stricter_summarizes_no_more(
     )
   }
 }
+
+// The same goes with control, since the factor doesn't depend on the threshold.
+pub proof fn stricter_analyzes_no_more_with_control(
+  scores: [F64],
+  statistic: Statistic,
+  correction: Correction,
+  strict: Threshold,
+  loose: Threshold,
+  control: Control,
+) {
+  require strict.ln() <= loose.ln(), penalties_fall(correction, count_tests(scores))
+  claim if analyze_with_control(scores, statistic, correction, strict, control) returns few
+      and analyze_with_control(scores, statistic, correction, loose, control) returns many {
+    every found in few.analysis.discoveries { has_test(many.analysis.discoveries, found.index) }
+  }
+
+  if analyze_with_control(scores, statistic, correction, strict, control) returns few
+      and analyze_with_control(scores, statistic, correction, loose, control) returns many {
+    prove identical(few.applied_factor, many.applied_factor)
+    prove identical(few.analysis.log_ps, many.analysis.log_ps)
+    stricter_finds_no_more(
+      few.analysis.discoveries,
+      many.analysis.discoveries,
+      few.analysis.log_ps,
+      correction,
+      strict.ln(),
+      loose.ln(),
+    )
+  }
+}
+
+pub proof fn stricter_summarizes_no_more_with_control(
+  scores: [F64],
+  statistic: Statistic,
+  correction: Correction,
+  strict: Threshold,
+  loose: Threshold,
+  control: Control,
+  corrected: [F64],
+) {
+  require strict.ln() <= loose.ln(), penalties_fall(correction, count_tests(scores))
+  require estimates.are_close(corrected, statistic)
+  claim if summarize_with_control(scores, statistic, correction, strict, control) returns few
+      and summarize_with_control(scores, statistic, correction, loose, control) returns many
+      and corrected_scores(scores, statistic, few.applied_factor) returns returned
+      and identical(returned, corrected) {
+    every found in few.summary.discoveries { has_test(many.summary.discoveries, found.index) }
+  }
+
+  if summarize_with_control(scores, statistic, correction, strict, control) returns few
+      and summarize_with_control(scores, statistic, correction, loose, control) returns many
+      and corrected_scores(scores, statistic, few.applied_factor) returns returned
+      and identical(returned, corrected) {
+    prove identical(few.applied_factor, many.applied_factor)
+    log_ps = log_ps_of(corrected, statistic)
+    same_tests_as_scores(log_ps, corrected, statistic)
+    stricter_finds_no_more(
+      few.summary.discoveries,
+      many.summary.discoveries,
+      log_ps,
+      correction,
+      strict.ln(),
+      loose.ln(),
+    )
+  }
+}
