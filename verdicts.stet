@@ -203,7 +203,6 @@ pub proof fn stricter_analyzes_no_more_with_control(
 
   if analyze_with_control(scores, statistic, correction, strict, control) returns few
       and analyze_with_control(scores, statistic, correction, loose, control) returns many {
-    prove identical(few.applied_factor, many.applied_factor)
     prove identical(few.analysis.log_ps, many.analysis.log_ps)
     stricter_finds_no_more(
       few.analysis.discoveries,

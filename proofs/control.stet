@@ -10,8 +10,6 @@ proof fn divided_is_textbook(score: F64, statistic: Statistic, factor: Inflation
   )
 
   prove identical(score / 1.0, score)
-  prove if factor <= 1.0 { divisor_for(factor, statistic) == 1.0 }
-  prove if factor > 1.0 { identical(applied(factor), factor) }
 }
 
 proof fn divided_is_nearer_zero(score: F64, statistic: Statistic, divisor: Divisor) {

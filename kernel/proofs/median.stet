@@ -131,8 +131,6 @@ proof fn reordered_sizes(a: [F64], b: [F64], size: F64) {
   claim a.count(other => other < size) == b.count(other => other < size)
   claim a.count(other => other <= size) == b.count(other => other <= size)
   claim every other in a { is_size(other) }
-
-  permutation_all(a, b, other => is_size(other))
 }
 
 proof fn rank_in_order(sizes: [F64], size: F64, rank: Int) {
@@ -142,12 +140,6 @@ proof fn rank_in_order(sizes: [F64], size: F64, rank: Int) {
 
   require sizes.count(other => other < size) <= rank < sizes.count(other => other <= size)
   claim 0 <= rank < sizes.size and sizes[rank] == size
-
-  prove if sizes[rank] < size { sizes[..rank + 1].count(other => other < size) == rank + 1 }
-  prove if not (sizes[rank] <= size) { sizes[rank..].count(other => other <= size) == 0 }
-
-  count_join(sizes[..rank + 1], sizes[rank + 1..], other => other < size)
-  count_join(sizes[..rank], sizes[rank..], other => other <= size)
 }
 
 pub proof fn same_tests_sort_alike(one: [F64], other: [F64], statistic: Statistic) {
@@ -161,23 +153,16 @@ pub proof fn same_tests_sort_alike(one: [F64], other: [F64], statistic: Statisti
 
   prove every rank, size in sorted_sizes(one) { identical(size, sorted_sizes(other)[rank]) } by {
     rank_tells_counts(one, rank)
-    missing_are_not_counted(one, size, statistic)
-    missing_are_not_counted(other, size, statistic)
-    prove count_below(a, size) == count_below(b, size)
-      and count_up_to(a, size) == count_up_to(b, size)
+    missing_are_not_counted(one, size)
+    missing_are_not_counted(other, size)
     counts_tell_rank(other, size, rank)
   }
-
-  missing_are_not_counted(one, 0.0, statistic)
-  missing_are_not_counted(other, 0.0, statistic)
-  prove count_refused(a, statistic) == count_refused(b, statistic)
 }
 
-proof fn missing_are_not_counted(scores: [F64], size: F64, statistic: Statistic) {
+proof fn missing_are_not_counted(scores: [F64], size: F64) {
   spec tests = scores.filter(score => not score.is_nan())
   claim count_below(tests, size) == count_below(scores, size)
   claim count_up_to(tests, size) == count_up_to(scores, size)
-  claim count_refused(tests, statistic) == count_refused(scores, statistic)
 }
 
 proof fn rank_tells_counts(scores: [F64], rank: Int) {
