@@ -8,6 +8,9 @@ import ./rows { lanes, read_row }
 
 type Key = Int where it >= 0
 
+// A missing score's key is above infinity's.
+inline fn key_of(score: F64) -> Int { Int.wrap(score.abs().bits()) }
+
 const infinite_key: Key = 0x7ff0_0000_0000_0000
 
 const bin_bits = 12
@@ -28,6 +31,10 @@ const first_grid = Grid { origin: Int((1.0 / 256.0).bits()), shift: 56 - bin_bit
 
 // The keys from `low` to `high`, which the scores of ranks `from` up to `to` have.
 type Window { low: Key, high: Key, from: Int, to: Int }
+
+fn Window.is_narrow(self, list_size: Size) -> Bool {
+  @low == @high or @to - @from <= list_size / 32
+}
 
 // A list this short is gathered whole, which is quicker than a histogram.
 const short_size = 4096
@@ -53,12 +60,21 @@ pub fn window_around_middle(scores: [F64]) -> (F64, F64) {
   (F64.from_bits(u64(lower.low)), F64.from_bits(u64(upper.high)))
 }
 
-// Narrows a window around a rank until it has few scores, or just one value. Each pass settles
-// `bin_bits` more bits of the key, so there are at most six.
+// Narrows a window around a rank until it has few scores, or just one value. Each pass of the loop
+// settles `bin_bits` more bits of the key, so there are at most six.
 fn narrow(scores: [F64], start: Window, rank: Int) -> Window {
+  if start.is_narrow(scores.size) { return start }
+
+  // A crowded window usually has one value that's tied, and trying that saves several passes.
+  first = parallel.find_where(scores, score => start.low <= key_of(score) <= start.high)
+    else panic("a crowded window has a score")
+  at_first = Grid { origin: key_of(scores[first]), shift: 0 }
+  guess = at_first.window(at_first.count(scores), rank)
+  if guess.is_narrow(scores.size) { return guess }
+
   var window = start
   for _ in 0..64.ceil_div(bin_bits) {
-    if window.low == window.high or window.to - window.from <= scores.size / 32 { break }
+    if window.is_narrow(scores.size) { break }
 
     shift = max(u64(window.high - window.low).bit_width() - bin_bits, 0)
     grid = Grid { origin: window.low, shift }
@@ -114,7 +130,7 @@ simd fn Grid.count_part(self, scores: [F64]) -> List<Int> {
 }
 
 inline fn Grid.slot_of(self, score: F64, lane: Int) -> Int {
-  bin = (Int.wrap(score.abs().bits()) -% @origin) >> @shift
+  bin = (key_of(score) -% @origin) >> @shift
   is_present = not score.is_nan()
   outside = if not is_present { first_missing } else if bin < 0 { 0 } else { first_above }
   if is_present & (bin >= 0) & (bin < bin_count) { first_bin + bin } else { outside + lane }

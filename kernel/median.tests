@@ -75,3 +75,13 @@ test "a long list's score that's out of range is refused, wherever it is" {
 test "a long list of infinite scores is refused" {
   expect middle(List.filled(5000, F64.infinity()), :normal(:upper)) fails Refused {}
 }
+
+test "a tie is found among other scores, whether or not it's the first of its bin" {
+  var rng = random.new(1), scores = List<F64>()
+  for _ in 0..5000 {
+    scores.push(if rng.chance(0.2) { 0.5 } else { rng.float() })
+  }
+
+  scores[0] = each(0.5, 0.5.nextafter(1.0), 0.501, missing, -missing)
+  expect_exact(scores)
+}
