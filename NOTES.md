@@ -16,7 +16,7 @@ None.
 10. A factor below 1 is never applied.
 11. One call with control answers, to the last bit, as measuring, correcting and then analyzing do.
 12. Every rule that holds without control holds with it.
-13. A summary with measured control takes only a few times as long as one without, and holds no second copy of the scores.
+13. A summary with measured control takes only a few times as long as one without, and holds no second copy of the scores. Only a short list, of up to 32,768, is copied.
 
 ## Other rules
 - A test is a discovery if its adjusted probability is at most the threshold. That's decided in logarithms, so rounding settles one that's within the stated error of the threshold, or exactly at it. So `discover` passes over p = 0.01 among five tests, by Bonferroni at 0.05.

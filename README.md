@@ -1,5 +1,5 @@
 # tails
-A Stet package that turns millions of test statistics into tail probabilities, corrects for the number of tests, and returns the discoveries with the data for a Q-Q plot. It works in logarithms throughout, so a z-score of 40 gets its probability of 7.31e-350 and not 0.
+A Stet package that turns millions of test statistics into tail probabilities, corrects for the number of tests, and returns the discoveries with the data for a Q-Q plot. It works in logarithms throughout, so a z-score of 40 gets its probability of 7.31e-350 and not 0. It can also measure a study's inflation, and correct for it.
 
 Add it to a program with `stet add PATH/TO/THIS/FOLDER stats/tails`. That program's first `stet release` takes a minute or two, since it proves part of the package again.
 
@@ -33,11 +33,30 @@ For a simulated study of a million markers, with its plot, build the demo: `stet
 | `discover(log_ps, correction, threshold)` | Returns the number of tests, and each discovery's index, ln(p) and adjusted ln(p), smallest p first. |
 | `qq_plot(log_ps)` | Returns ranks with their expected and observed -log10(p). It leaves out a point only between two that are very close, so ten million tests typically give about 2,000. Join them with a line. |
 | `probability_text(log_p)` | Writes a probability of any size. |
+| `summarize_with_control(scores, statistic, correction, threshold, control)` | Returns the `summary` of the scores once they're corrected for inflation, with the `measured_factor` and the `applied_factor`. |
+| `analyze_with_control(scores, statistic, correction, threshold, control)` | Returns their `analysis`, and the same two factors. |
+| `inflation_factor(scores, statistic)` | Returns the inflation factor, or none if there are no tests. |
+| `corrected_scores(scores, statistic, factor)` | Returns the scores corrected for that factor, to pass on to a meta-analysis. |
 
 - A **statistic** is `:normal(:two_sided)`, `:normal(:upper)`, `:normal(:lower)` or `:chi_squared(degrees)`. If a study has several, call `log_p_values` for each, and join the lists before you call `discover`.
 - A **correction** is `:bonferroni` or `:holm`, which bound the chance of any false discovery, or `:benjamini_hochberg` or `:benjamini_yekutieli`, which bound the false discovery rate.
 - A **threshold** is from 0 to 1, and at 1 every test is a discovery. Check one that comes from input with `Threshold.of(x)`, and degrees with `Degrees.of(n)`.
+- A **control** is `:measured`, for the factor of those same scores, or `:stated(factor)`. A stated factor is finite and above 0. Check one that comes from input with `Factor.of(x)`.
 - A **missing** score is any NaN. It keeps its place in the list, and its ln(p) is missing too.
+
+## Genomic control
+Ancestry and relatedness inflate all of a study's scores, which gives false discoveries. Control measures that, and divides it out.
+
+```stet fragment
+found = tails.summarize_with_control(scores, :normal(:two_sided), :holm, 0.05, :measured)
+Console.print("{found.summary.discoveries.size} discoveries, by a factor of {found.applied_factor}")
+```
+
+**The factor** is the exact median of the chi-squared scores that aren't missing, divided by the median of the chi-squared distribution with those degrees. For normal scores, whichever the side, it's that of their squares, with one degree. The median of an even number is the mean of the middle two.
+
+**The factor means little on a short list, or on one that was filtered by p,** and nothing refuses those. Their median isn't one that chance gave, so control can wipe out real discoveries. Measure the whole study, and state that factor when you analyze a part of it.
+
+**Control** divides a chi-squared score by the factor, and a normal one by its square root. A factor below 1 is never applied. It's still given as `measured_factor`, and `applied_factor` is then 1. There's no `measured_factor` if you state one, or if there are no tests. A measured factor can be 0, so `corrected_scores` takes 0 too.
 
 ## Range and error
 | Statistic | Range |
@@ -47,7 +66,9 @@ For a simulated study of a million markers, with its plot, build the demo: `stet
 
 Across those ranges, **ln(p) is within 1e-14 × max(1, |ln(p)|)** of a slow, careful reference. The largest error seen is 2.9e-15 on that scale. A p that's within about 1e-14 of 1 may come out as 1.
 
-A score outside its range fails with `ScoreOutOfRange`. A log probability above 0 fails with `NotLogProbability`. Both give the index.
+With control, that bound is for the exactly corrected score, by the factor that was applied. **The factor is within 1e-14 × max(1, factor)** of its true value.
+
+A score outside its range fails with `ScoreOutOfRange`, even if control would bring it into range. A log probability above 0 fails with `NotLogProbability`. Both give the index. If the scores are in range but their factor is too large for a float, measuring fails with `FactorTooLarge`.
 
 ## Speed
 Vector loops work out a central approximation for 32 scores at a time. If any of them has |z| of 10 or more, or a chi-squared of 100 or more, they also work out a far-tail series, and choose for each score.
@@ -73,16 +94,38 @@ These times are from a shared Intel Xeon with AVX-512, where they vary by a quar
 
 If the scores are sorted, or rounded to two decimal places, nearly every test needs a close look, and `analyze` and `summarize` both take about 17 ms on four cores. Five scores take about 2 µs. bench/unusual.stet times such lists.
 
+### With control
+Measuring usually takes two more passes over the scores. A histogram finds roughly where their median is, and the second pass gathers the few that are near it. The summary then divides each score as it reads it, so it holds no copy of a list of more than 32,768. `analyze_with_control` does hold one, if the factor is above 1.
+
+These times are from a faster machine than those above, an AMD EPYC with AVX-512.
+
+| The biobank study (bench/biobank.stet, with the argument `control`) | One core | Four cores | Memory beyond the scores |
+|-|-:|-:|-:|
+| `summarize`, for comparison | 1.5 s | 0.5 s | 17 MB |
+| `summarize_with_control`, measured | 3.4 s | 1.1 s | 17 MB |
+| `analyze`, for comparison | 3.4 s | 1.3 s | 98 MB |
+| `analyze_with_control`, measured | 7.1 s | 2.6 s | 177 MB |
+
+| Ten million scores (test/full_size.stet) | One core | Four cores |
+|-|-:|-:|
+| `inflation_factor` | 10 ms | 3 ms |
+| `corrected_scores` | 9 ms | 5 ms |
+| `summarize`, for comparison | 6 ms | 2 ms |
+| `summarize_with_control`, stated | 7 ms | 2 ms |
+| `summarize_with_control`, measured | 16 ms | 6 ms |
+
+If over 3% of the scores are tied at the median, measuring takes a third pass. If they crowd it without all being tied, it can take several more, and the slowest such summary that was tried took 20 ms on four cores. It gathers at most a sixteenth of a long list.
+
 ## What's proved
 These hold for lists of any length, in the tuned code itself. They're about calls that return or fail, so they don't rule out a panic.
 
-**Refusals.** Each call fails exactly when a score is out of range, or for `discover` and `qq_plot`, when a log probability is above 0. The failure names the first such value. `write_log_p_values` then changes nothing.
+**Refusals.** Each call fails exactly when a score is out of range, or for `discover` and `qq_plot`, when a log probability is above 0. The failure names the first such value. `write_log_p_values` then changes nothing. A call that measures has one other failure, exactly when every score is in range and the factor overflows.
 
 **Probabilities,** from `log_p_values`, `write_log_p_values` and `analyze`:
 - A score's ln(p) depends only on that score and the statistic, and not on its position or neighbors.
 - It's missing if the score is, and only then.
 
-**The number of tests,** from `discover`, `analyze` and `summarize`, is exactly the number that aren't missing.
+**The number of tests,** from `discover`, `analyze` and `summarize`, with or without control, is exactly the number that aren't missing.
 
 **Discoveries,** from `discover` and `analyze`:
 - Each is a test that isn't missing, with its own ln(p), which is at most the threshold's logarithm. They're listed once each, smallest first.
@@ -93,6 +136,15 @@ These hold for lists of any length, in the tuned code itself. They're about call
 
 **Discoveries from `summarize`** are always tests that aren't missing, with their own ln(p), at most the threshold's logarithm. The rest of that list holds for it too, *if its estimates are within their bound.* An estimate that's far off can't change the number of tests, or get a bad score accepted.
 
+**The factor** is worked out from the middle two of the scores that aren't missing, as sorting them by absolute value would find those. So it doesn't depend on their order or on the missing ones, and there's none exactly when there are no tests. The search for those two isn't proved: their ranks are checked on every call, which would panic on a wrong one.
+
+**Corrected scores** are the given ones divided by the factor or its square root, or left as they are if the factor is at most 1. None is further from 0 than it was, or on the other side of 0. One is missing exactly if it was.
+
+**With control:**
+- The measured factor is `inflation_factor`'s. The applied one is the measured or stated one if that's above 1, and otherwise 1.
+- `analyze_with_control` gives, to the last bit, what `analyze` gives for `corrected_scores`.
+- All that's proved of `summarize` holds of `summarize_with_control`, for the corrected scores and on the same conditions.
+
 **Every loop ends.**
 
 ### Where the proofs stop
@@ -100,21 +152,22 @@ The conditions in italics are only tested.
 - **The penalties fall** if the logarithm of what a correction multiplies by is finite, isn't negative, and never grows with the rank. That, and the thresholds' order, depend on the prelude's `ln` never falling as its argument grows, which it doesn't promise. Tests try neighboring ranks, and thresholds one float apart, both at random and where a logarithm's pieces meet.
 - **The estimates' bound** is 88 steps of a 32-bit float, or about 2e-5 in 2 - 2 ln(p) where p is large. An estimate depends only on the score rounded to 32 bits, and test/optimized.sh tries every such score from 1e-9 up, for every statistic.
 
-The textbook procedure in the claims shares `ln` and `harmonic_number` with the code, and those are only tested. The proofs take it that the helpers which they call, such as `Estimator.new`, return. Tests call that one with every statistic.
+The textbook procedure in the claims shares `ln` and `harmonic_number` with the code, and those are only tested. The factor's claims likewise share the table of chi-squared medians, and the formula for the mean of two. The proofs take it that the helpers which they call, such as `Estimator.new`, return. Tests call that one with every statistic.
 
 ## What's only tested
 - **The error bound.** The vector code is compared with the reference at nearly four million scores, and the reference with 60-digit arithmetic.
+- **The error bounds with control.** The factor is compared with one from the reference's own medians, for every statistic, and ln(p) with the reference at the exactly corrected score.
 - **That 0 and -0 get the same result.** The proofs take two scores to be equal if they have the same bits. A test tries the two zeros with every statistic.
 - **The adjusted values that are returned, and that ties are listed in the order they were given.** They're compared with textbook versions of the corrections.
 - **The plot,** against one made by sorting every test, and `probability_text`.
-- **That the calls agree to the last bit, and don't panic.** Their answers are compared with those of tests/plain.stet, which takes one score at a time and sorts every test, on lists of many shapes and up to ten million long.
+- **That the calls agree to the last bit, and don't panic,** apart from what's proved of `analyze_with_control`. Their answers are compared with those of tests/plain.stet, which takes one score at a time and sorts every test, on lists of many shapes and up to ten million long.
 
-`stet test` runs vector code a lane at a time, so test/optimized.sh repeats the comparisons with the reference and with tests/plain.stet on optimized builds, with and without AVX-512.
+`stet test` runs vector code a lane at a time, so test/optimized.sh repeats the comparisons with the reference and with tests/plain.stet on optimized builds, with and without AVX-512. test/with_control.sh does the latter with control, on one core and on all.
 
-The rules on ties, missing scores and close thresholds are also tried with no conditions, on short lists in tests/rules.tests, and through `summarize` on long ones in test/rules.stet.
+The rules on ties, missing scores and close thresholds are also tried with no conditions, on short lists in tests/rules.tests, and through `summarize` on long ones in test/rules.stet, with and without control.
 
 Some indexes, counts, ranks and penalties are checked at run time, and so are a threshold and degrees that you pass without `of`. So are two things that tests never see fail: that a ln(p) which is about to be ranked isn't above 0, and that a list never needs a third pass, once the second has kept the tests that the first one missed.
 
 slow/imported.sh adds the package to a new program, and releases that with each call. Run it after you change a proof.
 
-The Python scripts in scripts/ wrote kernel/fitted.stet and tests/exact_values.txt. They need mpmath, and nothing else needs them.
+The Python scripts in scripts/ wrote kernel/fitted.stet, kernel/null_medians.stet and tests/exact_values.txt. They need mpmath, and nothing else needs them.
