@@ -52,7 +52,7 @@ found = tails.summarize_with_control(scores, :normal(:two_sided), :holm, 0.05, :
 Console.print("{found.summary.discoveries.size} discoveries, by a factor of {found.applied_factor}")
 ```
 
-**The factor** is the exact median of the chi-squared scores that aren't missing, divided by the median of the chi-squared distribution with those degrees. For normal scores, whichever the side, it's that of their squares, with one degree. The median of an even number is the mean of the middle two.
+**The factor** is the exact median of the chi-squared scores that aren't missing, divided by the median of the chi-squared distribution with those degrees. For normal scores, whichever the side, it's that of their squares, with one degree. For an even count, the median is the mean of the middle two.
 
 **The factor means little on a short list, or on one that was filtered by p,** and nothing refuses those. Their median isn't one that chance gave, so control can wipe out real discoveries. Measure the whole study, and state that factor when you analyze a part of it.
 
