@@ -7,7 +7,7 @@ pub module
 // No list can hang a caller.
 must terminate
 
-part log_p, corrections, discoveries, adjusting, qq_plot, control, verdicts
+part log_p, corrections, discoveries, adjusting, qq_plot, control, cap, verdicts
 part proofs/adjusting, proofs/control, proofs/verdicts
 
 import parallel

@@ -171,6 +171,18 @@ pub fn analyze_with_control(
   ControlledAnalysis { analysis, measured_factor, applied_factor: max(factor, 1.0) }
 }
 
+// The discoveries that a cap keeps. It takes each run of equal probabilities whole, until one
+// doesn't fit.
+pub fn within_cap(discoveries: [Discovery], cap: Int) -> List<Discovery> {
+  var kept = List<Discovery>()
+  for tied in discoveries.chunks_by(found => found.log_p) {
+    if kept.size + tied.size > cap { break }
+    kept.extend(tied)
+  }
+
+  kept
+}
+
 // Unlike `==`, this tells 0 from -0, and takes one missing value as the same as another.
 pub fn is_same(a: Analysis, b: Analysis) -> Bool {
   a.log_ps.map(log_p => log_p.bits()) == b.log_ps.map(log_p => log_p.bits())
