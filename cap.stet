@@ -26,6 +26,60 @@ pub fn discover_with_cap(
   Capped { answer, left_out }
 }
 
+// Returns what `analyze` would, capped as in `discover_with_cap`.
+pub fn analyze_with_cap(
+  scores: [F64],
+  statistic: Statistic,
+  correction: Correction,
+  threshold: Threshold,
+  cap: Cap,
+) -> Capped<Analysis> fails ScoreOutOfRange {
+  var answer = analyze(scores, statistic, correction, threshold)
+  left_out = apply_cap(edit answer.discoveries, cap)
+  Capped { answer, left_out }
+}
+
+// Returns what `summarize` would, capped as in `discover_with_cap`.
+pub fn summarize_with_cap(
+  scores: [F64],
+  statistic: Statistic,
+  correction: Correction,
+  threshold: Threshold,
+  cap: Cap,
+) -> Capped<Summary> fails ScoreOutOfRange {
+  var answer = summarize(scores, statistic, correction, threshold)
+  left_out = apply_cap(edit answer.discoveries, cap)
+  Capped { answer, left_out }
+}
+
+// Returns what `analyze_with_control` would, capped as in `discover_with_cap`.
+pub fn analyze_with_control_and_cap(
+  scores: [F64],
+  statistic: Statistic,
+  correction: Correction,
+  threshold: Threshold,
+  control: Control,
+  cap: Cap,
+) -> Capped<ControlledAnalysis> fails ScoreOutOfRange | FactorTooLarge {
+  var answer = analyze_with_control(scores, statistic, correction, threshold, control)
+  left_out = apply_cap(edit answer.analysis.discoveries, cap)
+  Capped { answer, left_out }
+}
+
+// Returns what `summarize_with_control` would, capped as in `discover_with_cap`.
+pub fn summarize_with_control_and_cap(
+  scores: [F64],
+  statistic: Statistic,
+  correction: Correction,
+  threshold: Threshold,
+  control: Control,
+  cap: Cap,
+) -> Capped<ControlledSummary> fails ScoreOutOfRange | FactorTooLarge {
+  var answer = summarize_with_control(scores, statistic, correction, threshold, control)
+  left_out = apply_cap(edit answer.summary.discoveries, cap)
+  Capped { answer, left_out }
+}
+
 // Returns how many it left out. It has to come after the correction, since a discovery's adjusted
 // probability can depend on weaker ones.
 fn apply_cap(edit ranked: List<Discovery>, cap: Cap) -> Size {

@@ -2,8 +2,8 @@
 // test. The tuned code has to give the same answers, to the last bit.
 import math { pi }
 import tails {
-  Analysis, Control, ControlledAnalysis, Correction, Discovery, QqPoint, Selection, Statistic,
-  Summary,
+  Analysis, Capped, Control, ControlledAnalysis, Correction, Discovery, QqPoint, Selection,
+  Statistic, Summary,
 }
 import ../kernel/fitted
 import ../kernel/null_medians { null_medians }
@@ -181,6 +181,12 @@ pub fn within_cap(discoveries: [Discovery], cap: Int) -> List<Discovery> {
   }
 
   kept
+}
+
+pub fn capped(analysis: Analysis, cap: Int) -> Capped<Analysis> {
+  discoveries = within_cap(analysis.discoveries, cap)
+  left_out = analysis.discoveries.size - discoveries.size
+  Capped { answer: Analysis { ..analysis, discoveries }, left_out }
 }
 
 // Unlike `==`, this tells 0 from -0, and takes one missing value as the same as another.
