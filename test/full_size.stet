@@ -1,6 +1,6 @@
 // Runs a study of ten million scores through each call, checks the answers, and prints the times.
 import random
-import tails { Control, Correction, Statistic }
+import tails { Control, Correction, Discovery, Statistic }
 import ../tests/textbook
 
 const size = 10_000_000
@@ -95,6 +95,42 @@ fn check_control(zs: [F64]) {
   }
 }
 
+fn check_last_hundred(discoveries: [Discovery], left_out: Size, what: Str) {
+  check(discoveries.map(found => found.index) == List.filled_by(100, i => size - 1 - i), what)
+  check(left_out == 4_152_727, "the number that {what} left out")
+}
+
+fn check_cap() {
+  zs = List.filled_by(size, i => F64(i) / 1_000_000.0)
+  normal: Statistic = :normal(:two_sided)
+  all = timed(
+    "summarize, four million discoveries",
+    () => tails.summarize(zs, normal, :bonferroni, 0.05),
+  )
+  summarized = timed(
+    "summarize_with_cap, 100 of those",
+    () => tails.summarize_with_cap(zs, normal, :bonferroni, 0.05, 100),
+  )
+  check_last_hundred(summarized.answer.discoveries, summarized.left_out, "the summary")
+  check(summarized.answer.qq_points == all.qq_points, "the plot under a cap")
+
+  analyzed = tails.analyze_with_cap(zs, normal, :bonferroni, 0.05, 100)
+  check_last_hundred(analyzed.answer.discoveries, analyzed.left_out, "the analysis")
+  selected = tails.discover_with_cap(analyzed.answer.log_ps, :bonferroni, 0.05, 100)
+  check_last_hundred(selected.answer.discoveries, selected.left_out, "the selection")
+
+  // This factor undoes the doubling exactly.
+  doubled = zs.map(z => 2.0 * z)
+  short =
+    tails.summarize_with_control_and_cap(doubled, normal, :bonferroni, 0.05, :stated(4.0), 100)
+  check_last_hundred(short.answer.summary.discoveries, short.left_out, "the controlled summary")
+  full = tails.analyze_with_control_and_cap(doubled, normal, :bonferroni, 0.05, :stated(4.0), 100)
+  check_last_hundred(full.answer.analysis.discoveries, full.left_out, "the controlled analysis")
+
+  tied = tails.summarize_with_cap(List.filled(size, 9.0), normal, :bonferroni, 0.05, size - 1)
+  check(tied.answer.discoveries.is_empty() and tied.left_out == size, "one long tie under a cap")
+}
+
 fn main() {
   zs = simulate_scores()
   squares = zs.map(z => z * z)
@@ -123,4 +159,5 @@ fn main() {
 
   check_factors()
   check_control(zs.map(z => 1.1 * z))
+  check_cap()
 }

@@ -1,7 +1,7 @@
 // Compares the built code with the plain version, on lists too long for an ordinary test. With the
 // argument `control`, it compares the calls with control.
 import random
-import tails { Analysis, Correction, Selection, Statistic }
+import tails { Analysis, Capped, Correction, Selection, Statistic, Summary }
 import ../tests/biobank { Trait }
 import ../tests/plain
 import ../tests/reference
@@ -24,9 +24,12 @@ fn is_same(scores: [F64], statistic: Statistic, correction: Correction, threshol
   log_ps = tails.log_p_values(scores, statistic)
   Selection { test_count, discoveries } = tails.discover(log_ps, correction, threshold)
   qq_points = tails.qq_plot(log_ps)
+  cap = expected.discoveries.size / 2
+  capped = tails.summarize_with_cap(scores, statistic, correction, threshold, cap)
   plain.is_same(tails.analyze(scores, statistic, correction, threshold), expected)
     and plain.is_summary_of(tails.summarize(scores, statistic, correction, threshold), expected)
     and plain.is_same(Analysis { log_ps, test_count, discoveries, qq_points }, expected)
+    and is_same_with_cap(capped.answer, capped.left_out, plain.capped(expected, cap))
 }
 
 fn is_same_with_control(
@@ -38,11 +41,23 @@ fn is_same_with_control(
   expected = plain.analyze_with_control(scores, statistic, correction, threshold, :measured)
   analyzed = tails.analyze_with_control(scores, statistic, correction, threshold, :measured)
   summarized = tails.summarize_with_control(scores, statistic, correction, threshold, :measured)
+  cap = expected.analysis.discoveries.size / 2
+  capped =
+    tails.summarize_with_control_and_cap(scores, statistic, correction, threshold, :measured, cap)
   factors = (expected.measured_factor, expected.applied_factor)
   plain.is_same(analyzed.analysis, expected.analysis)
     and plain.is_summary_of(summarized.summary, expected.analysis)
     and (analyzed.measured_factor, analyzed.applied_factor) == factors
     and (summarized.measured_factor, summarized.applied_factor) == factors
+    and is_same_with_cap(
+      capped.answer.summary,
+      capped.left_out,
+      plain.capped(expected.analysis, cap),
+    )
+}
+
+fn is_same_with_cap(summary: Summary, left_out: Size, expected: Capped<Analysis>) -> Bool {
+  plain.is_summary_of(summary, expected.answer) and left_out == expected.left_out
 }
 
 fn main() {

@@ -99,6 +99,25 @@ test "a stricter threshold only drops discoveries from the end" (seed: u32, size
   }
 }
 
+test "under a cap, no tie is split, and a stricter threshold adds nothing" (seed: u32, size: u8) {
+  var rng = random.new(seed)
+  study = Study.random(edit rng, size)
+  cap = rng.below(1 + Int(size))
+  var stricter = List<Int>()
+  for threshold in study.close_thresholds(edit rng) {
+    capped =
+      tails.summarize_with_cap(study.scores, study.statistic, study.correction, threshold, cap)
+    kept = capped.answer.discoveries.map(discovery => discovery.index)
+    expect kept.size <= cap
+      and kept.size + capped.left_out == study.select(threshold).discoveries.size
+
+    kept_scores = kept.map(index => study.scores[index])
+    expect study.scores.count(score => kept_scores.has(score)) == kept.size
+    expect kept.first_items(stricter.size) == stricter
+    stricter = kept
+  }
+}
+
 // `discover` compares logarithms, so the rule above depends on this. The prelude doesn't promise
 // it.
 test "the next float up never has a smaller logarithm" (seed: u32) {
