@@ -8,7 +8,7 @@ pub module
 must terminate
 
 part log_p, corrections, discoveries, adjusting, qq_plot, control, cap, verdicts
-part proofs/adjusting, proofs/control, proofs/verdicts
+part proofs/adjusting, proofs/cap, proofs/control, proofs/verdicts
 
 import parallel
 import ./kernel/approximations
