@@ -26,7 +26,6 @@ proof fn stricter_keeps_no_more(
   require every found in few { has_test(many, found.index) }
   claim every found in few_kept { has_test(many_kept, found.index) }
 
-  capped_is_ranking(few_kept, few.size - few_kept.size, few, cap, log_ps)
   if many.size > cap {
     prove every found in few_kept { found.log_p < many[cap].log_p } by {
       has_room_for_stronger(few_kept, many[..cap + 1], found, log_ps)
