@@ -23,6 +23,11 @@ for call in \
   'tails.analyze(values, :normal(:upper), :bonferroni, 0.05).test_count' \
   'tails.summarize_with_control(values, :chi_squared(1), :holm, 0.05, :measured).applied_factor' \
   'tails.analyze_with_control(values, :normal(:upper), :holm, 0.05, :stated(1.2)).applied_factor' \
+  'tails.discover_with_cap(values, :holm, 0.05, 1).left_out' \
+  'tails.summarize_with_cap(values, :chi_squared(3), :holm, 0.05, 1).left_out' \
+  'tails.analyze_with_cap(values, :normal(:upper), :bonferroni, 0.05, 1).left_out' \
+  'tails.summarize_with_control_and_cap(values, :chi_squared(1), :holm, 1.0, :measured, 1)' \
+  'tails.analyze_with_control_and_cap(values, :normal(:upper), :holm, 1.0, :stated(1.2), 1)' \
   'tails.inflation_factor(values, :normal(:two_sided))' \
   'tails.corrected_scores(values, :chi_squared(2), 1.2).size' \
   'tails.log_p_values(values, :normal(:lower)).size' \
