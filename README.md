@@ -1,5 +1,5 @@
 # tails
-A Stet package that turns millions of test statistics into tail probabilities, corrects for the number of tests, and returns the discoveries with the data for a Q-Q plot. It works in logarithms throughout, so a z-score of 40 gets its probability of 7.31e-350 and not 0. It can also measure a study's inflation, and correct for it.
+A Stet package that turns millions of test statistics into tail probabilities, corrects for the number of tests, and returns the discoveries with the data for a Q-Q plot. It works in logarithms throughout, so a z-score of 40 gets its probability of 7.31e-350 and not 0. It can also measure a study's inflation and correct for it, and cap the discoveries at what a lab can follow up.
 
 Add it to a program with `stet add PATH/TO/THIS/FOLDER stats/tails`. That program's first `stet release` takes a minute or two, since it proves part of the package again.
 
@@ -37,11 +37,13 @@ For a simulated study of a million markers, with its plot, build the demo: `stet
 | `analyze_with_control(scores, statistic, correction, threshold, control)` | Returns their `analysis`, and the same two factors. |
 | `inflation_factor(scores, statistic)` | Returns the inflation factor, or none if there are no tests. |
 | `corrected_scores(scores, statistic, factor)` | Returns the scores corrected for that factor, to pass on to a meta-analysis. |
+| `summarize_with_cap`, `analyze_with_cap`, `discover_with_cap`, `summarize_with_control_and_cap` and `analyze_with_control_and_cap` | Each takes the arguments of the call without a cap, and then a `cap`. It returns that call's `answer` with at most so many discoveries, and the number `left_out`. |
 
 - A **statistic** is `:normal(:two_sided)`, `:normal(:upper)`, `:normal(:lower)` or `:chi_squared(degrees)`. If a study has several, call `log_p_values` for each, and join the lists before you call `discover`.
 - A **correction** is `:bonferroni` or `:holm`, which bound the chance of any false discovery, or `:benjamini_hochberg` or `:benjamini_yekutieli`, which bound the false discovery rate.
 - A **threshold** is from 0 to 1, and at 1 every test is a discovery. Check one that comes from input with `Threshold.of(x)`, and degrees with `Degrees.of(n)`.
 - A **control** is `:measured`, for the factor of those same scores, or `:stated(factor)`. A stated factor is finite and above 0. Check one that comes from input with `Factor.of(x)`.
+- A **cap** is a whole number from 0 up. Check one that comes from input with `Cap.of(n)`.
 - A **missing** score is any NaN. It keeps its place in the list, and its ln(p) is missing too.
 
 ## Genomic control
@@ -57,6 +59,24 @@ Console.print("{found.summary.discoveries.size} discoveries, by a factor of {fou
 **The factor means little on a short list, or on one that was filtered by p,** and nothing refuses those. Their median isn't one that chance gave, so control can wipe out real discoveries. Measure the whole study, and state that factor when you analyze a part of it.
 
 **Control** divides a chi-squared score by the factor, and a normal one by its square root. A factor below 1 is never applied. It's still given as `measured_factor`, and `applied_factor` is then 1. There's no `measured_factor` if you state one, or if there are no tests. A measured factor can be 0, so `corrected_scores` takes 0 too.
+
+## Capping the discoveries
+A cap keeps the strongest discoveries, smallest p first, and counts the rest.
+
+```stet fragment
+scores = [0.3, -40.0, missing, 1.1, 5.6, 7.0, -4.5]
+top = tails.summarize_with_cap(scores, :normal(:two_sided), :benjamini_hochberg, 0.05, 2)
+kept = top.answer.discoveries
+Console.print("{kept.size} of {kept.size + top.left_out}")  // 2 of 4
+```
+
+With control, they're in `top.answer.summary.discoveries` or `top.answer.analysis.discoveries`.
+
+**A cap never splits a tie,** since equal scores get the same verdict. If the discoveries with one ln(p) don't all fit, they're all left out, along with every weaker one. So a cap of 2 on the scores 9, 6, 6 and 5 keeps only the 9, and a cap of 1 on 6 and -6, two-sided, keeps neither. Ties are common among rounded scores. To tell whether any were left out, look at `left_out`, and not at whether the list is full.
+
+Nothing else changes. Each kept discovery has the same index, ln(p) and adjusted ln(p) as without the cap, and the number of tests, the plot, every score's ln(p), the factors and the refusals are the same too.
+
+A call finds all the discoveries before it caps them, so it takes about the same time and peak memory as without a cap. Keeping 100 of 4,152,827, among ten million scores, took 45 ms on four cores of an AMD EPYC, and so did keeping them all (test/full_size.stet).
 
 ## Range and error
 | Statistic | Range |
@@ -145,6 +165,12 @@ These hold for lists of any length, in the tuned code itself. They're about call
 - `analyze_with_control` gives, to the last bit, what `analyze` gives for `corrected_scores`.
 - All that's proved of `summarize` holds of `summarize_with_control`, for the corrected scores and on the same conditions.
 
+**With a cap,** by any of the five calls:
+- There are never more discoveries than the cap, and those kept and those left out add up to the discoveries without it. None is left out if they all fit.
+- Those kept are the first of the discoveries without the cap, to the last bit. The rest of the answer, and the refusals, are as without it.
+- If they don't all fit, those kept are exactly the ones with a smaller ln(p) than the first that doesn't. Any test whose ln(p) is as small as a kept one's is kept too, so no tie is split. For a summary, both hold *if its estimates are within their bound.*
+- A stricter threshold never adds a discovery, on the same conditions as without a cap.
+
 **Every loop ends.**
 
 ### Where the proofs stop
@@ -160,13 +186,13 @@ The textbook procedure in the claims shares `ln` and `harmonic_number` with the 
 - **That 0 and -0 get the same result.** The proofs take two scores to be equal if they have the same bits. A test tries the two zeros with every statistic.
 - **The adjusted values that are returned, and that ties are listed in the order they were given.** They're compared with textbook versions of the corrections.
 - **The plot,** against one made by sorting every test, and `probability_text`.
-- **That the calls agree to the last bit, and don't panic,** apart from what's proved of `analyze_with_control`. Their answers are compared with those of tests/plain.stet, which takes one score at a time and sorts every test, on lists of many shapes and up to ten million long.
+- **That the calls agree to the last bit, and don't panic,** apart from what's proved of `analyze_with_control` and of a cap. Their answers are compared with those of tests/plain.stet, which takes one score at a time and sorts every test, on lists of many shapes and up to ten million long.
 
 `stet test` runs vector code a lane at a time, so test/optimized.sh repeats the comparisons with the reference and with tests/plain.stet on optimized builds, with and without AVX-512. test/with_control.sh does the latter with control, on one core and on all.
 
-The rules on ties, missing scores and close thresholds are also tried with no conditions, on short lists in tests/rules.tests, and through `summarize` on long ones in test/rules.stet, with and without control.
+The rules on ties, missing scores and close thresholds are also tried with no conditions, on short lists in tests/rules.tests, and through `summarize` on long ones in test/rules.stet, with and without control. Under a cap, the rules on ties and close thresholds are tried on short lists, and long ones are compared with tests/plain.stet.
 
-Some indexes, counts, ranks and penalties are checked at run time, and so are a threshold and degrees that you pass without `of`. So are two things that tests never see fail: that a ln(p) which is about to be ranked isn't above 0, and that a list never needs a third pass, once the second has kept the tests that the first one missed.
+Some indexes, counts, ranks and penalties are checked at run time, and so are a threshold, degrees and a cap that you pass without `of`. So are two things that tests never see fail: that a ln(p) which is about to be ranked isn't above 0, and that a list never needs a third pass, once the second has kept the tests that the first one missed.
 
 slow/imported.sh adds the package to a new program, and releases that with each call. Run it after you change a proof.
 
