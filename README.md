@@ -137,51 +137,51 @@ These times are from a faster machine than those above, an AMD EPYC with AVX-512
 If over 3% of the scores are tied at the median, measuring takes a third pass. If they crowd it without all being tied, it can take several more, and the slowest such summary that was tried took 20 ms on four cores. It gathers at most a sixteenth of a long list.
 
 ## What's proved
-These hold for lists of any length, in the tuned code itself. They're about calls that return or fail, so they don't rule out a panic.
+These hold for lists of any length, in the tuned code itself. They don't rule out a panic, and they go by each ln(p) as it's computed. That those are accurate is only tested.
 
-**Refusals.** Each call fails exactly when a score is out of range, or for `discover` and `qq_plot`, when a log probability is above 0. The failure names the first such value. `write_log_p_values` then changes nothing. A call that measures has one other failure, exactly when every score is in range and the factor overflows.
+A rule marked † also rests on a condition that's only tested, which [Where the proofs stop](#where-the-proofs-stop) explains.
 
-**Probabilities,** from `log_p_values`, `write_log_p_values` and `analyze`:
+**Refusals.** A call fails exactly when a score is out of range, or a log probability is above 0, and it names the first one. `write_log_p_values` then changes nothing. A call that measures the factor also fails if the scores are in range but the factor is too large for a float.
+
+**Probabilities:**
 - A score's ln(p) depends only on that score and the statistic, and not on its position or neighbors.
 - It's missing if the score is, and only then.
 
-**The number of tests,** from `discover`, `analyze` and `summarize`, with or without control, is exactly the number that aren't missing.
+**The number of tests** is exactly the number that aren't missing.
 
-**Discoveries,** from `discover` and `analyze`:
-- Each is a test that isn't missing, with its own ln(p), which is at most the threshold's logarithm. They're listed once each, smallest first.
-- Any test whose ln(p) is as small as a discovery's is a discovery too. So equal scores get the same verdict.
-- Each is a discovery by the textbook procedure, as verdicts.stet states it: in logarithms, and with each corrected probability capped at 1.
-- None of the textbook's discoveries is missed, *if the penalties fall.*
-- A stricter threshold never adds a discovery, *if the penalties fall, and `ln` keeps the two thresholds in order.*
+**Discoveries,** without a cap:
+- Each is a test that isn't missing. It comes with its own ln(p), which is at most the threshold's logarithm.
+- They're listed once each, smallest first.†
+- Any test whose ln(p) is as small as a discovery's is a discovery too. So equal scores get the same verdict.†
+- They're exactly those of the textbook procedure, worked in rounded logarithms.† So **a test that's exactly at the threshold may be passed over,** as p = 0.01 is among five tests, by Bonferroni at 0.05.
+- A stricter threshold never adds a discovery.†
 
-**Discoveries from `summarize`** are always tests that aren't missing, with their own ln(p), at most the threshold's logarithm. The rest of that list holds for it too, *if its estimates are within their bound.* An estimate that's far off can't change the number of tests, or get a bad score accepted.
-
-**The factor** is worked out from the middle two of the scores that aren't missing, as sorting them by absolute value would find those. So it doesn't depend on their order or on the missing ones, and there's none exactly when there are no tests. The search for those two isn't proved: their ranks are checked on every call, which would panic on a wrong one.
+**The factor** comes from the middle two of the scores that aren't missing, by absolute value. It doesn't depend on their order or on the missing ones, and there's none exactly when there are no tests. The search for those two isn't proved. Its answer is checked on every call, and a wrong one would panic.
 
 **Corrected scores** are the given ones divided by the factor or its square root, or left as they are if the factor is at most 1. None is further from 0 than it was, or on the other side of 0. One is missing exactly if it was.
 
 **With control:**
 - The measured factor is `inflation_factor`'s. The applied one is the measured or stated one if that's above 1, and otherwise 1.
 - `analyze_with_control` gives, to the last bit, what `analyze` gives for `corrected_scores`.
-- All that's proved of `summarize` holds of `summarize_with_control`, for the corrected scores and on the same conditions.
+- `summarize_with_control` keeps all the rules that `summarize` does, for the corrected scores.
 
 **With a cap,** by any of the five calls:
-- There are never more discoveries than the cap, and those kept and those left out add up to the discoveries without it. None is left out if they all fit.
-- Those kept are the first of the discoveries without the cap, to the last bit. The rest of the answer, and the refusals, are as without it.
-- If they don't all fit, those kept are exactly the ones with a smaller ln(p) than the first that doesn't. Any test whose ln(p) is as small as a kept one's is kept too, so no tie is split. For a summary, both hold *if its estimates are within their bound.*
-- A stricter threshold never adds a discovery, on the same conditions as without a cap.
+- There are never more discoveries than the cap. Those kept and those left out add up to the discoveries without it, and none is left out if they all fit.
+- Those kept are the start of the list without the cap, to the last bit. The rest of the answer, and the refusals, don't change.
+- If they don't all fit, those kept are exactly the ones with a smaller ln(p) than the first that doesn't. So no tie is split.†
+- A stricter threshold never adds a discovery.†
 
 **Every loop ends.**
 
 ### Where the proofs stop
-The conditions in italics are only tested.
-- **The penalties fall** if the logarithm of what a correction multiplies by is finite, isn't negative, and never grows with the rank. That, and the thresholds' order, depend on the prelude's `ln` never falling as its argument grows, which it doesn't promise. Tests try neighboring ranks, and thresholds one float apart, both at random and where a logarithm's pieces meet.
-- **The estimates' bound** is 88 steps of a 32-bit float, or about 2e-5 in 2 - 2 ln(p) where p is large. An estimate depends only on the score rounded to 32 bits, and test/optimized.sh tries every such score from 1e-9 up, for every statistic.
+The rules marked † are proved if the two things below are true. Both are only tested.
+- **Stet's `ln` keeps numbers in order.** That is, it's finite for a positive number, isn't negative from 1 up, and never falls as its argument grows. Only two rules need this: that none of the textbook's discoveries is missed, and that a stricter threshold adds none. Tests try neighboring ranks, and thresholds one float apart.
+- **A summary's 32-bit estimates are close enough,** which means within about 1e-5 in ln(p), where p is large. Every rule marked † needs this for a summary, and none does for `analyze` or `discover`. test/optimized.sh tries every 32-bit score that gets an estimate, from 1e-9 up, for every statistic.
 
-The textbook procedure in the claims shares `ln` and `harmonic_number` with the code, and those are only tested. The factor's claims likewise share the table of chi-squared medians, and the formula for the mean of two. The proofs take it that the helpers which they call, such as `Estimator.new`, return. Tests call that one with every statistic.
+The claims share a few things with the code, so only the tests would catch a mistake in those: `ln`, the sum 1 + 1/2 + … that Benjamini-Yekutieli uses, the table of chi-squared medians, and the formula for the mean of two. verdicts.stet states the textbook procedure, in which a corrected probability is at most 1.
 
 ## What's only tested
-- **The error bound.** The vector code is compared with the reference at nearly four million scores, and the reference with 60-digit arithmetic.
+- **The error bound.** The vector code is compared with the reference at nearly four million scores, and the reference with 60-digit arithmetic. Two scores whose probabilities are within that bound of each other may tie, or be ranked either way.
 - **The error bounds with control.** The factor is compared with one from the reference's own medians, for every statistic, and ln(p) with the reference at the exactly corrected score.
 - **That 0 and -0 get the same result.** The proofs take two scores to be equal if they have the same bits. A test tries the two zeros with every statistic.
 - **The adjusted values that are returned, and that ties are listed in the order they were given.** They're compared with textbook versions of the corrections.
@@ -190,9 +190,11 @@ The textbook procedure in the claims shares `ln` and `harmonic_number` with the 
 
 `stet test` runs vector code a lane at a time, so test/optimized.sh repeats the comparisons with the reference and with tests/plain.stet on optimized builds, with and without AVX-512. test/with_control.sh does the latter with control, on one core and on all.
 
-The rules on ties, missing scores and close thresholds are also tried with no conditions, on short lists in tests/rules.tests, and through `summarize` on long ones in test/rules.stet, with and without control. Under a cap, the rules on ties and close thresholds are tried on short lists, and long ones are compared with tests/plain.stet.
+The rules on ties, missing scores and close thresholds are also tested directly, on short lists in tests/rules.tests, and through `summarize` on long ones in test/rules.stet, with and without control. Under a cap, the rules on ties and close thresholds are tried on short lists, and long ones are compared with tests/plain.stet.
 
-Some indexes, counts, ranks and penalties are checked at run time, and so are a threshold, degrees and a cap that you pass without `of`. So are two things that tests never see fail: that a ln(p) which is about to be ranked isn't above 0, and that a list never needs a third pass, once the second has kept the tests that the first one missed.
+A threshold, degrees, a stated factor or a cap that you pass without `of` is checked at run time, and **one that's out of range panics.** That includes a measured factor of 0, if you state it.
+
+Some indexes, counts, ranks and corrections are checked at run time too. So are two things that tests never see fail: that a ln(p) which is about to be ranked isn't above 0, and that a list never needs a third pass, once the second has kept the tests that the first one missed.
 
 slow/imported.sh adds the package to a new program, and releases that with each call. Run it after you change a proof.
 
