@@ -58,7 +58,7 @@ pub fn discover(log_ps: [F64], correction: Correction, threshold: Threshold) -> 
   // Each discovery is one of the textbook's, and they're in order. That none of the textbook's is
   // missed has a condition, which is `penalties_fall`.
   claim if succeeds {
-    are_discoveries(result.discoveries, log_ps, correction, threshold.ln())
+    are_discoveries(result.discoveries, log_ps, correction, textbook_limit(threshold))
   }
 
   limit: LogP = threshold.ln()

@@ -66,7 +66,7 @@ pub fn analyze(
   // Each discovery is one of the textbook's, and they're in order. That none of the textbook's is
   // missed has a condition, which is `penalties_fall`.
   claim if succeeds {
-    are_discoveries(result.discoveries, result.log_ps, correction, threshold.ln())
+    are_discoveries(result.discoveries, result.log_ps, correction, textbook_limit(threshold))
   }
 
   limit: LogP = threshold.ln()
@@ -114,14 +114,14 @@ pub fn summarize(
     every found in result.discoveries {
       is_present_in(log_ps, found)
         and not scores[found.index].is_nan()
-        and found.log_p <= threshold.ln()
+        and found.log_p <= textbook_limit(threshold)
     }
   }
 
   // If each estimate is within its bound, which is only tested, then all that `analyze` claims of
   // its discoveries holds here too.
   claim if succeeds and estimates.are_close(scores, statistic) {
-    are_discoveries(result.discoveries, log_ps, correction, threshold.ln())
+    are_discoveries(result.discoveries, log_ps, correction, textbook_limit(threshold))
   }
 
   claim if succeeds and estimates.are_close(scores, statistic) {
@@ -147,7 +147,7 @@ fn summarize_divided(
   claim fails == scores.any(score => is_out_of_range(score, statistic))
   claim if fails refusal { is_first_out_of_range(refusal, scores, statistic) }
   claim if succeeds {
-    is_summary(result, divided, statistic, correction, threshold.ln())
+    is_summary(result, divided, statistic, correction, textbook_limit(threshold))
   }
 
   // A survey's first stage works out every log probability anyway, and so short a copy costs

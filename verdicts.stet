@@ -6,8 +6,11 @@ part of tails
 
 spec fn count_tests(values: [F64]) -> Int { values.count(value => not value.is_nan()) }
 
-// The textbook's verdict on a test, where `limit` is the logarithm of the threshold. Bonferroni and
-// Holm need every rank up to the test's own to pass. The others need any rank from its own on to.
+// The logarithm of the largest probability that meets a threshold, which is one part in 10^12 more.
+spec fn textbook_limit(threshold: F64) -> F64 { min(threshold.ln() + 1e-12, 0.0) }
+
+// The textbook's verdict on a test, where `limit` is the threshold's `textbook_limit`. Bonferroni
+// and Holm need every rank up to the test's own to pass. The others need any rank from its own on.
 spec fn is_textbook_discovery(
   log_p: F64,
   log_ps: [F64],
@@ -120,14 +123,7 @@ pub proof fn stricter_discovers_no_more(
 
   if discover(log_ps, correction, strict) returns few
       and discover(log_ps, correction, loose) returns many {
-    stricter_finds_no_more(
-      few.discoveries,
-      many.discoveries,
-      log_ps,
-      correction,
-      strict.ln(),
-      loose.ln(),
-    )
+    stricter_finds_no_more(few.discoveries, many.discoveries, log_ps, correction, strict, loose)
   }
 }
 
@@ -146,14 +142,7 @@ pub proof fn stricter_analyzes_no_more(
 
   if analyze(scores, statistic, correction, strict) returns few
       and analyze(scores, statistic, correction, loose) returns many {
-    stricter_finds_no_more(
-      few.discoveries,
-      many.discoveries,
-      few.log_ps,
-      correction,
-      strict.ln(),
-      loose.ln(),
-    )
+    stricter_finds_no_more(few.discoveries, many.discoveries, few.log_ps, correction, strict, loose)
   }
 }
 
@@ -175,14 +164,7 @@ pub proof fn stricter_summarizes_no_more(
       and summarize(scores, statistic, correction, loose) returns many {
     log_ps = log_ps_of(scores, statistic)
     same_tests_as_scores(log_ps, scores, statistic)
-    stricter_finds_no_more(
-      few.discoveries,
-      many.discoveries,
-      log_ps,
-      correction,
-      strict.ln(),
-      loose.ln(),
-    )
+    stricter_finds_no_more(few.discoveries, many.discoveries, log_ps, correction, strict, loose)
   }
 }
 
@@ -205,12 +187,8 @@ pub proof fn stricter_analyzes_no_more_with_control(
       and analyze_with_control(scores, statistic, correction, loose, control) returns many {
     prove identical(few.analysis.log_ps, many.analysis.log_ps)
     stricter_finds_no_more(
-      few.analysis.discoveries,
-      many.analysis.discoveries,
-      few.analysis.log_ps,
-      correction,
-      strict.ln(),
-      loose.ln(),
+      few.analysis.discoveries, many.analysis.discoveries, few.analysis.log_ps, correction, strict,
+      loose,
     )
   }
 }
@@ -241,12 +219,7 @@ pub proof fn stricter_summarizes_no_more_with_control(
     log_ps = log_ps_of(corrected, statistic)
     same_tests_as_scores(log_ps, corrected, statistic)
     stricter_finds_no_more(
-      few.summary.discoveries,
-      many.summary.discoveries,
-      log_ps,
-      correction,
-      strict.ln(),
-      loose.ln(),
+      few.summary.discoveries, many.summary.discoveries, log_ps, correction, strict, loose,
     )
   }
 }

@@ -368,20 +368,29 @@ proof fn same_tests_as_scores(values: [F64], scores: [F64], statistic: Statistic
   claim count_tests(values) == count_tests(scores)
 }
 
+proof fn allowing_keeps_order(strict: Threshold, loose: Threshold) {
+  require strict.ln() <= loose.ln()
+  claim textbook_limit(strict) <= textbook_limit(loose)
+}
+
 proof fn stricter_finds_no_more(
   few: [Discovery],
   many: [Discovery],
   log_ps: [F64],
   correction: Correction,
-  strict: F64,
-  loose: F64,
+  strict: Threshold,
+  loose: Threshold,
 ) {
-  require strict <= loose, penalties_fall(correction, count_tests(log_ps))
-  require are_discoveries(few, log_ps, correction, strict),
-    are_discoveries(many, log_ps, correction, loose)
+  spec (low, high) = (textbook_limit(strict), textbook_limit(loose))
+
+  require strict.ln() <= loose.ln(), penalties_fall(correction, count_tests(log_ps))
+  require are_discoveries(few, log_ps, correction, low),
+    are_discoveries(many, log_ps, correction, high)
+
   claim every found in few { has_test(many, found.index) }
 
+  allowing_keeps_order(strict, loose)
   prove every rank in 1..log_ps.size + 2 {
-    if passes(rank, log_ps, correction, strict) { passes(rank, log_ps, correction, loose) }
+    if passes(rank, log_ps, correction, low) { passes(rank, log_ps, correction, high) }
   }
 }

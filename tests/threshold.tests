@@ -1,5 +1,11 @@
 // A test whose adjusted probability is at the threshold, or very near it.
-import tails { Correction, Discovery, Statistic, Threshold, discover, discover_with_cap }
+import random
+import sim
+import tails {
+  Control, Correction, Discovery, Statistic, Threshold, discover, discover_with_cap, missing,
+}
+import ./reference { statistics }
+import ./shapes { Shape }
 
 fn logs(ps: [F64]) -> List<F64> { ps.map(p => p.ln()) }
 
@@ -64,4 +70,102 @@ test "5e-8 passes among a million scores, with control" {
   full = tails.analyze_with_control(scores, two_degrees, :bonferroni, 0.05, :stated(4.0))
   short = tails.summarize_with_control(scores, two_degrees, :bonferroni, 0.05, :stated(4.0))
   expect indexes(full.analysis.discoveries) == [0] and indexes(short.summary.discoveries) == [0]
+}
+
+type Study { scores: List<F64>, statistic: Statistic, correction: Correction }
+
+// The discoveries' positions, in the order given, on which all ten calls have to agree. The calls
+// with control get the scores with an inflation that they undo exactly.
+fn Study.found_by_every_call(self, threshold: Threshold, cap: Int) -> List<Int> {
+  Study { scores, statistic, correction } = self
+  log_ps = tails.log_p_values(scores, statistic)
+  inflated = scores.map(score => if statistic is :normal(_) { 2.0 * score } else { 4.0 * score })
+  control: Control = :stated(4.0)
+  all = discover(log_ps, correction, threshold).discoveries
+  others = [
+    tails.analyze(scores, statistic, correction, threshold).discoveries,
+    tails.summarize(scores, statistic, correction, threshold).discoveries,
+    tails.analyze_with_control(
+      inflated, statistic, correction, threshold, control,
+    ).analysis.discoveries,
+    tails.summarize_with_control(
+      inflated, statistic, correction, threshold, control,
+    ).summary.discoveries,
+    discover_with_cap(log_ps, correction, threshold, cap).answer.discoveries,
+    tails.analyze_with_cap(scores, statistic, correction, threshold, cap).answer.discoveries,
+    tails.summarize_with_cap(scores, statistic, correction, threshold, cap).answer.discoveries,
+    tails.analyze_with_control_and_cap(
+      inflated, statistic, correction, threshold, control, cap,
+    ).answer.analysis.discoveries,
+    tails.summarize_with_control_and_cap(
+      inflated, statistic, correction, threshold, control, cap,
+    ).answer.summary.discoveries,
+  ]
+
+  for other in others { expect other == all }
+  indexes(all).sorted()
+}
+
+// The probabilities that are exactly at the threshold on paper, at the first few ranks.
+fn at_threshold(correction: Correction, threshold: F64, ranks: Size, count: Size) -> List<F64> {
+  m = F64(count)
+  var harmonic = 0.0
+  for k in reverse 1..count + 1 { harmonic += 1.0 / F64(k) }
+  List.filled_by(ranks, at => match correction {
+    :bonferroni => threshold / m
+    :holm => threshold / (m - F64(at))
+    :benjamini_hochberg => threshold * F64(at + 1) / m
+    :benjamini_yekutieli => threshold * F64(at + 1) / (m * harmonic)
+  })
+}
+
+// The counts are those of a list that's gone through plainly, surveyed, and sieved.
+test "every call allows one part in 10^12 over the threshold, and no more" (seed: u32) {
+  set_time_limit(120s)
+  var rng = random.new(seed)
+  for count in [1 + rng.below(300), 1024 + rng.below(1000), 33_000 + rng.below(1000)] {
+    correction = sim.one_of(Correction.all)
+    threshold = sim.one_of([0.05, 0.99 * (1.0 - rng.float()), 0.5 * 1e-290.pow(rng.float())])
+    ps = at_threshold(correction, threshold, 1 + rng.below(min(count, 40)), count)
+    for excess in [0.0, 0.6e-12, 1.4e-12, 1e-11] {
+      // The tests that matter come last, where a long list's are sieved.
+      rest = List.filled(count - ps.size, 0.0) + List.filled(rng.below(9), missing)
+      scores = rest + ps.map(p => -2.0 * (p * (1.0 + excess)).ln())
+      expected = List.filled_by(if excess < 1e-12 { ps.size } else { 0 }, i => rest.size + i)
+      study = Study { scores, statistic: two_degrees, correction }
+      expect study.found_by_every_call(threshold, ps.size) == expected
+    }
+  }
+}
+
+// The error in ln(p) grows with its size, and has to leave room for this.
+test "a score of any statistic passes at its true probability, and not just below" (seed: u32) {
+  var rng = random.new(seed)
+  for statistic in statistics {
+    z = 1.0 + 36.0 * rng.float()
+    score = match statistic {
+      :normal(side) => if side is :lower { -z } else { z }
+      :chi_squared(degrees) => F64(degrees) + z * z
+    }
+
+    study = Study { scores: [score], statistic, correction: sim.one_of(Correction.all) }
+    p = reference.log_p(score, statistic).exp()
+    expect study.found_by_every_call(p, 1) == [0]
+    expect study.found_by_every_call(p / (1.0 + 1e-11), 1) == []
+  }
+}
+
+test "a discovery passes at its own adjusted probability" (seed: u32, shape: Shape) {
+  var rng = random.new(seed)
+  statistic = sim.one_of(statistics)
+
+  // Inflating the largest scores would take them out of range.
+  drawn = shapes.scores(edit rng, shape, statistic, rng.below(1 << rng.below(12)))
+  scores = drawn.map(score => if score.abs() > 1e153 { score / 16.0 } else { score })
+  study = Study { scores, statistic, correction: sim.one_of(Correction.all) }
+  all = tails.summarize(scores, statistic, study.correction, 1.0).discoveries
+  eligible = all.filter(test => test.adjusted_log_p.exp() > 1e-300)
+  for test in eligible.first_items(3) + rng.sample(eligible, min(3, eligible.size)) {
+    expect study.found_by_every_call(test.adjusted_log_p.exp(), scores.size).has(test.index)
+  }
 }
