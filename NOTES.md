@@ -20,10 +20,11 @@ None.
 14. There are never more discoveries than the cap.
 15. Those kept and those left out add up to the discoveries without the cap.
 16. A cap only drops discoveries, the weakest first, and none if they all fit. The rest of the answer, and any refusal, is as without it.
+17. A test is a discovery if its adjusted probability is at most the threshold, allowing one part in 10^12 for rounding. So one that's exactly at the threshold on paper passes, and one that's over by a part in 10^11 doesn't. A threshold of 0 passes only a probability of 0.
+18. A discovery whose adjusted probability is above 1e-300 is still one with that as the threshold.
 
 ## Other rules
-- A test is a discovery if its adjusted probability is at most the threshold. That's decided in logarithms, so rounding settles one that's within the stated error of the threshold, or exactly at it. So `discover` passes over p = 0.01 among five tests, by Bonferroni at 0.05.
-- Without a cap, a threshold of 1 returns every test, with any correction. A threshold of 0.999999 gives Bonferroni's "suggestive" tests, with p up to 1 / tests.
+- Without a cap, a threshold of 1 returns every test, with any correction, and so does one that's within the allowance of 1. A threshold of 0.999999 gives Bonferroni's "suggestive" tests, with p up to 1 / tests.
 - Degrees of freedom stop at 32.
 - An infinite score is refused, and so is a negative chi-squared one, even -1e-12.
 - There are four corrections, and the plot is a Q-Q plot.

@@ -41,7 +41,7 @@ For a simulated study of a million markers, with its plot, build the demo: `stet
 
 - A **statistic** is `:normal(:two_sided)`, `:normal(:upper)`, `:normal(:lower)` or `:chi_squared(degrees)`. If a study has several, call `log_p_values` for each, and join the lists before you call `discover`.
 - A **correction** is `:bonferroni` or `:holm`, which bound the chance of any false discovery, or `:benjamini_hochberg` or `:benjamini_yekutieli`, which bound the false discovery rate.
-- A **threshold** is from 0 to 1, and at 1 every test is a discovery. Check one that comes from input with `Threshold.of(x)`, and degrees with `Degrees.of(n)`.
+- A **threshold** is from 0 to 1. A test is a discovery if its adjusted probability is at most the threshold, **allowing one part in 10^12 for rounding.** So one that's exactly at the threshold passes, as p = 0.01 does among five tests, by Bonferroni at 0.05. At 0 only a probability of 0 passes, and at 1 every test does. Check one that comes from input with `Threshold.of(x)`, and degrees with `Degrees.of(n)`.
 - A **control** is `:measured`, for the factor of those same scores, or `:stated(factor)`. A stated factor is finite and above 0. Check one that comes from input with `Factor.of(x)`.
 - A **cap** is a whole number from 0 up. Check one that comes from input with `Cap.of(n)`.
 - A **missing** score is any NaN. It keeps its place in the list, and its ln(p) is missing too.
@@ -150,10 +150,10 @@ A rule marked † also rests on a condition that's only tested, which [Where the
 **The number of tests** is exactly the number that aren't missing.
 
 **Discoveries,** without a cap:
-- Each is a test that isn't missing. It comes with its own ln(p), which is at most the threshold's logarithm.
+- Each is a test that isn't missing. It comes with its own ln(p), which is at most the threshold's logarithm plus the allowance of 1e-12.
 - They're listed once each, smallest first.†
 - Any test whose ln(p) is as small as a discovery's is a discovery too. So equal scores get the same verdict.†
-- They're exactly those of the textbook procedure, worked in rounded logarithms.† So **a test that's exactly at the threshold may be passed over,** as p = 0.01 is among five tests, by Bonferroni at 0.05.
+- They're exactly those of the textbook procedure, worked in rounded logarithms with that allowance.† That it's enough to cover the rounding is only tested.
 - A stricter threshold never adds a discovery.†
 
 **The factor** comes from the middle two of the scores that aren't missing, by absolute value. It doesn't depend on their order or on the missing ones, and there's none exactly when there are no tests. The search for those two isn't proved. Its answer is checked on every call, and a wrong one would panic.
@@ -183,6 +183,7 @@ The claims share a few things with the code, so only the tests would catch a mis
 ## What's only tested
 - **The error bound.** The vector code is compared with the reference at nearly four million scores, and the reference with 60-digit arithmetic. Two scores whose probabilities are within that bound of each other may tie, or be ranked either way.
 - **The error bounds with control.** The factor is compared with one from the reference's own medians, for every statistic, and ln(p) with the reference at the exactly corrected score.
+- **That a probability exactly at the threshold passes, and one that's over by a part in 10^11 doesn't.** Such ties are drawn for every correction and statistic, at thresholds down to about 1e-300, and go through all ten calls that find discoveries. So does a discovery's own adjusted p, as the threshold. A float holds a far smaller threshold too coarsely for this.
 - **That 0 and -0 get the same result.** The proofs take two scores to be equal if they have the same bits. A test tries the two zeros with every statistic.
 - **The adjusted values that are returned, and that ties are listed in the order they were given.** They're compared with textbook versions of the corrections.
 - **The plot,** against one made by sorting every test, and `probability_text`.

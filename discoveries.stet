@@ -3,15 +3,23 @@
 part of tails
 
 // The error rate that a correction keeps to, such as 0.05. `Threshold.of(x)` checks one from input.
+// A test is a discovery if its adjusted probability is at most this, allowing one part in 10^12 for
+// rounding.
 pub type Threshold = F64 where 0.0 <= it <= 1.0
+
+// So small a share of a probability adds the same amount to its logarithm.
+const rounding_allowance = 1e-12
+
+// The largest adjusted log probability that a discovery can have.
+fn limit_for(threshold: Threshold) -> LogP { min(threshold.ln() + rounding_allowance, 0.0) }
 
 pub data Discovery {
   // The test's position in the list that was given, in which missing ones keep their places.
   index: Size,
   log_p: F64,
 
-  // The logarithm of the strictest threshold at which this is still a discovery. Its `exp` may
-  // round to a threshold that's slightly too strict.
+  // The logarithm of the strictest threshold at which this is still a discovery, before the
+  // allowance for rounding. It's still one at the `exp` of this, if that's above 1e-300.
   adjusted_log_p: F64,
 }
 
@@ -61,7 +69,7 @@ pub fn discover(log_ps: [F64], correction: Correction, threshold: Threshold) -> 
     are_discoveries(result.discoveries, log_ps, correction, textbook_limit(threshold))
   }
 
-  limit: LogP = threshold.ln()
+  limit = limit_for(threshold)
   if log_ps.size < least_surveyed { return discover_among_few(log_ps, correction, limit) }
 
   first_try = survey_log_ps(log_ps, likely_cutoff(log_ps.size, correction, limit))

@@ -69,7 +69,7 @@ pub fn analyze(
     are_discoveries(result.discoveries, result.log_ps, correction, textbook_limit(threshold))
   }
 
-  limit: LogP = threshold.ln()
+  limit = limit_for(threshold)
   guess = likely_cutoff(scores.size, correction, limit)
   var log_ps = List.filled(scores.size, 0.0)
   first_try = survey.of_new_log_ps(scores, statistic, edit log_ps, guess) catch _ {
@@ -158,7 +158,7 @@ fn summarize_divided(
     return Summary { test_count, discoveries, qq_points }
   }
 
-  limit: LogP = threshold.ln()
+  limit = limit_for(threshold)
   guess = likely_cutoff(scores.size, correction, limit)
   (found, Selection { test_count, discoveries }) = select_or_retry(
     survey_scores(scores, statistic, divisor, guess),

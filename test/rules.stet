@@ -41,7 +41,7 @@ fn Study.close_thresholds(self, edit rng: random.Rng) -> List<F64> {
   found = @summarize(0.9).discoveries
   @check(found.size >= 3, "too few discoveries to try the rules on", 0.9)
   for discovery in rng.sample(found, 2) + [found[found.size - 1]] {
-    edge = discovery.adjusted_log_p.exp()
+    edge = (discovery.adjusted_log_p - 1e-12).exp()
     thresholds.extend([edge.nextafter(0.0), edge, edge.nextafter(1.0)])
   }
 

@@ -59,10 +59,10 @@ test "an adjusted probability is where the textbook's verdict changes" (seed: u3
   ps = random_study(edit rng, 2 * Int(size))
   for correction in Correction.all {
     discovery = rng.choice(discover(logs(ps), correction, 0.5).discoveries) else continue
-    adjusted = discovery.adjusted_log_p.exp()
+    edge = discovery.adjusted_log_p.exp() / (1.0 + 1e-12)
     expect discovery.log_p == ps[discovery.index].ln()
-    expect textbook.discoveries(ps, correction, adjusted * (1.0 + 1e-13)).has(discovery.index)
-    expect not textbook.discoveries(ps, correction, adjusted * (1.0 - 1e-13)).has(discovery.index)
+    expect textbook.discoveries(ps, correction, edge * (1.0 + 1e-13)).has(discovery.index)
+    expect not textbook.discoveries(ps, correction, edge * (1.0 - 1e-13)).has(discovery.index)
   }
 }
 

@@ -111,7 +111,7 @@ pub fn discover(log_ps: [F64], correction: Correction, threshold: F64) -> Select
     }
   }
 
-  ranked.retain(test => test.adjusted_log_p <= threshold.ln())
+  ranked.retain(test => test.adjusted_log_p <= threshold.ln() + 1e-12)
   Selection { test_count, discoveries: ranked }
 }
 

@@ -45,7 +45,7 @@ fn Study.verdicts(self, threshold: Threshold) -> List<F64?> {
 fn Study.close_thresholds(self, edit rng: random.Rng) -> List<F64> {
   var thresholds: List<F64> = [0.0, 0.05, 1.0]
   for discovery in rng.sample(@select(1.0).discoveries, min(4, @scores.size)) {
-    edge = discovery.adjusted_log_p.exp()
+    edge = (discovery.adjusted_log_p - 1e-12).exp()
     thresholds.extend([edge.nextafter(0.0), edge, edge.nextafter(1.0)])
   }
 

@@ -8,13 +8,14 @@ pub fn discoveries(ps: [F64], correction: Correction, threshold: F64) -> List<In
   var harmonic = 0.0
   for k in 1..=order.size { harmonic += 1.0 / F64(k) }
 
+  allowed = threshold * (1.0 + 1e-12)
   passes = List.filled_by(order.size, at => {
     rank = F64(at + 1)
     ps[order[at]] <= match correction {
-      :bonferroni => threshold / m
-      :holm => threshold / (m - rank + 1.0)
-      :benjamini_hochberg => threshold * rank / m
-      :benjamini_yekutieli => threshold * rank / (m * harmonic)
+      :bonferroni => allowed / m
+      :holm => allowed / (m - rank + 1.0)
+      :benjamini_hochberg => allowed * rank / m
+      :benjamini_yekutieli => allowed * rank / (m * harmonic)
     }
   })
 
