@@ -5,7 +5,7 @@ None.
 
 ## Rules that must always hold
 1. Every log probability is within the stated error of a slow, careful reference, across the documented range. With control, the reference is for the exactly corrected score, by the factor that was applied.
-2. A missing score never counts toward the number of tests, and is never a discovery.
+2. The tests are the scores given that aren't missing, even if the list was filtered. A missing score never counts toward the number of tests, and is never a discovery.
 3. Equal scores always get the same verdict, wherever they are in the list.
 4. A stricter threshold never adds a discovery.
 5. The discoveries are those of the textbook procedure, with adjusted probabilities capped at 1, less any that a cap on the discoveries leaves out. A test is never passed over for one with a larger probability.

@@ -45,6 +45,7 @@ For a simulated study of a million markers, with its plot, build the demo: `stet
 - A **control** is `:measured`, for the factor of those same scores, or `:stated(factor)`. A stated factor is finite and above 0. Check one that comes from input with `Factor.of(x)`.
 - A **cap** is a whole number from 0 up. Check one that comes from input with `Cap.of(n)`.
 - A **missing** score is any NaN. It keeps its place in the list, and its ln(p) is missing too.
+- The **tests** are the scores that you give, less the missing ones. The package can't know that a list was filtered, so **dropping weak scores, or marking them as missing, gives false discoveries.** See [If you have only the top hits](#if-you-have-only-the-top-hits).
 
 ## Genomic control
 Ancestry and relatedness inflate all of a study's scores, which gives false discoveries. Control measures that, and divides it out.
@@ -56,9 +57,44 @@ Console.print("{found.summary.discoveries.size} discoveries, by a factor of {fou
 
 **The factor** is the exact median of the chi-squared scores that aren't missing, divided by the median of the chi-squared distribution with those degrees. For normal scores, whichever the side, it's that of their squares, with one degree. For an even count, the median is the mean of the middle two.
 
-**The factor means little on a short list, or on one that was filtered by p,** and nothing refuses those. Their median isn't one that chance gave, so control can wipe out real discoveries. Measure the whole study, and state that factor when you analyze a part of it.
+**The factor means little on a short list, or on one that was filtered by p,** and nothing refuses those. Their median isn't one that chance gave, so control can wipe out real discoveries. Measure the whole study, and state that factor when you analyze a part of it that wasn't chosen by its scores, such as one chromosome.
+
+**Stating the factor doesn't bring back the number of tests.** A part is corrected only for the tests that are in it, so dropping weak scores, or marking them as missing, gives false discoveries. A million scores of pure noise gave no discovery by Holm at 0.05. Taken alone, with the factor stated, the 69 with |z| above 4 were all discoveries. For such a list, see [If you have only the top hits](#if-you-have-only-the-top-hits).
 
 **Control** divides a chi-squared score by the factor, and a normal one by its square root. A factor below 1 is never applied. It's still given as `measured_factor`, and `applied_factor` is then 1. There's no `measured_factor` if you state one, or if there are no tests. A measured factor can be 0, so `corrected_scores` takes 0 too.
+
+## If you have only the top hits
+Put back a log probability of 0, which is p = 1, for each test that was dropped, and then select the discoveries. You need the whole study's number of tests, and its factor if you want control.
+
+```stet
+import stats/tails { Statistic, probability_text }
+
+fn main() {
+  // These are the top hits of a million tests, whose factor is 1.21.
+  hits = [4.4, -4.95, 7.15]
+  statistic: Statistic = :normal(:two_sided)
+
+  corrected = tails.corrected_scores(hits, statistic, 1.21)
+  var log_ps = tails.log_p_values(corrected, statistic)
+  log_ps.grow_to(1_000_000, 0.0)
+  selection = tails.discover(log_ps, :holm, 0.05)
+
+  Console.print("{selection.test_count} tests")
+  for found in selection.discoveries {
+    Console.print("hit {found.index} has an adjusted p of {probability_text(found.adjusted_log_p)}")
+  }
+}
+```
+```text
+1000000 tests
+hit 2 has an adjusted p of 8.03e-5
+```
+
+Taken alone, all three would be discoveries. Each index is a position in `hits`. Leave any missing scores out of that list, since each would take a test's place and lower the count.
+
+This never adds a discovery to the whole study's, and **it can only miss discoveries that the filter was too strict for.** If the filter kept them all, you get exactly the whole study's. If it dropped some, Benjamini-Hochberg and Benjamini-Yekutieli may also lose hits that passed only thanks to those.
+
+**Such a list has no useful factor or plot,** whether or not the dropped tests are put back. Both need the weak scores.
 
 ## Capping the discoveries
 A cap keeps the strongest discoveries, smallest p first, and counts the rest.
@@ -147,7 +183,7 @@ A rule marked † also rests on a condition that's only tested, which [Where the
 - A score's ln(p) depends only on that score and the statistic, and not on its position or neighbors.
 - It's missing if the score is, and only then.
 
-**The number of tests** is exactly the number that aren't missing.
+**The number of tests** is exactly the number given that aren't missing. It leaves out any that you dropped or marked as missing, so [a filtered list](#if-you-have-only-the-top-hits) gives false discoveries.
 
 **Discoveries,** without a cap:
 - Each is a test that isn't missing. It comes with its own ln(p), which is at most the threshold's logarithm plus the allowance of 1e-12.
@@ -186,6 +222,7 @@ The claims share a few things with the code, so only the tests would catch a mis
 - **That a probability exactly at the threshold passes, and one that's over by a part in 10^11 doesn't.** Such ties are drawn for every correction and statistic, at thresholds down to about 1e-300, and go through all ten calls that find discoveries. So does a discovery's own adjusted p, as the threshold. A float holds a far smaller threshold too coarsely for this.
 - **That 0 and -0 get the same result.** The proofs take two scores to be equal if they have the same bits. A test tries the two zeros with every statistic.
 - **The adjusted values that are returned, and that ties are listed in the order they were given.** They're compared with textbook versions of the corrections.
+- **What putting back the dropped tests gives,** against the whole study's discoveries. test/readme.sh runs this page's two whole programs as they're shown.
 - **The plot,** against one made by sorting every test, and `probability_text`.
 - **That the calls agree to the last bit, and don't panic,** apart from what's proved of `analyze_with_control` and of a cap. Their answers are compared with those of tests/plain.stet, which takes one score at a time and sorts every test, on lists of many shapes and up to ten million long.
 

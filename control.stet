@@ -9,6 +9,8 @@ pub type Inflation = F64 where 0.0 <= it < F64.infinity()
 pub type Factor = F64 where 0.0 < it < F64.infinity()
 
 // Which factor to correct by: the one that's measured from the same scores, or one from elsewhere.
+// Stating a whole study's factor doesn't bring back its number of tests, so its top hits alone
+// still give false discoveries. `discover` says what to do.
 pub type Control = measured | stated(Factor)
 
 // The scores are in range, but their inflation factor is too large for a float.

@@ -24,7 +24,8 @@ pub data Discovery {
 }
 
 pub data Selection {
-  // The number of tests that weren't missing.
+  // The number of tests that were given and weren't missing. Dropping weak ones, or marking them as
+  // missing, lowers this and gives false discoveries. `discover` says what to do.
   test_count: Size,
 
   // The smallest probability comes first, and equal ones are in the order that they were given.
@@ -39,7 +40,8 @@ NotLogProbability is Shown {
 }
 
 // Corrects for the number of tests that aren't missing, and returns those that meet the threshold.
-// The natural logarithms may come from different statistics, or from elsewhere.
+// The natural logarithms may come from different statistics, or from elsewhere. If you have only a
+// study's top hits, first put back a 0 for each test that was dropped, as README.md shows.
 pub fn discover(log_ps: [F64], correction: Correction, threshold: Threshold) -> Selection
     fails NotLogProbability {
   claim fails == log_ps.any(log_p => log_p > 0.0)

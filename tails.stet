@@ -21,7 +21,8 @@ import ./kernel/rows { Divisor, all_divided, log_ps_of }
 import ./kernel/survey { Survey }
 import ./kernel/tally { lists_up_to, times_listed }
 
-// Stands for a test with no result, in a list of scores or of log probabilities. Any NaN does.
+// Stands for a test with no result, in a list of scores or of log probabilities. Any NaN does. It
+// doesn't count as a test, so marking weak scores as missing gives false discoveries.
 pub const missing: F64 = F64.nan()
 
 pub data Analysis {
@@ -89,7 +90,8 @@ pub fn analyze(
   Analysis { log_ps, test_count, discoveries, qq_points: plot_of(found.bands) }
 }
 
-// An `Analysis` without a log probability for every score.
+// An `Analysis` without a log probability for every score. The tests are the scores given that
+// aren't missing, so dropping weak ones gives false discoveries. `discover` says what to do.
 pub data Summary { test_count: Size, discoveries: List<Discovery>, qq_points: List<QqPoint> }
 
 // Returns the same count, discoveries and plot as `analyze`. On a long list it's two or three

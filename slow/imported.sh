@@ -10,8 +10,8 @@ stet new "$work/study" tool empty
 cd "$work/study"
 stet add "$package" stats/tails
 
-# The lines of README.md's block of this kind.
-readme_block() { sed -n "/^\`\`\`$1\$/,/^\`\`\`\$/p" "$package/README.md" | grep -v '^```'; }
+# The lines of README.md's first block of this kind.
+readme_block() { sed -n "/^\`\`\`$1\$/,\$p" "$package/README.md" | sed '1d; /^```$/,$d'; }
 
 readme_block stet > src/main.stet
 stet release
