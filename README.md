@@ -61,6 +61,10 @@ Console.print("{found.summary.discoveries.size} discoveries, by a factor of {fou
 
 **Stating the factor doesn't bring back the number of tests.** A part is corrected only for the tests that are in it, so dropping weak scores, or marking them as missing, gives false discoveries. A million scores of pure noise gave no discovery by Holm at 0.05. Taken alone, with the factor stated, the 69 with |z| above 4 were all discoveries. For such a list, see [If you have only the top hits](#if-you-have-only-the-top-hits).
 
+**Placeholders pull the factor down, and hide inflation.** A score of 0 is a test like any other, so give a test with no result as `missing`. A million scores that were inflated by 2.25, with 60% given as 0, measured 0 and gave 117 false discoveries by Holm at 0.05. With those marked as missing, they measured 2.26 and gave none. **A factor well below 1 is the sign,** so look at `measured_factor`. Fewer placeholders may not show: with 10%, such scores measure about 1.7.
+
+**Rounded scores skew the factor,** up or down, since their median is rounded too. A factor of 1.23 came out as 1.08 from z-scores with one decimal. Measure the scores before they're rounded.
+
 **Control** divides a chi-squared score by the factor, and a normal one by its square root. A factor below 1 is never applied. It's still given as `measured_factor`, and `applied_factor` is then 1. There's no `measured_factor` if you state one, or if there are no tests. A measured factor can be 0, so `corrected_scores` takes 0 too.
 
 ## If you have only the top hits

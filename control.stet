@@ -22,7 +22,8 @@ FactorTooLarge is Shown {
 
 // Returns the median of the scores that aren't missing, over the one that chance would give. For
 // normal scores, that's of their squares. With no tests there's no factor. It means little on a
-// short list, or on one that was filtered by p, so measure the whole study.
+// short list, or on one that was filtered by p, so measure the whole study. Placeholders of 0
+// pull it down, and a factor well below 1 is the sign. Rounded scores skew it either way.
 pub fn inflation_factor(scores: [F64], statistic: Statistic) -> Inflation?
     fails ScoreOutOfRange | FactorTooLarge {
   claim (fails ScoreOutOfRange) == scores.any(score => is_out_of_range(score, statistic))
@@ -92,7 +93,8 @@ pub data ControlledAnalysis {
   // Of the corrected scores.
   analysis: Analysis,
 
-  // This may be below 1. There's none if the factor was stated, or if there are no tests.
+  // This may be below 1. If it's well below, look for scores of 0 that should have been missing.
+  // There's none if the factor was stated, or if there are no tests.
   measured_factor: Inflation?,
 
   // This is 1 if the scores were left as they are.

@@ -70,3 +70,35 @@ test "a factor is the plain version's, whatever the order and the gaps" (seed: u
   rng.shuffle(edit scores)
   expect inflation_factor(scores, statistic) == expected
 }
+
+fn inflated_noise(factor: F64) -> List<F64> {
+  var rng = random.new(1)
+  List.filled_by(1_000_000, _ => factor.sqrt() * rng.normal())
+}
+
+fn factor_of(zs: [F64]) -> F64 {
+  inflation_factor(zs, :normal(:two_sided)) else panic("there are tests")
+}
+
+test "placeholders of 0 are tests, which hide inflation, and missing scores aren't" {
+  var zs = inflated_noise(2.25)
+  zs[..100_000].fill(0.0)
+  expect factor_of(zs).is_near(1.7, 0.05)
+
+  zs[..600_000].fill(0.0)
+  hidden = tails.summarize_with_control(zs, :normal(:two_sided), :holm, 0.05, :measured)
+  expect hidden.measured_factor == 0.0 and hidden.summary.test_count == 1_000_000
+  expect hidden.summary.discoveries.size > 80
+
+  zs[..600_000].fill(missing)
+  seen = tails.summarize_with_control(zs, :normal(:two_sided), :holm, 0.05, :measured)
+  expect seen.applied_factor.is_near(2.25, 0.03) and seen.summary.test_count == 400_000
+  expect seen.summary.discoveries.is_empty()
+}
+
+test "rounded scores skew the factor, either way" {
+  (factor, skewed) = each((1.23, 1.08), (1.26, 1.41))
+  zs = inflated_noise(factor)
+  expect factor_of(zs).is_near(factor, 0.01)
+  expect factor_of(zs.map(z => z.round_to(1))).is_near(skewed, 0.005)
+}
