@@ -83,9 +83,20 @@ test "a stated factor is applied, and nothing is measured" {
   expect found.analysis.discoveries.all(each => each.log_p.is_near(-6.6077262215103, 1e-12))
 }
 
-test "a stated factor has to be finite and above 0" {
-  expect Factor.of(each(0.0, -0.0, -1.0, F64.infinity(), F64.nan())) is none
-  expect Factor.of(each(5e-324, 0.9, F64.max_value())) is not none
+test "a stated factor is any finite number from 0 up" {
+  expect Factor.of(each(-5e-324, -1.0, F64.infinity(), F64.nan())) is none
+  expect Factor.of(each(0.0, -0.0, 5e-324, 0.9, F64.max_value())) is not none
+}
+
+test "a measured factor of 0 can be stated, and isn't applied" {
+  study = Study { scores: [0.0, 0.0, 0.0, 6.0], statistic: :normal(:two_sided), correction: :holm }
+  factor = study.with_control(:measured).measured_factor else panic("there are tests")
+  expect factor == 0.0
+
+  found = study.with_control(:stated(factor))
+  expect found.measured_factor is none and found.applied_factor == 1.0
+  expect indexes(found.analysis) == [3]
+  expect found.analysis.discoveries[0].log_p.is_near(-20.043621769415, 1e-12)
 }
 
 test "with no tests, no factor is measured or applied" {
