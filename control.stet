@@ -261,3 +261,38 @@ pub proof fn factor_depends_only_on_tests(one: [F64], other: [F64], statistic: S
 
   median.same_tests_sort_alike(one, other, statistic)
 }
+
+// Any factor that's measured can be stated, and then gives the answer that measuring does.
+pub proof fn measured_factor_can_be_stated(
+  scores: [F64],
+  statistic: Statistic,
+  correction: Correction,
+  threshold: Threshold,
+) {
+  claim if inflation_factor(scores, statistic) returns some(factor) { Factor.of(factor) == factor }
+  claim if analyze_with_control(scores, statistic, correction, threshold, :measured) returns one
+      and one.measured_factor is some(factor)
+      and Factor.of(factor) is some(stated)
+      and analyze_with_control(
+        scores,
+        statistic,
+        correction,
+        threshold,
+        :stated(stated),
+      ) returns other {
+    identical(one.analysis, other.analysis)
+  }
+
+  claim if summarize_with_control(scores, statistic, correction, threshold, :measured) returns one
+      and one.measured_factor is some(factor)
+      and Factor.of(factor) is some(stated)
+      and summarize_with_control(
+        scores,
+        statistic,
+        correction,
+        threshold,
+        :stated(stated),
+      ) returns other {
+    identical(one.summary, other.summary)
+  }
+}
