@@ -22,6 +22,7 @@ None.
 16. A cap only drops discoveries, the weakest first, and none if they all fit. The rest of the answer, and any refusal, is as without it.
 17. A test is a discovery if its adjusted probability is at most the threshold, allowing one part in 10^12 for rounding. So one that's exactly at the threshold on paper passes, and one that's over by a part in 10^11 doesn't. A threshold of 0 passes only a probability of 0.
 18. A discovery whose adjusted probability is above 1e-300 is still one with that as the threshold.
+19. Any measured factor can be stated, even 0, and gives the same discoveries as measuring does.
 
 ## Other rules
 - Without a cap, a threshold of 1 returns every test, with any correction, and so does one that's within the allowance of 1. A threshold of 0.999999 gives Bonferroni's "suggestive" tests, with p up to 1 / tests.
@@ -36,7 +37,6 @@ None.
 - An importer's first release may take a minute or two.
 - With no tests there's no factor, and that isn't a failure. One test is enough for a factor.
 - A factor too large for a float is refused, but a score that's out of range is refused first.
-- A stated factor must be finite and above 0. A measured one can be 0, so the call that corrects scores takes 0 too, and leaves them as they are.
 - Measuring and correcting refuse the same scores as the other calls, whatever the factor.
 - A cap that falls among discoveries with equal probabilities leaves all of those out, by rules 3 and 14. So fewer than the cap may be kept, or none, and weaker ones don't take the free places. Equal adjusted probabilities aren't a tie.
 - A cap is any whole number from 0 up, and doesn't make a call noticeably slower.

@@ -42,7 +42,7 @@ For a simulated study of a million markers, with its plot, build the demo: `stet
 - A **statistic** is `:normal(:two_sided)`, `:normal(:upper)`, `:normal(:lower)` or `:chi_squared(degrees)`. If a study has several, call `log_p_values` for each, and join the lists before you call `discover`.
 - A **correction** is `:bonferroni` or `:holm`, which bound the chance of any false discovery, or `:benjamini_hochberg` or `:benjamini_yekutieli`, which bound the false discovery rate.
 - A **threshold** is from 0 to 1. A test is a discovery if its adjusted probability is at most the threshold, **allowing one part in 10^12 for rounding.** So one that's exactly at the threshold passes, as p = 0.01 does among five tests, by Bonferroni at 0.05. At 0 only a probability of 0 passes, and at 1 every test does. Check one that comes from input with `Threshold.of(x)`, and degrees with `Degrees.of(n)`.
-- A **control** is `:measured`, for the factor of those same scores, or `:stated(factor)`. A stated factor is finite and above 0. Check one that comes from input with `Factor.of(x)`.
+- A **control** is `:measured`, for the factor of those same scores, or `:stated(factor)`. A stated factor is any finite number from 0 up, so any measured one can be stated. Check one that comes from input with `Factor.of(x)`.
 - A **cap** is a whole number from 0 up. Check one that comes from input with `Cap.of(n)`.
 - A **missing** score is any NaN. It keeps its place in the list, and its ln(p) is missing too.
 - The **tests** are the scores that you give, less the missing ones. The package can't know that a list was filtered, so **dropping weak scores, or marking them as missing, gives false discoveries.** See [If you have only the top hits](#if-you-have-only-the-top-hits).
@@ -65,7 +65,7 @@ Console.print("{found.summary.discoveries.size} discoveries, by a factor of {fou
 
 **Rounded scores skew the factor,** up or down, since their median is rounded too. A factor of 1.23 came out as 1.08 from z-scores with one decimal. Measure the scores before they're rounded.
 
-**Control** divides a chi-squared score by the factor, and a normal one by its square root. A factor below 1 is never applied. It's still given as `measured_factor`, and `applied_factor` is then 1. There's no `measured_factor` if you state one, or if there are no tests. A measured factor can be 0, so `corrected_scores` takes 0 too.
+**Control** divides a chi-squared score by the factor, and a normal one by its square root. A factor below 1, even 0, is never applied. It's still given as `measured_factor`, and `applied_factor` is then 1. There's no `measured_factor` if you state one, or if there are no tests.
 
 ## If you have only the top hits
 Put back a log probability of 0, which is p = 1, for each test that was dropped, and then select the discoveries. You need the whole study's number of tests, and its factor if you want control.
@@ -202,6 +202,7 @@ A rule marked † also rests on a condition that's only tested, which [Where the
 
 **With control:**
 - The measured factor is `inflation_factor`'s. The applied one is the measured or stated one if that's above 1, and otherwise 1.
+- Any factor that's measured can be stated, and then gives the same analysis or summary, to the last bit.
 - `analyze_with_control` gives, to the last bit, what `analyze` gives for `corrected_scores`.
 - `summarize_with_control` keeps all the rules that `summarize` does, for the corrected scores.
 
@@ -234,7 +235,7 @@ The claims share a few things with the code, so only the tests would catch a mis
 
 The rules on ties, missing scores and close thresholds are also tested directly, on short lists in tests/rules.tests, and through `summarize` on long ones in test/rules.stet, with and without control. Under a cap, the rules on ties and close thresholds are tried on short lists, and long ones are compared with tests/plain.stet.
 
-A threshold, degrees, a stated factor or a cap that you pass without `of` is checked at run time, and **one that's out of range panics.** That includes a measured factor of 0, if you state it.
+A threshold, degrees, a stated factor or a cap that you pass without `of` is checked at run time, and **one that's out of range panics.**
 
 Some indexes, counts, ranks and corrections are checked at run time too. So are two things that tests never see fail: that a ln(p) which is about to be ranked isn't above 0, and that a list never needs a third pass, once the second has kept the tests that the first one missed.
 

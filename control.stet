@@ -5,8 +5,9 @@ part of tails
 // An inflation factor, as it's measured. It's 0 if most of the scores are.
 pub type Inflation = F64 where 0.0 <= it < F64.infinity()
 
-// A factor that a caller states. `Factor.of(x)` checks one that comes from input.
-pub type Factor = F64 where 0.0 < it < F64.infinity()
+// A factor that a caller states, which is any finite number from 0 up, as a measured one is.
+// `Factor.of(x)` checks one that comes from input.
+pub type Factor = Inflation
 
 // Which factor to correct by: the one that's measured from the same scores, or one from elsewhere.
 // Stating a whole study's factor doesn't bring back its number of tests, so its top hits alone
