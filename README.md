@@ -130,6 +130,8 @@ With control, that bound is for the exactly corrected score, by the factor that 
 
 A score outside its range fails with `ScoreOutOfRange`, even if control would bring it into range. A log probability above 0 fails with `NotLogProbability`. Both give the index. If the scores are in range but their factor is too large for a float, measuring fails with `FactorTooLarge`.
 
+Rounding can give a chi-squared score just below 0, such as -1e-12, and that's refused too. **Set it to 0, and not to missing.** It's a real test, and leaving it out would lower the number of tests and raise the factor.
+
 ## Speed
 Vector loops work out a central approximation for 32 scores at a time. If any of them has |z| of 10 or more, or a chi-squared of 100 or more, they also work out a far-tail series, and choose for each score.
 

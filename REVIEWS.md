@@ -1,4 +1,5 @@
 # Reviews
+The owner has since settled all six questions below. README.md and NOTES.md give today's rules.
 
 ## 2027-01-09, at 2dfacc6, after the cap
 **No bug was found.**

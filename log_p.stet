@@ -11,7 +11,8 @@ pub type Degrees = approximations.Degrees
 // How the scores are distributed when there's nothing to discover.
 pub type Statistic = normal(Side) | chi_squared(Degrees)
 
-// The score at `index` is infinite, a normal score beyond ±1e154, or a negative chi-squared one.
+// The score at `index` is infinite, a normal score beyond ±1e154, or a negative chi-squared one. If
+// that's only negative from rounding, set it to 0 and not to missing, since it's still a test.
 pub data ScoreOutOfRange { index: Int, score: F64 }
 
 ScoreOutOfRange is Shown {
