@@ -381,16 +381,11 @@ proof fn stricter_finds_no_more(
   strict: Threshold,
   loose: Threshold,
 ) {
-  spec (low, high) = (textbook_limit(strict), textbook_limit(loose))
-
   require strict.ln() <= loose.ln(), penalties_fall(correction, count_tests(log_ps))
-  require are_discoveries(few, log_ps, correction, low),
-    are_discoveries(many, log_ps, correction, high)
+  require are_discoveries(few, log_ps, correction, textbook_limit(strict)),
+    are_discoveries(many, log_ps, correction, textbook_limit(loose))
 
   claim every found in few { has_test(many, found.index) }
 
   allowing_keeps_order(strict, loose)
-  prove every rank in 1..log_ps.size + 2 {
-    if passes(rank, log_ps, correction, low) { passes(rank, log_ps, correction, high) }
-  }
 }
