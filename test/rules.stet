@@ -3,6 +3,7 @@
 // this tries them with control.
 import random
 import tails { Control, Correction, Statistic, Summary, Threshold, missing }
+import ../tests/helpers { close_thresholds, verdicts }
 import ../tests/shapes { Shape }
 
 const statistics: List<Statistic> = [
@@ -28,24 +29,10 @@ fn Study.check(self, is_right: Bool, rule: Str, threshold: F64) {
   }
 }
 
-// Each test's adjusted log probability, or none if it isn't a discovery.
-fn Study.verdicts(self, summary: Summary) -> List<F64?> {
-  var verdicts = List<F64?>.filled(@scores.size, none)
-  for discovery in summary.discoveries { verdicts[discovery.index] = discovery.adjusted_log_p }
-  verdicts
-}
-
-// Loose thresholds, and those at which a verdict is about to change, from the strictest up.
-fn Study.close_thresholds(self, edit rng: random.Rng) -> List<F64> {
-  var thresholds: List<F64> = [0.0, 0.05, 1.0]
+fn Study.thresholds_to_try(self, edit rng: random.Rng) -> List<F64> {
   found = @summarize(0.9).discoveries
   @check(found.size >= 3, "too few discoveries to try the rules on", 0.9)
-  for discovery in rng.sample(found, 2) + [found[found.size - 1]] {
-    edge = (discovery.adjusted_log_p - 1e-12).exp()
-    thresholds.extend([edge.nextafter(0.0), edge, edge.nextafter(1.0)])
-  }
-
-  thresholds.sorted()
+  close_thresholds(rng.sample(found, 2) + [found[found.size - 1]])
 }
 
 // Rounding would make the sieve hold everything back, so the ties are copies. They're far apart,
@@ -85,16 +72,16 @@ fn check_rules(take study: Study, edit rng: random.Rng) {
   test_count = study.scores.count(score => not score.is_nan())
 
   var stricter = List<tails.Discovery>()
-  for threshold in study.close_thresholds(edit rng) {
+  for threshold in study.thresholds_to_try(edit rng) {
     summary = study.summarize(threshold)
-    verdicts = study.verdicts(summary)
+    given = verdicts(summary.discoveries, study.scores.size)
     study.check(summary.test_count == test_count, "the count is wrong", threshold)
 
-    are_ties_kept = ties.all(((one, other)) => verdicts[one] == verdicts[other])
+    are_ties_kept = ties.all(((one, other)) => given[one] == given[other])
     study.check(are_ties_kept, "equal scores got different verdicts", threshold)
 
-    is_symmetric = backward.verdicts(backward.summarize(threshold)) == verdicts.reversed()
-    study.check(is_symmetric, "the order of the scores mattered", threshold)
+    given_backward = verdicts(backward.summarize(threshold).discoveries, study.scores.size)
+    study.check(given_backward == given.reversed(), "the order of the scores mattered", threshold)
 
     var moved = copy summary
     for edit discovery in moved.discoveries { discovery.index = moved_to[discovery.index] }

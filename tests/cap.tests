@@ -2,14 +2,13 @@
 import random
 import sim
 import tails {
-  Analysis, Cap, Capped, Control, ControlledAnalysis, Correction, Discovery, FactorTooLarge,
-  NotLogProbability, ScoreOutOfRange, Selection, Statistic, Threshold, missing,
+  Analysis, Cap, Capped, Control, ControlledAnalysis, Correction, FactorTooLarge, NotLogProbability,
+  ScoreOutOfRange, Selection, Statistic, Threshold, missing,
 }
+import ./helpers { indexes }
 import ./plain
 import ./reference { statistics }
 import ./shapes { Shape }
-
-fn indexes(discoveries: [Discovery]) -> List<Int> { discoveries.map(found => found.index) }
 
 // The indexes that are kept and the number left out, where every test is a discovery.
 fn capped(log_ps: [F64], cap: Cap) -> (List<Int>, Int) {

@@ -1,12 +1,7 @@
 import random
 import tails { Correction, NotLogProbability, Threshold, discover, missing }
+import ./helpers { found, indexes, logs }
 import ./textbook
-
-fn logs(ps: [F64]) -> List<F64> { ps.map(p => p.ln()) }
-
-fn found(ps: [F64], correction: Correction, threshold: Threshold) -> List<Int> {
-  discover(logs(ps), correction, threshold).discoveries.map(discovery => discovery.index)
-}
 
 // A study with ties and missing tests, in which anything from none to all are real effects.
 fn random_study(edit rng: random.Rng, size: Size) -> List<F64> {
@@ -74,7 +69,7 @@ test "a study with no tests has no discoveries" {
 test "probabilities too small for a float are told apart and corrected" {
   selection = discover([-5000.0, -0.1, missing, -9000.0], :bonferroni, 1e-300)
   expect selection.test_count == 3
-  expect selection.discoveries.map(discovery => discovery.index) == [3, 0]
+  expect indexes(selection.discoveries) == [3, 0]
   expect selection.discoveries[0].adjusted_log_p == -9000.0 + 3.0.ln()
 }
 

@@ -2,6 +2,7 @@
 import random
 import sim
 import tails { Correction, Selection, Statistic, Threshold, discover, log_p_values, missing }
+import ./helpers { close_thresholds, indexes, verdicts }
 
 const statistics: List<Statistic> = [
   :normal(:two_sided),
@@ -31,25 +32,8 @@ fn Study.select(self, threshold: Threshold) -> Selection {
   discover(log_p_values(@scores, @statistic), @correction, threshold)
 }
 
-// Each test's adjusted log probability, or none if it isn't a discovery.
-fn Study.verdicts(self, threshold: Threshold) -> List<F64?> {
-  var verdicts = List<F64?>.filled(@scores.size, none)
-  for discovery in @select(threshold).discoveries {
-    verdicts[discovery.index] = discovery.adjusted_log_p
-  }
-
-  verdicts
-}
-
-// A loose threshold, and those at which a verdict is about to change, from the strictest up.
-fn Study.close_thresholds(self, edit rng: random.Rng) -> List<F64> {
-  var thresholds: List<F64> = [0.0, 0.05, 1.0]
-  for discovery in rng.sample(@select(1.0).discoveries, min(4, @scores.size)) {
-    edge = (discovery.adjusted_log_p - 1e-12).exp()
-    thresholds.extend([edge.nextafter(0.0), edge, edge.nextafter(1.0)])
-  }
-
-  thresholds.sorted()
+fn Study.thresholds_to_try(self, edit rng: random.Rng) -> List<F64> {
+  close_thresholds(rng.sample(@select(1.0).discoveries, min(4, @scores.size)))
 }
 
 test "missing scores change nothing but positions" (seed: u32, size: u8) {
@@ -63,7 +47,7 @@ test "missing scores change nothing but positions" (seed: u32, size: u8) {
   }
 
   gaps.push(-missing)
-  for threshold in study.close_thresholds(edit rng) {
+  for threshold in study.thresholds_to_try(edit rng) {
     var expected = study.select(threshold)
     for edit discovery in expected.discoveries { discovery.index = moved_to[discovery.index] }
     expect expected.test_count == size
@@ -75,9 +59,9 @@ test "equal scores get the same verdict" (seed: u32, size: u8) {
   var rng = random.new(seed)
   study = Study.random(edit rng, size)
   firsts = study.scores.map(score => study.scores.find(score) else panic("it's from that list"))
-  for threshold in study.close_thresholds(edit rng) {
-    verdicts = study.verdicts(threshold)
-    for i, first in firsts { expect verdicts[i] == verdicts[first] }
+  for threshold in study.thresholds_to_try(edit rng) {
+    given = verdicts(study.select(threshold).discoveries, size)
+    for i, first in firsts { expect given[i] == given[first] }
   }
 }
 
@@ -85,15 +69,16 @@ test "the order of the scores doesn't matter" (seed: u32, size: u8) {
   var rng = random.new(seed)
   study = Study.random(edit rng, size)
   backward = Study { ..study, scores: study.scores.reversed() }
-  for threshold in study.close_thresholds(edit rng) {
-    expect backward.verdicts(threshold) == study.verdicts(threshold).reversed()
+  for threshold in study.thresholds_to_try(edit rng) {
+    forward = verdicts(study.select(threshold).discoveries, size)
+    expect verdicts(backward.select(threshold).discoveries, size) == forward.reversed()
   }
 }
 
 test "a stricter threshold only drops discoveries from the end" (seed: u32, size: u8) {
   var rng = random.new(seed)
   study = Study.random(edit rng, size)
-  lists = study.close_thresholds(edit rng).map(threshold => study.select(threshold).discoveries)
+  lists = study.thresholds_to_try(edit rng).map(threshold => study.select(threshold).discoveries)
   for i in 1..lists.size {
     expect lists[i].first_items(lists[i - 1].size) == lists[i - 1]
   }
@@ -104,10 +89,10 @@ test "under a cap, no tie is split, and a stricter threshold adds nothing" (seed
   study = Study.random(edit rng, size)
   cap = rng.below(1 + Int(size))
   var stricter = List<Int>()
-  for threshold in study.close_thresholds(edit rng) {
+  for threshold in study.thresholds_to_try(edit rng) {
     capped =
       tails.summarize_with_cap(study.scores, study.statistic, study.correction, threshold, cap)
-    kept = capped.answer.discoveries.map(discovery => discovery.index)
+    kept = indexes(capped.answer.discoveries)
     expect kept.size <= cap
       and kept.size + capped.left_out == study.select(threshold).discoveries.size
 
@@ -146,7 +131,7 @@ test "tied scores that straddle the threshold stand or fall together" {
   // Each has p = 0.0278, which passes at rank 2 of 3 but not at rank 1.
   scores: List<F64> = [2.2, 0.0, -2.2]
   study = Study { scores, statistic: :normal(:two_sided), correction: :benjamini_hochberg }
-  expect study.select(0.05).discoveries.map(discovery => discovery.index) == [0, 2]
+  expect indexes(study.select(0.05).discoveries) == [0, 2]
 
   // Holm would pass the second at this threshold, if it got past the first.
   expect Study { ..study, correction: :holm }.select(0.06).discoveries.is_empty()

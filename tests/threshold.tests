@@ -1,19 +1,10 @@
 // A test whose adjusted probability is at the threshold, or very near it.
 import random
 import sim
-import tails {
-  Control, Correction, Discovery, Statistic, Threshold, discover, discover_with_cap, missing,
-}
+import tails { Control, Correction, Statistic, Threshold, discover, discover_with_cap, missing }
+import ./helpers { found, indexes, logs }
 import ./reference { statistics }
 import ./shapes { Shape }
-
-fn logs(ps: [F64]) -> List<F64> { ps.map(p => p.ln()) }
-
-fn indexes(discoveries: [Discovery]) -> List<Int> { discoveries.map(found => found.index) }
-
-fn found(ps: [F64], correction: Correction, threshold: Threshold) -> List<Int> {
-  indexes(discover(logs(ps), correction, threshold).discoveries)
-}
 
 test "permutation tests that are exactly at the threshold are discoveries, unless a cap splits them" {
   log_ps = logs(List.filled(30, 0.0001) + List.filled(470, 0.5))

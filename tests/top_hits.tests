@@ -2,6 +2,7 @@
 import random
 import sim
 import tails { Correction, Discovery, Selection, Statistic, Threshold }
+import ./helpers { indexes }
 import ./reference { statistics }
 import ./shapes { Shape }
 
@@ -31,10 +32,10 @@ const by_holm = Study {
 
 test "top hits are corrected for the whole study only once the dropped tests are put back" {
   hits: List<F64> = [4.4, -4.95, 7.15]
-  expect by_holm.alone(hits).map(found => found.index) == [2, 1, 0]
+  expect indexes(by_holm.alone(hits)) == [2, 1, 0]
 
   Selection { test_count, discoveries } = by_holm.with_dropped_put_back(hits, 1_000_000)
-  expect test_count == 1_000_000 and discoveries.map(found => found.index) == [2]
+  expect test_count == 1_000_000 and indexes(discoveries) == [2]
   expect tails.probability_text(discoveries[0].adjusted_log_p) == "8.03e-5"
 }
 
@@ -54,7 +55,7 @@ test "putting back the dropped tests adds no discovery, and loses none unless on
     .filter(score => not score.is_nan())
   whole = study.alone(scores)
   positions = List.filled_by(scores.size, i => i)
-  was_found = Set.of(whole.map(found => found.index))
+  was_found = Set.of(indexes(whole))
   log_ps = tails.log_p_values(scores, study.statistic)
   for cutoff in [0.0, -3.0, -10.0, -30.0] {
     kept = positions.filter(i => log_ps[i] < cutoff)

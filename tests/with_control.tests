@@ -6,6 +6,7 @@ import tails {
   Statistic, missing, probability_text,
 }
 import ./biobank { Trait }
+import ./helpers { indexes }
 import ./plain
 import ./reference { statistics }
 import ./shapes { Shape }
@@ -37,15 +38,13 @@ fn Study.with_control(self, control: Control) -> ControlledAnalysis {
   found
 }
 
-fn indexes(analysis: Analysis) -> List<Int> { analysis.discoveries.map(found => found.index) }
-
 test "measured control drops a discovery that was only inflation" {
   study = Study { scores: [0.5, -1.0, missing, 0.2, 3.0, -40.0], statistic: :normal(:two_sided) }
-  expect indexes(study.analyze()) == [5, 4]
+  expect indexes(study.analyze().discoveries) == [5, 4]
 
   ControlledAnalysis { analysis, measured_factor, applied_factor } = study.with_control(:measured)
   expect measured_factor == applied_factor and applied_factor.is_near(2.19810933831773, 1e-14)
-  expect analysis.test_count == 5 and indexes(analysis) == [5]
+  expect analysis.test_count == 5 and indexes(analysis.discoveries) == [5]
   expect analysis.discoveries[0].log_p.is_near(-367.47137963438, 1e-11)
   expect probability_text(analysis.discoveries[0].log_p) == "2.57e-160"
   expect analysis.log_ps[1].exp().is_near(0.5, 1e-14) and analysis.log_ps[2].is_nan()
@@ -54,7 +53,7 @@ test "measured control drops a discovery that was only inflation" {
 test "the adjusted values and the plot are those of the corrected scores" {
   study = Study { scores: [1.0, 2.0, 4.0, 30.0], statistic: :chi_squared(2), correction: :holm }
   ControlledAnalysis { analysis, applied_factor, .. } = study.with_control(:measured)
-  expect applied_factor.is_near(2.16404256133345, 1e-14) and indexes(analysis) == [3]
+  expect applied_factor.is_near(2.16404256133345, 1e-14) and indexes(analysis.discoveries) == [3]
   expect analysis.discoveries[0].log_p.exp().is_near(1.0 / 1024.0, 1e-16)
   expect analysis.discoveries[0].adjusted_log_p.exp().is_near(1.0 / 256.0, 1e-16)
   expect analysis.qq_points[0].observed.is_near(3.0103, 1e-6)
@@ -75,11 +74,11 @@ test "a factor below 1 is reported, and never applied" {
 test "a stated factor is applied, and nothing is measured" {
   scores: List<F64> = [-6.0, -6.0, 0.1, -3.0, 2.0]
   study = Study { scores, statistic: :normal(:lower), correction: :benjamini_hochberg }
-  expect indexes(study.analyze()) == [0, 1, 3]
+  expect indexes(study.analyze().discoveries) == [0, 1, 3]
 
   found = study.with_control(:stated(4.0))
   expect found.measured_factor is none and found.applied_factor == 4.0
-  expect indexes(found.analysis) == [0, 1]
+  expect indexes(found.analysis.discoveries) == [0, 1]
   expect found.analysis.discoveries.all(each => each.log_p.is_near(-6.6077262215103, 1e-12))
 }
 
@@ -95,7 +94,7 @@ test "a measured factor of 0 can be stated, and isn't applied" {
 
   found = study.with_control(:stated(factor))
   expect found.measured_factor is none and found.applied_factor == 1.0
-  expect indexes(found.analysis) == [3]
+  expect indexes(found.analysis.discoveries) == [3]
   expect found.analysis.discoveries[0].log_p.is_near(-20.043621769415, 1e-12)
 }
 
@@ -140,7 +139,7 @@ test "a factor that's too large is refused, unless one is stated" {
     0.05,
     :measured,
   ) fails FactorTooLarge {}
-  expect indexes(study.with_control(:stated(2.0)).analysis) == [0, 1]
+  expect indexes(study.with_control(:stated(2.0)).analysis.discoveries) == [0, 1]
   expect Study { ..study, statistic: :chi_squared(32) }.with_control(:measured).applied_factor
     > 5e306
 }
