@@ -9,6 +9,7 @@ import ./helpers { indexes }
 import ./plain
 import ./reference { statistics }
 import ./shapes { Shape }
+import ./study { Study }
 
 // The indexes that are kept and the number left out, where every test is a discovery.
 fn capped(log_ps: [F64], cap: Cap) -> (List<Int>, Int) {
@@ -58,55 +59,21 @@ test "every cap on log probabilities keeps what the plain version does" (seed: u
   }
 }
 
-type Study {
-  scores: List<F64>,
-  statistic: Statistic = :normal(:two_sided),
-  correction: Correction = :benjamini_hochberg,
-  threshold: Threshold = 0.05,
-}
-
-// Also checks the analysis and the summary against the plain version.
-fn Study.with_cap(self, cap: Cap) -> Capped<Analysis> {
-  expected = plain.capped(plain.analyze(@scores, @statistic, @correction, @threshold), cap)
-  analyzed = tails.analyze_with_cap(@scores, @statistic, @correction, @threshold, cap)
-  summarized = tails.summarize_with_cap(@scores, @statistic, @correction, @threshold, cap)
-  expect plain.is_same(analyzed.answer, expected.answer)
-  expect plain.is_summary_of(summarized.answer, expected.answer)
-  expect analyzed.left_out == expected.left_out and summarized.left_out == expected.left_out
-  analyzed
-}
-
-// So does this, with control.
-fn Study.with_control(self, control: Control, cap: Cap) -> Capped<ControlledAnalysis> {
-  Study { scores, statistic, correction, threshold } = self
-  all = plain.analyze_with_control(scores, statistic, correction, threshold, control)
-  expected = plain.capped(all.analysis, cap)
-  analyzed =
-    tails.analyze_with_control_and_cap(scores, statistic, correction, threshold, control, cap)
-  summarized =
-    tails.summarize_with_control_and_cap(scores, statistic, correction, threshold, control, cap)
-  expect plain.is_same(analyzed.answer.analysis, expected.answer)
-  expect plain.is_summary_of(summarized.answer.summary, expected.answer)
-  expect analyzed.left_out == expected.left_out and summarized.left_out == expected.left_out
-
-  factors = (all.measured_factor, all.applied_factor)
-  expect (analyzed.answer.measured_factor, analyzed.answer.applied_factor) == factors
-  expect (summarized.answer.measured_factor, summarized.answer.applied_factor) == factors
-  analyzed
-}
-
 fn Study.kept(self, cap: Cap) -> (List<Int>, Int) {
-  Capped { answer, left_out } = @with_cap(cap)
+  Capped { answer, left_out } = @checked_with_cap(cap)
   (indexes(answer.discoveries), left_out)
 }
 
-const four_effects: List<F64> = [0.3, -40.0, missing, 1.1, 5.6, 7.0, -4.5]
+const four_effects = Study {
+  scores: [0.3, -40.0, missing, 1.1, 5.6, 7.0, -4.5],
+  correction: :benjamini_hochberg,
+}
 
 test "a cap drops the weakest discoveries, and changes nothing else" {
-  all = tails.analyze(four_effects, :normal(:two_sided), :benjamini_hochberg, 0.05)
+  all = tails.analyze(four_effects.scores, :normal(:two_sided), :benjamini_hochberg, 0.05)
   expect indexes(all.discoveries) == [1, 5, 4, 6]
 
-  Capped { answer, left_out } = Study { scores: four_effects }.with_cap(2)
+  Capped { answer, left_out } = four_effects.checked_with_cap(2)
   expect indexes(answer.discoveries) == [1, 5] and left_out == 2
   expect answer.test_count == 6 and answer.qq_points == all.qq_points
   expect answer.discoveries[1].log_p.is_near(-26.691160318251, 1e-12)
@@ -114,9 +81,8 @@ test "a cap drops the weakest discoveries, and changes nothing else" {
 }
 
 test "none is left out if they all fit, and all are by a cap of 0" {
-  study = Study { scores: four_effects }
-  expect study.kept(each(4, 1_000_000)) == ([1, 5, 4, 6], 0)
-  expect study.kept(0) == ([], 4)
+  expect four_effects.kept(each(4, 1_000_000)) == ([1, 5, 4, 6], 0)
+  expect four_effects.kept(0) == ([], 4)
 }
 
 test "the weakest go by their probabilities, and not by their scores' sizes" {
@@ -126,27 +92,27 @@ test "the weakest go by their probabilities, and not by their scores' sizes" {
 }
 
 test "equal scores get the same verdict under a cap, and so do opposite two-sided ones" {
-  study = Study { scores: [6.0, 9.0, each(6.0, -6.0), 5.0] }
+  study = Study { scores: [6.0, 9.0, each(6.0, -6.0), 5.0], correction: :benjamini_hochberg }
   expect study.kept(2) == ([1], 3)
   expect study.kept(3) == ([1, 0, 2], 1)
 }
 
 test "with control, a cap parts discoveries whose adjusted probabilities are equal" {
   study = Study { scores: [1.0, 2.0, 4.0, 30.0], statistic: :chi_squared(2), correction: :holm }
-  strict = study.with_control(:measured, 2)
-  expect strict.answer.applied_factor.is_near(2.16404256133345, 1e-14)
-  expect indexes(strict.answer.analysis.discoveries) == [3] and strict.left_out == 0
+  strict = study.under(:measured)
+  expect strict.checked().applied_factor.is_near(2.16404256133345, 1e-14)
+  expect strict.kept(2) == ([3], 0)
 
-  loose = Study { ..study, threshold: 1.0 }.with_control(:measured, 2)
-  kept = loose.answer.analysis.discoveries
+  loose = Study { ..strict, threshold: 1.0 }.checked_with_cap(2)
+  kept = loose.answer.discoveries
   expect indexes(kept) == [3, 2] and loose.left_out == 2
   expect kept[0].adjusted_log_p.exp().is_near(1.0 / 256.0, 1e-16) and kept[1].adjusted_log_p == 0.0
 }
 
 test "with no tests, none is left out" {
-  study = Study { scores: List.filled(each(0, 3), missing) }
-  expect study.with_cap(5).answer.test_count == 0 and study.kept(5) == ([], 0)
-  expect study.with_control(:measured, 5).left_out == 0
+  study = Study { scores: List.filled(each(0, 3), missing), correction: :benjamini_hochberg }
+  expect study.checked_with_cap(5).answer.test_count == 0 and study.kept(5) == ([], 0)
+  expect study.under(:measured).checked_with_cap(5).left_out == 0
 }
 
 test "a score that's out of range is refused, even with a cap of 0" {
@@ -207,6 +173,6 @@ test "capped lists of every shape get the plain version's answers" (seed: u32, s
   (correction, threshold) = (sim.one_of(Correction.all), sim.one_of([0.05, 0.5, 1.0]))
   study = Study { scores, statistic, correction, threshold }
   cap = rng.below(1 + scores.size / sim.one_of([1, 10]))
-  _ = study.with_cap(cap)
-  _ = study.with_control(sim.one_of([Control.measured, :stated(0.5 + rng.float())]), cap)
+  _ = study.checked_with_cap(cap)
+  _ = study.under(sim.one_of([Control.measured, :stated(0.5 + rng.float())])).checked_with_cap(cap)
 }

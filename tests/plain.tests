@@ -4,19 +4,7 @@ import tails { missing }
 import ./biobank { Trait }
 import ./reference
 import ./shapes { Shape }
-
-fn expect_same(scores: [F64], statistic: Statistic, correction: Correction, threshold: F64) {
-  expected = analyze(scores, statistic, correction, threshold)
-  expect is_same(tails.analyze(scores, statistic, correction, threshold), expected)
-  expect is_summary_of(tails.summarize(scores, statistic, correction, threshold), expected)
-  expect_same_parts(tails.log_p_values(scores, statistic), correction, threshold, expected)
-}
-
-fn expect_same_parts(log_ps: [F64], correction: Correction, threshold: F64, expected: Analysis) {
-  Selection { test_count, discoveries } = tails.discover(log_ps, correction, threshold)
-  qq_points = tails.qq_plot(log_ps)
-  expect is_same(Analysis { log_ps, test_count, discoveries, qq_points }, expected)
-}
+import ./study { Study, compare_separate_calls }
 
 fn any_threshold() -> F64 { sim.one_of([0.05, 0.05, 0.0, 1e-9, 0.5, 1.0]) }
 
@@ -24,21 +12,23 @@ test "short lists get the plain version's answers" (seed: u32, size: u8, shape: 
   var rng = random.new(seed)
   statistic = sim.one_of(reference.statistics)
   scores = shapes.scores(edit rng, shape, statistic, size)
-  expect_same(scores, statistic, sim.one_of(Correction.all), any_threshold())
+  (correction, threshold) = (sim.one_of(Correction.all), any_threshold())
+  _ = Study { scores, statistic, correction, threshold }.checked()
 }
 
 test "longer lists get the plain version's answers" (seed: u32, shape: Shape) {
   var rng = random.new(seed)
   statistic = sim.one_of(reference.statistics)
   scores = shapes.scores(edit rng, shape, statistic, rng.below(6000))
-  expect_same(scores, statistic, sim.one_of(Correction.all), any_threshold())
+  (correction, threshold) = (sim.one_of(Correction.all), any_threshold())
+  _ = Study { scores, statistic, correction, threshold }.checked()
 }
 
 test "a biobank's traits get the plain version's answers" {
-  study = Trait.new(each(0, 1, 7, 8, 9))
+  simulated = Trait.new(each(0, 1, 7, 8, 9))
   var scores = List.filled(70_001, 0.0)
-  study.simulate(edit scores)
-  expect_same(scores, study.statistic, study.correction, 0.05)
+  simulated.simulate(edit scores)
+  _ = Study { scores, statistic: simulated.statistic, correction: simulated.correction }.checked()
 }
 
 test "log probabilities from elsewhere get the plain version's answers" (seed: u32, size: u8) {
@@ -51,7 +41,7 @@ test "log probabilities from elsewhere get the plain version's answers" (seed: u
   (correction, threshold) = (sim.one_of(Correction.all), any_threshold())
   Selection { test_count, discoveries } = discover(log_ps, correction, threshold)
   expected = Analysis { log_ps, test_count, discoveries, qq_points: qq_plot(log_ps) }
-  expect_same_parts(log_ps, correction, threshold, expected)
+  compare_separate_calls(log_ps, correction, threshold, expected)
 }
 
 // The tests are so close that one of them sets every adjusted value, and they lie on both sides of
@@ -62,5 +52,5 @@ test "an adjusted value is carried from one thread's tests to another's" {
   Selection { test_count, discoveries } = discover(log_ps, correction, 0.05)
   expect discoveries.size == log_ps.size
   expected = Analysis { log_ps, test_count, discoveries, qq_points: qq_plot(log_ps) }
-  expect_same_parts(log_ps, correction, 0.05, expected)
+  compare_separate_calls(log_ps, correction, 0.05, expected)
 }

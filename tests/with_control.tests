@@ -10,37 +10,15 @@ import ./helpers { indexes }
 import ./plain
 import ./reference { statistics }
 import ./shapes { Shape }
+import ./study { Study }
 
-type Study { scores: List<F64>, statistic: Statistic, correction: Correction = :bonferroni }
+fn Study.without_control(self) -> Analysis { @checked().analysis }
 
-fn Study.analyze(self) -> Analysis { tails.analyze(@scores, @statistic, @correction, 0.05) }
-
-// Also checks the answer against the plain version, the summary and the separate calls.
-fn Study.with_control(self, control: Control) -> ControlledAnalysis {
-  found = tails.analyze_with_control(@scores, @statistic, @correction, 0.05, control)
-  expected = plain.analyze_with_control(@scores, @statistic, @correction, 0.05, control)
-  expect plain.is_same(found.analysis, expected.analysis)
-  expect found.measured_factor == expected.measured_factor
-  expect found.applied_factor == expected.applied_factor
-
-  summarized = tails.summarize_with_control(@scores, @statistic, @correction, 0.05, control)
-  expect plain.is_summary_of(summarized.summary, expected.analysis)
-  expect summarized.measured_factor == expected.measured_factor
-  expect summarized.applied_factor == expected.applied_factor
-
-  factor: F64 = match control {
-    :stated(stated) => stated
-    :measured => tails.inflation_factor(@scores, @statistic) else 1.0
-  }
-
-  corrected = Study { ..self, scores: tails.corrected_scores(@scores, @statistic, factor) }
-  expect plain.is_same(found.analysis, corrected.analyze())
-  found
-}
+fn Study.with_control(self, control: Control) -> ControlledAnalysis { @under(control).checked() }
 
 test "measured control drops a discovery that was only inflation" {
   study = Study { scores: [0.5, -1.0, missing, 0.2, 3.0, -40.0], statistic: :normal(:two_sided) }
-  expect indexes(study.analyze().discoveries) == [5, 4]
+  expect indexes(study.without_control().discoveries) == [5, 4]
 
   ControlledAnalysis { analysis, measured_factor, applied_factor } = study.with_control(:measured)
   expect measured_factor == applied_factor and applied_factor.is_near(2.19810933831773, 1e-14)
@@ -64,7 +42,7 @@ test "a factor below 1 is reported, and never applied" {
   measured = study.with_control(:measured)
   expect measured.measured_factor?.is_near(0.439621867663547, 1e-14) == true
   for found in [measured, study.with_control(:stated(0.9))] {
-    expect found.applied_factor == 1.0 and plain.is_same(found.analysis, study.analyze())
+    expect found.applied_factor == 1.0 and plain.is_same(found.analysis, study.without_control())
   }
 
   zeros = Study { ..study, scores: [0.0, 0.0, 30.0] }.with_control(:measured)
@@ -74,7 +52,7 @@ test "a factor below 1 is reported, and never applied" {
 test "a stated factor is applied, and nothing is measured" {
   scores: List<F64> = [-6.0, -6.0, 0.1, -3.0, 2.0]
   study = Study { scores, statistic: :normal(:lower), correction: :benjamini_hochberg }
-  expect indexes(study.analyze().discoveries) == [0, 1, 3]
+  expect indexes(study.without_control().discoveries) == [0, 1, 3]
 
   found = study.with_control(:stated(4.0))
   expect found.measured_factor is none and found.applied_factor == 4.0
