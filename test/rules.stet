@@ -2,9 +2,10 @@
 // tests/rules.tests tries them on short lists, which never reach it. With the argument `control`,
 // this tries them with control.
 import random
-import tails { Control, Correction, Statistic, Summary, Threshold, missing }
+import tails { Control, Correction, Statistic, Summary, missing }
 import ../tests/helpers { close_thresholds, verdicts }
 import ../tests/shapes { Shape }
+import ../tests/study { Study }
 
 const statistics: List<Statistic> = [
   :normal(:two_sided),
@@ -15,45 +16,44 @@ const statistics: List<Statistic> = [
   :chi_squared(5),
 ]
 
-type Study { scores: List<F64>, statistic: Statistic, correction: Correction, control: Control? }
-
-fn Study.summarize(self, threshold: Threshold) -> Summary {
-  control = @control else return tails.summarize(@scores, @statistic, @correction, threshold)
-  tails.summarize_with_control(@scores, @statistic, @correction, threshold, control).summary
+fn summarize(study: Study) -> Summary {
+  Study { scores, statistic, correction, threshold, .. } = study
+  control = study.control else return tails.summarize(scores, statistic, correction, threshold)
+  tails.summarize_with_control(scores, statistic, correction, threshold, control).summary
 }
 
-fn Study.check(self, is_right: Bool, rule: Str, threshold: F64) {
+fn check(study: Study, is_right: Bool, rule: Str, threshold: F64) {
   if not is_right {
-    kind = if @control is none { "without" } else { "with" }
-    panic("{rule} {kind} control, as {@statistic} with {@correction} at {threshold}")
+    kind = if study.control is none { "without" } else { "with" }
+    panic("{rule} {kind} control, as {study.statistic} with {study.correction} at {threshold}")
   }
 }
 
-fn Study.thresholds_to_try(self, edit rng: random.Rng) -> List<F64> {
-  found = @summarize(0.9).discoveries
-  @check(found.size >= 3, "too few discoveries to try the rules on", 0.9)
+fn thresholds_to_try(study: Study, edit rng: random.Rng) -> List<F64> {
+  found = summarize(study.at(0.9)).discoveries
+  check(study, found.size >= 3, "too few discoveries to try the rules on", 0.9)
   close_thresholds(rng.sample(found, 2) + [found[found.size - 1]])
 }
 
 // Rounding would make the sieve hold everything back, so the ties are copies. They're far apart,
 // where they meet different meshes. Returns each copy's position and its original's.
-fn Study.add_ties(edit self, edit rng: random.Rng) -> List<(Int, Int)> {
+fn add_ties(edit scores: List<F64>, edit rng: random.Rng) -> List<(Int, Int)> {
   var ties = List<(Int, Int)>()
-  for _ in 0..@scores.size / 2 {
-    original = rng.below(@scores.size)
-    ties.push((@scores.size, original))
-    @scores.push(@scores[original])
+  for _ in 0..scores.size / 2 {
+    original = rng.below(scores.size)
+    ties.push((scores.size, original))
+    scores.push(scores[original])
   }
 
   ties
 }
 
 // Returns the study with missing scores among its own, and where those have moved to.
-fn Study.with_gaps(self, edit rng: random.Rng) -> (Study, List<Int>) {
+fn with_gaps(study: Study, edit rng: random.Rng) -> (Study, List<Int>) {
   // With the most gaps, the guess at the cutoff is too strict, and the scores are surveyed again.
   gap_chance = [0.05, 0.5, 0.95][rng.below(3)]
   var scores = List<F64>(), moved_to = List<Int>()
-  for score in @scores {
+  for score in study.scores {
     while rng.chance(gap_chance) {
       scores.push(if rng.chance(0.5) { missing } else { -missing })
     }
@@ -62,33 +62,33 @@ fn Study.with_gaps(self, edit rng: random.Rng) -> (Study, List<Int>) {
     scores.push(score)
   }
 
-  (Study { ..self, scores }, moved_to)
+  (Study { ..study, scores }, moved_to)
 }
 
 fn check_rules(take study: Study, edit rng: random.Rng) {
-  ties = study.add_ties(edit rng)
-  (gappy, moved_to) = study.with_gaps(edit rng)
+  ties = add_ties(edit study.scores, edit rng)
+  (gappy, moved_to) = with_gaps(study, edit rng)
   backward = Study { ..study, scores: study.scores.reversed() }
   test_count = study.scores.count(score => not score.is_nan())
 
   var stricter = List<tails.Discovery>()
-  for threshold in study.thresholds_to_try(edit rng) {
-    summary = study.summarize(threshold)
+  for threshold in thresholds_to_try(study, edit rng) {
+    summary = summarize(study.at(threshold))
     given = verdicts(summary.discoveries, study.scores.size)
-    study.check(summary.test_count == test_count, "the count is wrong", threshold)
+    check(study, summary.test_count == test_count, "the count is wrong", threshold)
 
     are_ties_kept = ties.all(((one, other)) => given[one] == given[other])
-    study.check(are_ties_kept, "equal scores got different verdicts", threshold)
+    check(study, are_ties_kept, "equal scores got different verdicts", threshold)
 
-    given_backward = verdicts(backward.summarize(threshold).discoveries, study.scores.size)
-    study.check(given_backward == given.reversed(), "the order of the scores mattered", threshold)
+    given_backward = verdicts(summarize(backward.at(threshold)).discoveries, study.scores.size)
+    check(study, given_backward == given.reversed(), "the order of the scores mattered", threshold)
 
     var moved = copy summary
     for edit discovery in moved.discoveries { discovery.index = moved_to[discovery.index] }
-    study.check(gappy.summarize(threshold) == moved, "missing scores mattered", threshold)
+    check(study, summarize(gappy.at(threshold)) == moved, "missing scores mattered", threshold)
 
     is_prefix = summary.discoveries.first_items(stricter.size) == stricter
-    study.check(is_prefix, "a stricter threshold added a discovery", threshold)
+    check(study, is_prefix, "a stricter threshold added a discovery", threshold)
     stricter = summary.discoveries
   }
 }

@@ -1,8 +1,9 @@
 // The rules in NOTES.md, from scores all the way to verdicts.
 import random
 import sim
-import tails { Correction, Selection, Statistic, Threshold, discover, log_p_values, missing }
+import tails { Correction, Selection, Statistic, discover, log_p_values, missing }
 import ./helpers { close_thresholds, indexes, verdicts }
+import ./study { Study }
 
 const statistics: List<Statistic> = [
   :normal(:two_sided),
@@ -12,8 +13,6 @@ const statistics: List<Statistic> = [
   :chi_squared(4),
   :chi_squared(7),
 ]
-
-type Study { scores: List<F64>, statistic: Statistic, correction: Correction }
 
 // The scores are rounded, as they are in published results, so many of them tie.
 fn Study.random(edit rng: random.Rng, size: Size) -> Study {
@@ -28,12 +27,12 @@ fn Study.random(edit rng: random.Rng, size: Size) -> Study {
   Study { scores, statistic, correction: sim.one_of(Correction.all) }
 }
 
-fn Study.select(self, threshold: Threshold) -> Selection {
-  discover(log_p_values(@scores, @statistic), @correction, threshold)
+fn Study.select(self) -> Selection {
+  discover(log_p_values(@scores, @statistic), @correction, @threshold)
 }
 
 fn Study.thresholds_to_try(self, edit rng: random.Rng) -> List<F64> {
-  close_thresholds(rng.sample(@select(1.0).discoveries, min(4, @scores.size)))
+  close_thresholds(rng.sample(@at(1.0).select().discoveries, min(4, @scores.size)))
 }
 
 test "missing scores change nothing but positions" (seed: u32, size: u8) {
@@ -48,10 +47,10 @@ test "missing scores change nothing but positions" (seed: u32, size: u8) {
 
   gaps.push(-missing)
   for threshold in study.thresholds_to_try(edit rng) {
-    var expected = study.select(threshold)
+    var expected = study.at(threshold).select()
     for edit discovery in expected.discoveries { discovery.index = moved_to[discovery.index] }
     expect expected.test_count == size
-    expect Study { ..study, scores: gaps }.select(threshold) == expected
+    expect Study { ..study, scores: gaps }.at(threshold).select() == expected
   }
 }
 
@@ -60,7 +59,7 @@ test "equal scores get the same verdict" (seed: u32, size: u8) {
   study = Study.random(edit rng, size)
   firsts = study.scores.map(score => study.scores.find(score) else panic("it's from that list"))
   for threshold in study.thresholds_to_try(edit rng) {
-    given = verdicts(study.select(threshold).discoveries, size)
+    given = verdicts(study.at(threshold).select().discoveries, size)
     for i, first in firsts { expect given[i] == given[first] }
   }
 }
@@ -70,15 +69,16 @@ test "the order of the scores doesn't matter" (seed: u32, size: u8) {
   study = Study.random(edit rng, size)
   backward = Study { ..study, scores: study.scores.reversed() }
   for threshold in study.thresholds_to_try(edit rng) {
-    forward = verdicts(study.select(threshold).discoveries, size)
-    expect verdicts(backward.select(threshold).discoveries, size) == forward.reversed()
+    forward = verdicts(study.at(threshold).select().discoveries, size)
+    expect verdicts(backward.at(threshold).select().discoveries, size) == forward.reversed()
   }
 }
 
 test "a stricter threshold only drops discoveries from the end" (seed: u32, size: u8) {
   var rng = random.new(seed)
   study = Study.random(edit rng, size)
-  lists = study.thresholds_to_try(edit rng).map(threshold => study.select(threshold).discoveries)
+  lists =
+    study.thresholds_to_try(edit rng).map(threshold => study.at(threshold).select().discoveries)
   for i in 1..lists.size {
     expect lists[i].first_items(lists[i - 1].size) == lists[i - 1]
   }
@@ -94,7 +94,7 @@ test "under a cap, no tie is split, and a stricter threshold adds nothing" (seed
       tails.summarize_with_cap(study.scores, study.statistic, study.correction, threshold, cap)
     kept = indexes(capped.answer.discoveries)
     expect kept.size <= cap
-      and kept.size + capped.left_out == study.select(threshold).discoveries.size
+      and kept.size + capped.left_out == study.at(threshold).select().discoveries.size
 
     kept_scores = kept.map(index => study.scores[index])
     expect study.scores.count(score => kept_scores.has(score)) == kept.size
@@ -131,8 +131,8 @@ test "tied scores that straddle the threshold stand or fall together" {
   // Each has p = 0.0278, which passes at rank 2 of 3 but not at rank 1.
   scores: List<F64> = [2.2, 0.0, -2.2]
   study = Study { scores, statistic: :normal(:two_sided), correction: :benjamini_hochberg }
-  expect indexes(study.select(0.05).discoveries) == [0, 2]
+  expect indexes(study.at(0.05).select().discoveries) == [0, 2]
 
   // Holm would pass the second at this threshold, if it got past the first.
-  expect Study { ..study, correction: :holm }.select(0.06).discoveries.is_empty()
+  expect Study { ..study, correction: :holm }.at(0.06).select().discoveries.is_empty()
 }

@@ -14,6 +14,8 @@ pub data Study {
   control: Control? = none,
 }
 
+pub fn Study.at(self, threshold: Threshold) -> Study { Study { ..self, threshold } }
+
 pub fn Study.under(self, control: Control) -> Study { Study { ..self, control } }
 
 // Returns the answer that the plain version and every call without a cap agree on.

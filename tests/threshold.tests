@@ -5,6 +5,7 @@ import tails { Control, Correction, Statistic, Threshold, discover, discover_wit
 import ./helpers { found, indexes, logs }
 import ./reference { statistics }
 import ./shapes { Shape }
+import ./study { Study }
 
 test "permutation tests that are exactly at the threshold are discoveries, unless a cap splits them" {
   log_ps = logs(List.filled(30, 0.0001) + List.filled(470, 0.5))
@@ -63,12 +64,10 @@ test "5e-8 passes among a million scores, with control" {
   expect indexes(full.analysis.discoveries) == [0] and indexes(short.summary.discoveries) == [0]
 }
 
-type Study { scores: List<F64>, statistic: Statistic, correction: Correction }
-
 // The discoveries' positions, in the order given, on which all ten calls have to agree. The calls
 // with control get the scores with an inflation that they undo exactly.
-fn Study.found_by_every_call(self, threshold: Threshold, cap: Int) -> List<Int> {
-  Study { scores, statistic, correction } = self
+fn Study.found_by_every_call(self, cap: Int) -> List<Int> {
+  Study { scores, statistic, correction, threshold, .. } = self
   log_ps = tails.log_p_values(scores, statistic)
   inflated = scores.map(score => if statistic is :normal(_) { 2.0 * score } else { 4.0 * score })
   control: Control = :stated(4.0)
@@ -123,8 +122,8 @@ test "every call allows one part in 10^12 over the threshold, and no more" (seed
       rest = List.filled(count - ps.size, 0.0) + List.filled(rng.below(9), missing)
       scores = rest + ps.map(p => -2.0 * (p * (1.0 + excess)).ln())
       expected = List.filled_by(if excess < 1e-12 { ps.size } else { 0 }, i => rest.size + i)
-      study = Study { scores, statistic: two_degrees, correction }
-      expect study.found_by_every_call(threshold, ps.size) == expected
+      study = Study { scores, statistic: two_degrees, correction, threshold }
+      expect study.found_by_every_call(ps.size) == expected
     }
   }
 }
@@ -141,8 +140,8 @@ test "a score of any statistic passes at its true probability, and not just belo
 
     study = Study { scores: [score], statistic, correction: sim.one_of(Correction.all) }
     p = reference.log_p(score, statistic).exp()
-    expect study.found_by_every_call(p, 1) == [0]
-    expect study.found_by_every_call(p / (1.0 + 1e-11), 1) == []
+    expect study.at(p).found_by_every_call(1) == [0]
+    expect study.at(p / (1.0 + 1e-11)).found_by_every_call(1) == []
   }
 }
 
@@ -157,6 +156,6 @@ test "a discovery passes at its own adjusted probability" (seed: u32, shape: Sha
   all = tails.summarize(scores, statistic, study.correction, 1.0).discoveries
   eligible = all.filter(test => test.adjusted_log_p.exp() > 1e-300)
   for test in eligible.first_items(3) + rng.sample(eligible, min(3, eligible.size)) {
-    expect study.found_by_every_call(test.adjusted_log_p.exp(), scores.size).has(test.index)
+    expect study.at(test.adjusted_log_p.exp()).found_by_every_call(scores.size).has(test.index)
   }
 }
