@@ -2,20 +2,11 @@
 # Adds the package to a new program, as README.md says to, and releases that. Run it from the
 # package's folder. It takes a minute or two, since a release proves part of the package again.
 set -eu
-package=$PWD
-work=$(mktemp -d)
-trap 'rm -rf "$work"' EXIT
+. tests/importer.sh
 
-stet new "$work/study" tool empty
-cd "$work/study"
-stet add "$package" stats/tails
-
-# The lines of README.md's first block of this kind.
-readme_block() { sed -n "/^\`\`\`$1\$/,\$p" "$package/README.md" | sed '1d; /^```$/,$d'; }
-
-readme_block stet > src/main.stet
+readme_block tails stet > src/main.stet
 stet release
-test "$(out/main)" = "$(readme_block text)"
+test "$(out/main)" = "$(readme_block tails text)"
 
 # What a release proves depends on which calls the program makes, so this tries each by itself.
 for call in \
