@@ -36,6 +36,7 @@ test "a failure says where the value is" {
 test probability_text {
   0.0               => "1.00e0"
   0.05.ln()         => "5.00e-2"
+  0.05              => "1.05e0"
   0.009999.ln()     => "1.00e-2"
   -1e6              => "3.30e-434295"
   -1e22 * 10.0.ln() => "10^-1e+22"

@@ -109,6 +109,13 @@ test "with control, a cap parts discoveries whose adjusted probabilities are equ
   expect kept[0].adjusted_log_p.exp().is_near(1.0 / 256.0, 1e-16) and kept[1].adjusted_log_p == 0.0
 }
 
+test "with a stated factor of 0, a cap keeps what it would without control" {
+  study = Study { scores: [6.0, -6.0, 9.0, 0.0, missing], correction: :holm, control: :stated(0.0) }
+  all = study.checked()
+  expect all.analysis.test_count == 4 and all.measured_factor is none and all.applied_factor == 1.0
+  expect study.kept(1) == ([2], 2)
+}
+
 test "with no tests, none is left out" {
   study = Study { scores: List.filled(each(0, 3), missing), correction: :benjamini_hochberg }
   expect study.checked_with_cap(5).answer.test_count == 0 and study.kept(5) == ([], 0)

@@ -1,5 +1,8 @@
 import random
-import tails { Correction, NotLogProbability, Threshold, discover, missing }
+import tails {
+  Correction, NotLogProbability, Selection, Threshold, discover, log_p_values, missing,
+  probability_text,
+}
 import ./helpers { found, indexes, logs }
 import ./textbook
 
@@ -71,6 +74,15 @@ test "probabilities too small for a float are told apart and corrected" {
   expect selection.test_count == 3
   expect indexes(selection.discoveries) == [3, 0]
   expect selection.discoveries[0].adjusted_log_p == -9000.0 + 3.0.ln()
+}
+
+test "the log probabilities of two statistics are joined, and corrected together" {
+  log_ps =
+    log_p_values([5.0, 0.5], :normal(:two_sided)) + log_p_values([20.0, missing], :chi_squared(2))
+  Selection { test_count, discoveries } = discover(log_ps, :holm, 0.05)
+  expect test_count == 3 and indexes(discoveries) == [0, 2]
+  expect discoveries.map(test => probability_text(test.log_p)) == ["5.73e-7", "4.54e-5"]
+  expect discoveries.map(test => probability_text(test.adjusted_log_p)) == ["1.72e-6", "9.08e-5"]
 }
 
 test "thresholds at the ends of the range, and one that's met exactly" {

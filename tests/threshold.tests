@@ -46,6 +46,17 @@ test "a threshold of 0 passes only a probability of 0" {
   expect indexes(selection.discoveries) == [0]
 }
 
+test "a threshold within the allowance of 1 passes every test, and one just below that doesn't" {
+  ps = [0.9, 0.8, 0.3]
+  expect found(ps, :bonferroni, 0.999999) == [2]
+
+  all = discover(logs(ps), :bonferroni, 0.9999999999995).discoveries
+  expect indexes(all) == [2, 1, 0]
+  expect all.map(test => tails.probability_text(test.adjusted_log_p))
+    == ["9.00e-1", "1.00e0", "1.00e0"]
+  expect discover(logs(ps), :bonferroni, 0.999999).discoveries == all[..1]
+}
+
 // With two degrees, p is e^(-score / 2).
 const two_degrees: Statistic = :chi_squared(2)
 

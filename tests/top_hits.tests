@@ -2,7 +2,7 @@
 import random
 import sim
 import tails { Control, Correction, Discovery, Selection }
-import ./helpers { indexes }
+import ./helpers { indexes, logs }
 import ./reference { statistics }
 import ./shapes { Shape }
 import ./study { Study }
@@ -24,6 +24,22 @@ test "top hits are corrected for the whole study only once the dropped tests are
   Selection { test_count, discoveries } = hits.with_dropped_put_back(1_000_000)
   expect test_count == 1_000_000 and indexes(discoveries) == [2]
   expect tails.probability_text(discoveries[0].adjusted_log_p) == "8.03e-5"
+}
+
+test "a missing score among the top hits takes a test's place" {
+  hits = Study { scores: [4.4, tails.missing, 7.15], correction: :holm, control: :stated(1.21) }
+  Selection { test_count, discoveries } = hits.with_dropped_put_back(1_000_000)
+  expect test_count == 999_999 and indexes(discoveries) == [2]
+  expect tails.probability_text(discoveries[0].adjusted_log_p) == "8.03e-5"
+}
+
+test "Benjamini-Hochberg loses a hit that passed only thanks to those that were dropped" {
+  whole = tails.discover(logs([0.02, 0.03, 0.035, 0.04]), :benjamini_hochberg, 0.05).discoveries
+  expect indexes(whole) == [0, 1, 2, 3]
+  expect whole.all(found => found.adjusted_log_p.exp().is_near(0.04, 1e-15))
+
+  filtered = tails.discover(logs([0.02, 1.0, 1.0, 1.0]), :benjamini_hochberg, 0.05)
+  expect filtered.test_count == 4 and filtered.discoveries.is_empty()
 }
 
 test "putting back the dropped tests adds no discovery, and loses none unless one was dropped" (

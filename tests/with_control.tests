@@ -101,6 +101,28 @@ fn Study.expect_refused(self, control: Control, index: Int) {
   ) fails ScoreOutOfRange { index, score }
 }
 
+test "a score that rounding made negative is refused, and counts as 0 but not as missing" {
+  study = Study { scores: [1.0, -1e-12, 50.0], statistic: :chi_squared(1), correction: :holm }
+  study.expect_refused(:measured, 1)
+
+  zeroed = Study { ..study, scores: [1.0, 0.0, 50.0] }.with_control(:measured)
+  expect zeroed.analysis.test_count == 3 and zeroed.applied_factor.is_near(2.198109, 5e-7)
+  expect indexes(zeroed.analysis.discoveries) == [2]
+  expect probability_text(zeroed.analysis.discoveries[0].log_p) == "1.85e-6"
+
+  dropped = Study { ..study, scores: [1.0, missing, 50.0] }.with_control(:measured)
+  expect dropped.analysis.test_count == 2 and dropped.applied_factor.is_near(56.051788, 5e-7)
+  expect dropped.analysis.discoveries.is_empty()
+}
+
+test "a list isn't refused for being short, though measured control wipes out its discoveries" {
+  study = Study { scores: [8.0, 9.0, 10.0], correction: :holm }
+  expect indexes(study.without_control().discoveries) == [2, 1, 0]
+
+  found = study.with_control(:measured)
+  expect found.applied_factor.is_near(178.046856, 5e-7) and found.analysis.discoveries.is_empty()
+}
+
 test "a factor that's too large is refused, unless one is stated" {
   study = Study { scores: [1.7e308, 1.7e308], statistic: :chi_squared(1) }
   expect tails.analyze_with_control(
