@@ -67,7 +67,7 @@ fn adjust(edit ranked: [Discovery], ranks_before: Size, penalties: Penalties) {
   claim are_adjusted(ranked, ranks_before, penalties)
 
   if penalties.correction.steps_down() {
-    // A test passes only if all those before it do, so it takes the largest corrected value so far.
+    // A test passes only if all those before it do, so it takes the largest penalized value so far.
     var largest = -F64.infinity()
     for at in 0..ranked.size {
       invariant are_same_tests(ranked, old ranked)
@@ -84,7 +84,7 @@ fn adjust(edit ranked: [Discovery], ranks_before: Size, penalties: Penalties) {
       ranked[at].adjusted_log_p = largest
     }
   } else {
-    // A test passes if any after it does, so it takes the smallest corrected value from there on.
+    // A test passes if any after it does, so it takes the smallest penalized value from there on.
     var smallest = 0.0
     for at in reverse 0..ranked.size {
       invariant are_same_tests(ranked, old ranked)
@@ -132,7 +132,7 @@ fn join_adjusted(edit ranked: [Discovery], bound: Size, penalties: Penalties) {
   }
 }
 
-// Each adjusted value is the largest corrected value up to its test, or for a correction that steps
+// Each adjusted value is the largest penalized value up to its test, or for a correction that steps
 // up, the smallest from its test on.
 spec fn are_adjusted(ranked: [Discovery], ranks_before: Int, penalties: Penalties) -> Bool {
   are_linked(ranked, ranks_before, penalties)
@@ -147,12 +147,12 @@ spec fn are_linked(ranked: [Discovery], ranks_before: Int, penalties: Penalties)
   every at in 0..ranked.size { is_linked(ranked, at, ranks_before, penalties) }
 }
 
-// The adjusted value is the test's own corrected one, or it has gone toward its neighbor's.
+// The adjusted value is the test's own penalized one, or it has gone toward its neighbor's.
 spec fn is_linked(ranked: [Discovery], at: Int, ranks_before: Int, penalties: Penalties) -> Bool {
   require 0 <= at < ranked.size
 
   penalty = textbook_penalty(penalties.correction, penalties.test_count, ranks_before + at + 1)
-  own = corrected(ranked[at].log_p, penalty)
+  own = textbook_penalized(ranked[at].log_p, penalty)
   adjusted = ranked[at].adjusted_log_p
   is_penalty(penalty)
     and (adjusted == own
@@ -163,6 +163,6 @@ spec fn is_linked(ranked: [Discovery], at: Int, ranks_before: Int, penalties: Pe
       })
 }
 
-spec fn corrected(log_p: F64, penalty: F64) -> F64 { min(log_p + penalty, 0.0) }
+spec fn textbook_penalized(log_p: F64, penalty: F64) -> F64 { min(log_p + penalty, 0.0) }
 
 spec fn is_penalty(penalty: F64) -> Bool { 0.0 <= penalty < F64.infinity() }

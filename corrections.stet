@@ -54,7 +54,7 @@ spec fn textbook_penalty(correction: Correction, m: Int, rank: Int) -> F64 {
   }
 }
 
-// A corrected probability is at most 1.
+// The logarithm of a probability after its penalty, which never takes it above 1.
 inline fn penalized(log_p: F64, penalty: Penalty) -> F64 {
   sum = log_p + penalty
   if sum > 0.0 { 0.0 } else { sum }

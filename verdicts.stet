@@ -1,6 +1,6 @@
 // The right verdicts, in the terms that the claims use. These only count tests, and share nothing
 // with the code that sorts and adjusts them but `harmonic_number` and the prelude's `ln`. Like that
-// code, they cap a corrected probability at 1, so every test passes a threshold of 1.
+// code, they stop a penalized probability at 1, so every test passes a threshold of 1.
 
 part of tails
 
@@ -26,12 +26,12 @@ spec fn is_textbook_discovery(
   }
 }
 
-// A rank passes if at least that many tests meet the threshold after that rank's correction.
+// A rank passes if at least that many tests meet the threshold after that rank's penalty.
 spec fn passes(rank: Int, log_ps: [F64], correction: Correction, limit: F64) -> Bool {
   opaque
 
   penalty = textbook_penalty(correction, count_tests(log_ps), rank)
-  log_ps.count(log_p => corrected(log_p, penalty) <= limit) >= rank
+  log_ps.count(log_p => textbook_penalized(log_p, penalty) <= limit) >= rank
 }
 
 // No rank's penalty is negative, or larger than an earlier rank's. That's so if `ln` never falls as

@@ -42,16 +42,16 @@ proof fn too_few_to_pass(
   spec penalty = textbook_penalty(correction, count_tests(log_ps), rank)
 
   require every log_p in log_ps {
-    if corrected(log_p, penalty) <= limit { could_pass(log_p) }
+    if textbook_penalized(log_p, penalty) <= limit { could_pass(log_p) }
   }
 
   claim if log_ps.count(could_pass) < rank { not passes(rank, log_ps, correction, limit) }
 }
 
-proof fn correcting_keeps_order(a: F64, b: F64, small: F64, large: F64) {
+proof fn penalizing_keeps_order(a: F64, b: F64, small: F64, large: F64) {
   require is_penalty(small), is_penalty(large), small <= large
-  claim if a <= b { corrected(a, small) <= corrected(b, large) }
-  claim if a <= 0.0 { a <= corrected(a, small) }
+  claim if a <= b { textbook_penalized(a, small) <= textbook_penalized(b, large) }
+  claim if a <= 0.0 { a <= textbook_penalized(a, small) }
 
   prove if a <= b { b + small <= b + large }
 }
@@ -82,9 +82,9 @@ proof fn none_pass_above_limit(
     prove every rank in ranked.size + 1..m + 1 { not passes(rank, log_ps, correction, limit) } by {
       penalty = textbook_penalty(correction, m, rank)
       prove every log_p in log_ps {
-        if corrected(log_p, penalty) <= limit { log_p <= limit }
+        if textbook_penalized(log_p, penalty) <= limit { log_p <= limit }
       } by {
-        correcting_keeps_order(log_p, log_p, penalty, penalty)
+        penalizing_keeps_order(log_p, log_p, penalty, penalty)
       }
 
       too_few_to_pass(rank, log_ps, correction, limit, other => other <= limit)
@@ -118,7 +118,7 @@ proof fn none_pass_in_band(
     none_pass_after(last, log_ps, correction, limit)
   require all[at].count <= 0
     or not (all[at].smallest <= limit)
-    or not (corrected(all[at].smallest, textbook_penalty(correction, m, last)) <= limit)
+    or not (textbook_penalized(all[at].smallest, textbook_penalty(correction, m, last)) <= limit)
 
   claim count_from_band(log_ps, at + 1) == last - all[at].count
   claim none_pass_after(last - all[at].count, log_ps, correction, limit)
@@ -134,9 +134,9 @@ proof fn none_pass_in_band(
         (textbook_penalty(correction, m, last), textbook_penalty(correction, m, rank))
       prove is_penalty(least) and is_penalty(penalty) and least <= penalty
       prove every log_p in log_ps {
-        if corrected(log_p, penalty) <= limit { log_p < smallest }
+        if textbook_penalized(log_p, penalty) <= limit { log_p < smallest }
       } by {
-        correcting_keeps_order(smallest, log_p, least, penalty)
+        penalizing_keeps_order(smallest, log_p, least, penalty)
       }
     }
   }
@@ -214,34 +214,39 @@ proof fn place_is_rank(ranked: [Discovery], log_ps: [F64], cutoff: F64, at: Int)
   prove tests[..at + 1].count(test => test.log_p <= own) == at + 1
 }
 
-// A rank passes just if the test at that rank meets the threshold after its correction.
+// A rank passes just if the test at that rank meets the threshold after its penalty.
 proof fn rank_passes_with_its_test(ranked: [Discovery], study: Study, limit: F64, at: Int) {
   require study.is_ranked(ranked, limit), 0 <= at < ranked.size
 
   spec (log_ps, correction) = (study.log_ps, study.penalties.correction)
   spec penalty = textbook_penalty(correction, count_tests(log_ps), at + 1)
-  claim passes(at + 1, log_ps, correction, limit) == (corrected(ranked[at].log_p, penalty) <= limit)
-  claim ranked[at].log_p <= corrected(ranked[at].log_p, penalty)
+  claim passes(at + 1, log_ps, correction, limit)
+    == (textbook_penalized(ranked[at].log_p, penalty) <= limit)
+  claim ranked[at].log_p <= textbook_penalized(ranked[at].log_p, penalty)
 
   own = ranked[at].log_p
   ranked_are_listed(ranked, log_ps, study.cutoff)
   place_is_rank(ranked, log_ps, study.cutoff, at)
   prove is_linked(ranked, at, 0, study.penalties)
-  correcting_keeps_order(own, own, penalty, penalty)
-  if corrected(own, penalty) <= limit {
+  penalizing_keeps_order(own, own, penalty, penalty)
+  if textbook_penalized(own, penalty) <= limit {
     prove every log_p in log_ps {
-      if log_p <= own { corrected(log_p, penalty) <= limit }
+      if log_p <= own { textbook_penalized(log_p, penalty) <= limit }
     } by {
-      correcting_keeps_order(log_p, own, penalty, penalty)
+      penalizing_keeps_order(log_p, own, penalty, penalty)
     }
 
-    count_at_most(log_ps, other => other <= own, log_p => corrected(log_p, penalty) <= limit)
+    count_at_most(
+      log_ps,
+      other => other <= own,
+      log_p => textbook_penalized(log_p, penalty) <= limit,
+    )
     unfold passes(at + 1, log_ps, correction, limit)
   } else {
     prove every log_p in log_ps {
-      if corrected(log_p, penalty) <= limit { log_p < own }
+      if textbook_penalized(log_p, penalty) <= limit { log_p < own }
     } by {
-      correcting_keeps_order(own, log_p, penalty, penalty)
+      penalizing_keeps_order(own, log_p, penalty, penalty)
     }
 
     too_few_to_pass(at + 1, log_ps, correction, limit, other => other < own)
