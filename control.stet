@@ -2,12 +2,12 @@
 
 part of tails
 
-// An inflation factor, as it's measured. It's 0 if most of the scores are.
-pub type Inflation = F64 where 0.0 <= it < F64.infinity()
+// An inflation factor, whether it's measured or stated. It's any finite number from 0 up, since it
+// measures 0 if most of the scores are 0. `Factor.of(x)` checks one that comes from input.
+pub type Factor = F64 where 0.0 <= it < F64.infinity()
 
-// A factor that a caller states, which is any finite number from 0 up, as a measured one is.
-// `Factor.of(x)` checks one that comes from input.
-pub type Factor = Inflation
+// Another name for `Factor`, which programs may use.
+pub type Inflation = Factor
 
 // Which factor to correct by: the one that's measured from the same scores, or one from elsewhere.
 // Stating a whole study's factor doesn't bring back its number of tests, so its top hits alone
@@ -25,7 +25,7 @@ FactorTooLarge is Shown {
 // normal scores, that's of their squares. With no tests there's no factor. It means little on a
 // short list, or on one that was filtered by p, so measure the whole study. Placeholders of 0
 // pull it down, and a factor well below 1 is the sign. Rounded scores skew it either way.
-pub fn inflation_factor(scores: [F64], statistic: Statistic) -> Inflation?
+pub fn inflation_factor(scores: [F64], statistic: Statistic) -> Factor?
     fails ScoreOutOfRange | FactorTooLarge {
   claim (fails ScoreOutOfRange) == scores.any(score => is_out_of_range(score, statistic))
   claim if fails ScoreOutOfRange(refusal) { is_first_out_of_range(refusal, scores, statistic) }
@@ -49,7 +49,7 @@ pub fn inflation_factor(scores: [F64], statistic: Statistic) -> Inflation?
 
 // Returns the scores as they'd be without this much inflation. It divides a chi-squared score by
 // the factor, and a normal one by its square root. A factor below 1 leaves them as they are.
-pub fn corrected_scores(scores: [F64], statistic: Statistic, factor: Inflation) -> List<F64>
+pub fn corrected_scores(scores: [F64], statistic: Statistic, factor: Factor) -> List<F64>
     fails ScoreOutOfRange {
   claim fails == scores.any(score => is_out_of_range(score, statistic))
   claim if fails refusal { is_first_out_of_range(refusal, scores, statistic) }
@@ -96,7 +96,7 @@ pub data ControlledAnalysis {
 
   // This may be below 1. If it's well below, look for scores of 0 that should have been missing.
   // There's none if the factor was stated, or if there are no tests.
-  measured_factor: Inflation?,
+  measured_factor: Factor?,
 
   // This is 1 if the scores were left as they are.
   applied_factor: Factor,
@@ -150,7 +150,7 @@ fn analyze_divided(
 }
 
 // The factors are as in `ControlledAnalysis`.
-pub data ControlledSummary { summary: Summary, measured_factor: Inflation?, applied_factor: Factor }
+pub data ControlledSummary { summary: Summary, measured_factor: Factor?, applied_factor: Factor }
 
 // Returns the same count, discoveries, plot and factors as `analyze_with_control`. It corrects each
 // score as it reads it, so it holds no copy of a long list.
@@ -181,24 +181,24 @@ pub fn summarize_with_control(
 }
 
 // Returns the factor that was measured, and the one to apply.
-fn Control.factors(self, scores: [F64], statistic: Statistic) -> (Inflation?, Factor)
+fn Control.factors(self, scores: [F64], statistic: Statistic) -> (Factor?, Factor)
     fails ScoreOutOfRange | FactorTooLarge {
   match self {
-    :stated(factor) => (none, applied(factor))
+    :stated(factor) => (none, at_least_one(factor))
     :measured => {
       factor = inflation_factor(scores, statistic) else return (none, 1.0)
-      (factor, applied(factor))
+      (factor, at_least_one(factor))
     }
   }
 }
 
 // A factor below 1 would make the scores look more significant than they are.
-fn applied(factor: Inflation) -> Factor { max(factor, 1.0) }
+fn at_least_one(factor: Factor) -> Factor { max(factor, 1.0) }
 
-fn divisor_for(factor: Inflation, statistic: Statistic) -> Divisor {
+fn divisor_for(factor: Factor, statistic: Statistic) -> Divisor {
   match statistic {
-    :normal(_) => applied(factor).sqrt()
-    :chi_squared(_) => applied(factor)
+    :normal(_) => at_least_one(factor).sqrt()
+    :chi_squared(_) => at_least_one(factor)
   }
 }
 

@@ -2,7 +2,7 @@
 
 part of tails
 
-proof fn divided_is_textbook(score: F64, statistic: Statistic, factor: Inflation) {
+proof fn divided_is_textbook(score: F64, statistic: Statistic, factor: Factor) {
   require not is_out_of_range(score, statistic)
   claim identical(
     rows.divided(score, statistic, divisor_for(factor, statistic)),

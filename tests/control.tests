@@ -1,6 +1,6 @@
 // Correcting a study for its inflation.
 import random
-import tails { Inflation, ScoreOutOfRange, Side, Statistic, corrected_scores, missing }
+import tails { Factor, ScoreOutOfRange, Side, Statistic, corrected_scores, missing }
 import ./reference { statistics, stated_error }
 
 fn bits_of(values: [F64]) -> List<u64> { values.map(value => value.bits()) }
@@ -60,7 +60,7 @@ fn exact_log_p(score: F64, statistic: Statistic, factor: F64) -> F64 {
 test "ln(p) is within the stated error for the exactly corrected score" (seed: u32) {
   var rng = random.new(seed)
   for statistic in statistics {
-    factor: Inflation = if rng.chance(0.7) { 1.0 + rng.float() } else { 1e300.pow(rng.float()) }
+    factor: Factor = if rng.chance(0.7) { 1.0 + rng.float() } else { 1e300.pow(rng.float()) }
     var scores = List<F64>()
     for _ in 0..20 {
       size = if rng.chance(0.8) {

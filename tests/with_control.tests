@@ -65,6 +65,12 @@ test "a stated factor is any finite number from 0 up" {
   expect Factor.of(each(0.0, -0.0, 5e-324, 0.9, F64.max_value())) is not none
 }
 
+test "a program may call a factor an Inflation" {
+  factor: tails.Inflation = tails.Inflation.of(4.0) else panic("4 is a factor")
+  applied: tails.Inflation = Study { scores: [6.0] }.with_control(:stated(factor)).applied_factor
+  expect applied == 4.0 and tails.Inflation.of(-1.0) is none
+}
+
 test "a measured factor of 0 can be stated, and isn't applied" {
   study = Study { scores: [0.0, 0.0, 0.0, 6.0], statistic: :normal(:two_sided), correction: :holm }
   factor = study.with_control(:measured).measured_factor else panic("there are tests")
