@@ -169,9 +169,11 @@ pub fn summarize_with_control(
   }
 
   claim if succeeds { result.summary.test_count == count_tests(scores) }
+
+  // So all that `summarize` claims holds of the corrected scores.
   claim if succeeds {
     corrected = corrected_scores(scores, statistic, result.applied_factor)
-    is_summary(result.summary, corrected, statistic, correction, textbook_limit(threshold))
+    is_summary(result.summary, corrected, statistic, correction, threshold)
   }
 
   (measured_factor, applied_factor) = control.factors(scores, statistic)

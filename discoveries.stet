@@ -46,27 +46,9 @@ pub fn discover(log_ps: [F64], correction: Correction, threshold: Threshold) -> 
     fails NotLogProbability {
   claim fails == log_ps.any(log_p => log_p > 0.0)
   claim if fails refusal { is_first_above_zero(refusal, log_ps) }
+  claim if succeeds { result.test_count == count_tests(log_ps) }
 
-  // A missing test isn't counted, and isn't discovered.
-  claim if succeeds {
-    result.test_count == log_ps.count(log_p => not log_p.is_nan())
-  }
-
-  claim if succeeds {
-    every found in result.discoveries { is_present_in(log_ps, found) }
-  }
-
-  // Any test whose probability is as small as a discovery's is a discovery too.
-  claim if succeeds {
-    every found in result.discoveries {
-      every index, log_p in log_ps {
-        if log_p <= found.log_p { has_test(result.discoveries, index) }
-      }
-    }
-  }
-
-  // Each discovery is one of the textbook's, and they're in order. That none of the textbook's is
-  // missed has a condition, which is `penalties_fall`.
+  // This is the whole promise about the discoveries, and verdicts.stet spells it out.
   claim if succeeds {
     are_discoveries(result.discoveries, log_ps, correction, textbook_limit(threshold))
   }

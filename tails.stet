@@ -45,29 +45,17 @@ pub fn analyze(
   claim fails == scores.any(score => is_out_of_range(score, statistic))
   claim if fails refusal { is_first_out_of_range(refusal, scores, statistic) }
   claim if succeeds { identical(result.log_ps, log_ps_of(scores, statistic)) }
+  claim if succeeds { result.test_count == count_tests(scores) }
 
-  // A missing score is never a discovery, and never adds to the number of tests. Every other does.
-  claim if succeeds {
-    every found in result.discoveries { not scores[found.index].is_nan() }
-  }
-
-  claim if succeeds {
-    result.test_count == scores.count(score => not score.is_nan())
-  }
-
-  // Equal scores get the same verdict.
-  claim if succeeds {
-    every found in result.discoveries {
-      every index, score in scores {
-        if identical(score, scores[found.index]) { has_test(result.discoveries, index) }
-      }
-    }
-  }
-
-  // Each discovery is one of the textbook's, and they're in order. That none of the textbook's is
-  // missed has a condition, which is `penalties_fall`.
+  // This is the whole promise about the discoveries, as in `discover`.
   claim if succeeds {
     are_discoveries(result.discoveries, result.log_ps, correction, textbook_limit(threshold))
+  }
+
+  // These two follow from it, and say what it means for the scores.
+  claim if succeeds { treats_equal_scores_alike(result.discoveries, scores) }
+  claim if succeeds {
+    every found in result.discoveries { not scores[found.index].is_nan() }
   }
 
   limit = limit_for(threshold)
@@ -102,39 +90,35 @@ pub fn summarize(
   correction: Correction,
   threshold: Threshold,
 ) -> Summary fails ScoreOutOfRange {
-  spec log_ps = log_ps_of(scores, statistic)
   claim fails == scores.any(score => is_out_of_range(score, statistic))
   claim if fails refusal { is_first_out_of_range(refusal, scores, statistic) }
-
-  // These hold however far off the estimates are. Only the scores that aren't missing are counted,
-  // and a discovery is one of those, with its own probability, which is at most the threshold.
-  claim if succeeds {
-    result.test_count == scores.count(score => not score.is_nan())
-  }
-
-  claim if succeeds {
-    every found in result.discoveries {
-      is_present_in(log_ps, found)
-        and not scores[found.index].is_nan()
-        and found.log_p <= textbook_limit(threshold)
-    }
-  }
-
-  // If each estimate is within its bound, which is only tested, then all that `analyze` claims of
-  // its discoveries holds here too.
-  claim if succeeds and estimates.are_close(scores, statistic) {
-    are_discoveries(result.discoveries, log_ps, correction, textbook_limit(threshold))
-  }
-
-  claim if succeeds and estimates.are_close(scores, statistic) {
-    every found in result.discoveries {
-      every index, score in scores {
-        if identical(score, scores[found.index]) { has_test(result.discoveries, index) }
-      }
-    }
-  }
+  claim if succeeds { is_summary(result, scores, statistic, correction, threshold) }
 
   summarize_divided(scores, statistic, 1.0, correction, threshold)
+}
+
+// The whole promise of a summary. One with control makes the same promise, of the corrected scores.
+spec fn is_summary(
+  summary: Summary,
+  scores: [F64],
+  statistic: Statistic,
+  correction: Correction,
+  threshold: Threshold,
+) -> Bool {
+  (log_ps, limit) = (log_ps_of(scores, statistic), textbook_limit(threshold))
+
+  // However far off the estimates are, only the scores that aren't missing are counted, and a
+  // discovery is one of those, with its own probability, which is at most the threshold.
+  summary.test_count == count_tests(scores)
+    and (every found in summary.discoveries {
+      is_present_in(log_ps, found) and not scores[found.index].is_nan() and found.log_p <= limit
+    })
+    // If each estimate is within its bound, which is only tested, then all that `analyze` claims of
+    // its discoveries holds here too.
+    and if estimates.are_close(scores, statistic) {
+      are_discoveries(summary.discoveries, log_ps, correction, limit)
+        and treats_equal_scores_alike(summary.discoveries, scores)
+    }
 }
 
 // Summarizes the scores as they'd be if each were divided, without making a list of those.
@@ -149,7 +133,7 @@ fn summarize_divided(
   claim fails == scores.any(score => is_out_of_range(score, statistic))
   claim if fails refusal { is_first_out_of_range(refusal, scores, statistic) }
   claim if succeeds {
-    is_summary(result, divided, statistic, correction, textbook_limit(threshold))
+    is_summary(result, divided, statistic, correction, threshold)
   }
 
   // A survey's first stage works out every log probability anyway, and so short a copy costs
@@ -170,24 +154,6 @@ fn summarize_divided(
   )
   proof same_tests_as_scores(found.log_ps, divided, statistic)
   Summary { test_count, discoveries, qq_points: plot_of(found.bands) }
-}
-
-// All that `summarize` claims of its answer.
-spec fn is_summary(
-  summary: Summary,
-  scores: [F64],
-  statistic: Statistic,
-  correction: Correction,
-  limit: F64,
-) -> Bool {
-  log_ps = log_ps_of(scores, statistic)
-  summary.test_count == count_tests(scores)
-    and (every found in summary.discoveries {
-      is_present_in(log_ps, found) and not scores[found.index].is_nan() and found.log_p <= limit
-    })
-    and if estimates.are_close(scores, statistic) {
-      are_discoveries(summary.discoveries, log_ps, correction, limit)
-    }
 }
 
 fn survey_scores(scores: [F64], statistic: Statistic, divisor: Divisor, keep_up_to: LogP) -> Survey

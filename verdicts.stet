@@ -46,7 +46,8 @@ spec fn penalties_fall(correction: Correction, m: Int) -> Bool {
   }
 }
 
-// All that the claims say about a list of discoveries.
+// The whole promise about a list of discoveries. They're a ranking, and each is one of the
+// textbook's. That none of the textbook's is missed has a condition, which is `penalties_fall`.
 spec fn are_discoveries(
   found: [Discovery],
   log_ps: [F64],
@@ -60,7 +61,8 @@ spec fn are_discoveries(
     })
 }
 
-// These are the tests with the smallest probabilities, in order, and none is passed over.
+// These are the tests with the smallest probabilities, once each and in order. None is missing, and
+// any test whose probability is as small as one of theirs is among them.
 spec fn is_ranking(ranked: [Discovery], log_ps: [F64]) -> Bool {
   (every test in ranked { is_present_in(log_ps, test) })
     and are_in_order(ranked)
@@ -70,6 +72,15 @@ spec fn is_ranking(ranked: [Discovery], log_ps: [F64]) -> Bool {
         if log_p <= test.log_p { has_test(ranked, index) }
       }
     }
+}
+
+// Equal scores get the same verdict. It's what `is_ranking` says of ties, in terms of the scores.
+spec fn treats_equal_scores_alike(found: [Discovery], scores: [F64]) -> Bool {
+  every test in found {
+    test.index < scores.size and every index, score in scores {
+      if identical(score, scores[test.index]) { has_test(found, index) }
+    }
+  }
 }
 
 spec fn meet_threshold(
