@@ -144,7 +144,7 @@ fn analyze_divided(
     identical(result, analyze(divide(scores, statistic, divisor), statistic, correction, threshold))
   }
 
-  if divisor == 1.0 { return analyze(scores, statistic, correction, threshold) }
+  if divisor == no_divisor { return analyze(scores, statistic, correction, threshold) }
 
   analyze(divide(scores, statistic, divisor), statistic, correction, threshold)
 }
@@ -178,7 +178,12 @@ pub fn summarize_with_control(
 
   (measured_factor, applied_factor) = control.factors(scores, statistic)
   divisor = divisor_for(applied_factor, statistic)
-  summary = summarize_divided(scores, statistic, divisor, correction, threshold)
+  summary = if is_short(scores) {
+    summary_of(analyze_divided(scores, statistic, divisor, correction, threshold))
+  } else {
+    summarize_by_estimates(scores, statistic, divisor, correction, threshold)
+  }
+
   ControlledSummary { summary, measured_factor, applied_factor }
 }
 

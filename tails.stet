@@ -1,6 +1,8 @@
 // Turns test statistics into the logarithms of their tail probabilities, and selects discoveries,
 // even where the probabilities are too small for a float. `analyze` does all of it in one call,
-// and `summarize` does it faster by not returning a probability for every score.
+// and `summarize` does it faster by not returning a probability for every score. The calls in
+// control.stet first correct the scores for a study's inflation, and those in cap.stet keep only so
+// many discoveries.
 
 pub module
 
@@ -17,7 +19,7 @@ import ./kernel/estimates
 import ./kernel/median { Middle }
 import ./kernel/null_medians { null_medians }
 import ./kernel/ranking { Share, are_in_order, keeps_from, lists_bands, tests_of }
-import ./kernel/rows { Divisor, all_divided, log_ps_of }
+import ./kernel/rows { Divisor, all_divided, log_ps_of, no_divisor }
 import ./kernel/survey { Survey }
 import ./kernel/tally { lists_up_to, times_listed }
 
@@ -94,7 +96,11 @@ pub fn summarize(
   claim if fails refusal { is_first_out_of_range(refusal, scores, statistic) }
   claim if succeeds { is_summary(result, scores, statistic, correction, threshold) }
 
-  summarize_divided(scores, statistic, 1.0, correction, threshold)
+  if is_short(scores) {
+    return summary_of(analyze(scores, statistic, correction, threshold))
+  }
+
+  summarize_by_estimates(scores, statistic, no_divisor, correction, threshold)
 }
 
 // The whole promise of a summary. One with control makes the same promise, of the corrected scores.
@@ -121,8 +127,17 @@ spec fn is_summary(
     }
 }
 
-// Summarizes the scores as they'd be if each were divided, without making a list of those.
-fn summarize_divided(
+// A survey's first stage works out every log probability anyway, so a list that's no longer than
+// that gains nothing from estimates, and its analysis takes little memory.
+fn is_short(scores: [F64]) -> Bool { scores.size <= survey.first_stage_size }
+
+fn summary_of(take analysis: Analysis) -> Summary {
+  Analysis { test_count, discoveries, qq_points, .. } = take analysis
+  Summary { test_count, discoveries, qq_points }
+}
+
+// Summarizes a long list. It divides each score as it reads it, so that control needs no copy.
+fn summarize_by_estimates(
   scores: [F64],
   statistic: Statistic,
   divisor: Divisor,
@@ -134,14 +149,6 @@ fn summarize_divided(
   claim if fails refusal { is_first_out_of_range(refusal, scores, statistic) }
   claim if succeeds {
     is_summary(result, divided, statistic, correction, threshold)
-  }
-
-  // A survey's first stage works out every log probability anyway, and so short a copy costs
-  // little.
-  if scores.size <= survey.first_stage_size {
-    analysis = analyze_divided(scores, statistic, divisor, correction, threshold)
-    Analysis { test_count, discoveries, qq_points, .. } = take analysis
-    return Summary { test_count, discoveries, qq_points }
   }
 
   limit = limit_for(threshold)

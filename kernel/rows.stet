@@ -72,15 +72,18 @@ pub inline fn read_row(values: [F64], at: Size) -> Row {
   row
 }
 
-// What control divides the scores by. It's 1 if there's no control.
+// What control divides the scores by.
 pub type Divisor = F64 where 1.0 <= it < F64.infinity()
+
+// This leaves the scores as they are.
+pub const no_divisor: Divisor = 1.0
 
 // A score that's out of range is left as it is, so that it's still refused.
 pub inline fn divided(score: F64, statistic: Statistic, divisor: Divisor) -> F64 {
   claim is_refused(result, statistic) == is_refused(score, statistic)
   claim result.is_nan() == score.is_nan()
 
-  if (divisor == 1.0) | is_refused(score, statistic) { score } else { score / divisor }
+  if (divisor == no_divisor) | is_refused(score, statistic) { score } else { score / divisor }
 }
 
 pub inline fn divided_row(scores: Row, statistic: Statistic, divisor: Divisor) -> Row {
