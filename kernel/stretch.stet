@@ -6,7 +6,7 @@ part proofs/stretch
 import ../tails { Statistic }
 import ./bands
 import ./estimates { Estimator }
-import ./rows { Divisor, Refused, Row, is_refused, lanes, log_ps_of, read_row }
+import ./rows { Divisor, Refused, Row, is_refused, lanes, log_ps_of, no_divisor, read_row }
 import ./sieve { Fate, Levels, Mesh, Sieve, block_size, is_close, level_of, lists_held, rows_in }
 import ./tally { Tally }
 
@@ -95,13 +95,11 @@ pub simd fn write_and_sift(
   tally
 }
 
-// A block holds back few scores, so they wait until there are this many to fill the vectors with.
-const batch_size = 512
-
-// The same, but it only works out the log probabilities of the tests that are held back. It divides
-// each score as it reads it.
+// The same, but it only works out the log probabilities of the tests that are held back. It sifts
+// each block by its estimates, gathers the scores that were held back into a batch, and works that
+// out once it's full. It divides each score as it reads it.
 pub simd fn sift_scores(
-  given: [F64],
+  scores: [F64],
   statistic: Statistic,
   divisor: Divisor,
   estimator: Estimator,
@@ -109,103 +107,168 @@ pub simd fn sift_scores(
   mesh: Mesh,
   take tally: Tally,
 ) -> Tally fails Refused {
-  spec scores = rows.all_divided(given, statistic, divisor)
-  proved require is_ready(tally, mesh, first, given.size)
+  spec divided = rows.all_divided(scores, statistic, divisor)
+  proved require is_ready(tally, mesh, first, scores.size)
   proved require estimator.is_for(statistic) and mesh.doubt == estimates.doubt
-  claim fails == scores.any(score => is_refused(score, statistic))
+  claim fails == divided.any(score => is_refused(score, statistic))
   claim if succeeds {
-    is_exact = estimator.is_close_on(scores, statistic)
-    has_taken(result, tally, first, log_ps_of(scores, statistic), is_exact)
+    is_exact = estimator.is_close_on(divided, statistic)
+    has_taken(result, tally, first, log_ps_of(divided, statistic), is_exact)
   }
 
-  spec stretch = Stretch.estimated(tally, first, scores, statistic, estimator, mesh)
-  var sieve = Sieve.new(proof_only(stretch.fates))
-  var batch_start: Size = 0, positions = List<Size>(), held = List<F64>(), log_ps = List<F64>()
-  for start in 0..given.size by block_size {
-    invariant stretch.is_sifted(sieve, start, 0) and stretch.is_added(tally, batch_start)
-    invariant batch_start <= start
-      and is_batch(positions, held, scores, stretch.fates, batch_start, start)
-    invariant every i in 0..batch_start { not is_refused(scores[i], statistic) }
+  spec stretch = Stretch.estimated(tally, first, divided, statistic, estimator, mesh)
+  proof refused_are_held(divided, statistic, estimator, mesh)
+  var sieve = Sieve.new(proof_only(stretch.fates)), batch = Batch {}
+  for start in 0..scores.size by block_size {
+    invariant stretch.is_sifted(sieve, start, 0) and stretch.is_added(tally, batch.start)
+    invariant batch.end == start and batch.is_of(divided, stretch.fates)
+    invariant are_in_range(divided, statistic, batch.start)
 
-    block = given[start..].first_items(block_size)
+    block = scores[start..].first_items(block_size)
 
-    // Making this choice for each row slows a survey that has nothing to divide.
-    if divisor == 1.0 {
-      for row in 0..rows_in(block.size) {
-        invariant stretch.is_sifted(sieve, start, row)
-
-        proof row_has_fates(stretch, mesh, start, row)
-        sieve.sift(row, estimator.levels(read_row(block, row * lanes)), mesh)
-      }
+    // The constant lets the compiler make a loop that doesn't divide. Making this choice for each
+    // row slows a survey that has nothing to divide.
+    if divisor == no_divisor {
+      sift_rows(edit sieve, block, statistic, no_divisor, estimator, mesh, proof_only(stretch))
     } else {
-      for row in 0..rows_in(block.size) {
-        invariant stretch.is_sifted(sieve, start, row)
-
-        proof row_has_fates(stretch, mesh, start, row)
-        divided = rows.divided_row(read_row(block, row * lanes), statistic, divisor)
-        sieve.sift(row, estimator.levels(divided), mesh)
-      }
+      sift_rows(edit sieve, block, statistic, divisor, estimator, mesh, proof_only(stretch))
     }
 
     count = sieve.end_block(block.size)
-    spec (earlier, offset) = (positions, start - batch_start)
-    for k, at in sieve.held[..count] {
-      invariant positions.size == earlier.size + k and held.size == positions.size
-      invariant every j, position in positions {
-        position
-            == (if j < earlier.size { earlier[j] } else { offset + sieve.held[j - earlier.size] })
-          and batch_start + position < scores.size
-          and identical(held[j], scores[batch_start + position])
-      }
-
-      positions.push(start - batch_start + at)
-      held.push(rows.divided(block[at], statistic, divisor))
-    }
-
-    end = start + block.size
-    proof held_lists_join(
-      positions,
-      earlier,
+    batch.gather(
+      block,
       sieve.held[..count],
-      stretch.fates,
-      batch_start,
-      start,
-      end,
+      statistic,
+      divisor,
+      proof_only(divided),
+      proof_only(stretch),
     )
-    if held.size >= batch_size or end == given.size {
-      log_ps.grow_to(held.size, 0.0)
-      rows.write_log_ps(held, statistic, edit log_ps[..held.size])
-      prove every i in batch_start..end { not is_refused(scores[i], statistic) } by {
-        refused_is_held(scores[i], statistic, estimator, mesh)
-        prove if is_refused(scores[i], statistic) { positions.has(i - batch_start) }
-      }
-
-      add_batch(
-        edit tally,
-        positions,
-        log_ps,
-        first + batch_start,
-        proof_only(stretch),
-        proof_only(end),
-      )
-      positions.clear()
-      held.clear()
-      batch_start = end
+    if batch.is_full() or batch.end == scores.size {
+      batch.work_out(edit tally, statistic, first, proof_only(divided), proof_only(stretch))
     }
   }
 
-  prove batch_start == scores.size
-  prove every i, score in scores { stretch.levels[i].is_nan() == stretch.log_ps[i].is_nan() } by {
-    estimates.level_tells_missing(estimator, score)
-    rows.only_missing_gives_missing(score, statistic)
-  }
-
-  prove if estimator.is_close_on(scores, statistic) {
-    every at in 0..scores.size { stretch.is_close_at(at, mesh) }
-  }
-
+  prove batch.start == scores.size
+  proof estimated_levels_are_close(stretch, divided, statistic, estimator, mesh)
   finish(edit tally, sieve, mesh, first, proof_only(stretch))
   tally
+}
+
+// Sifts the next block's rows, by the estimates of their divided scores.
+inline fn sift_rows(
+  edit sieve: Sieve,
+  block: [F64],
+  statistic: Statistic,
+  divisor: Divisor,
+  estimator: Estimator,
+  mesh: Mesh,
+  stretch: ProofOnly<Stretch>,
+) {
+  spec start = (old sieve).start
+  proved require stretch.is_sifted(sieve, start, 0) and stretch.fates == mesh.fates(stretch.levels)
+  proved require start % block_size == 0
+    and block.size == min(block_size, stretch.levels.size - start)
+  proved require every at, score in block {
+    identical(stretch.levels[start + at], estimator.level(rows.divided(score, statistic, divisor)))
+  }
+
+  claim stretch.is_sifted(sieve, start, rows_in(block.size))
+
+  for row in 0..rows_in(block.size) {
+    invariant stretch.is_sifted(sieve, start, row)
+
+    proof row_has_fates(stretch, mesh, start, row)
+    divided = rows.divided_row(read_row(block, row * lanes), statistic, divisor)
+    sieve.sift(row, estimator.levels(divided), mesh)
+  }
+}
+
+// The divided scores that were held back from `start` up to `end` in a stretch, and how far past
+// `start` each is. Every batch reuses the room in `log_ps`.
+type Batch {
+  start: Size = 0,
+  end: Size = 0,
+  positions: List<Size> = [],
+  scores: List<F64> = [],
+  log_ps: List<F64> = [],
+}
+
+// A block holds back few scores, so they wait until there are this many to fill the vectors with.
+const batch_size = 512
+
+inline fn Batch.is_full(self) -> Bool { @scores.size >= batch_size }
+
+// Takes in the next block's scores that are at the positions `held`.
+inline fn Batch.gather(
+  edit self,
+  block: [F64],
+  held: [u16],
+  statistic: Statistic,
+  divisor: Divisor,
+  divided: ProofOnly<List<F64>>,
+  stretch: ProofOnly<Stretch>,
+) {
+  // This takes a guard out of the loop.
+  require @start <= @end <= Size.max_items()
+  proved require @is_of(divided, stretch.fates)
+    and lists_held(held, stretch.fates[@end..], block.size)
+  proved require every at, score in block {
+    identical(divided[@end + at], rows.divided(score, statistic, divisor))
+  }
+
+  claim @is_of(divided, stretch.fates) and @start == old @start and @end == old @end + block.size
+
+  spec earlier = @positions
+  offset = @end - @start
+  for k, at in held {
+    invariant @positions.size == earlier.size + k and @scores.size == @positions.size
+    invariant every j, position in @positions {
+      position == (if j < earlier.size { earlier[j] } else { offset + held[j - earlier.size] })
+        and @start + position < divided.size
+        and identical(@scores[j], divided[@start + position])
+    }
+
+    @positions.push(offset + at)
+    @scores.push(rows.divided(block[at], statistic, divisor))
+  }
+
+  proof held_lists_join(@positions, earlier, held, stretch.fates, @start, @end, @end + block.size)
+  @end += block.size
+}
+
+// Adds the batch's tests to the tally, with their log probabilities, and starts the next batch.
+// The stretch begins at `first` in the list. Fails if a score is out of range.
+inline fn Batch.work_out(
+  edit self,
+  edit tally: Tally,
+  statistic: Statistic,
+  first: Size,
+  divided: ProofOnly<List<F64>>,
+  stretch: ProofOnly<Stretch>,
+) fails Refused {
+  proved require @is_of(divided, stretch.fates) and stretch.is_added(tally, @start)
+  proved require stretch.first == first and identical(stretch.log_ps, log_ps_of(divided, statistic))
+  proved require holds_refused(stretch.fates, divided, statistic)
+    and are_in_range(divided, statistic, @start)
+  claim if fails { divided.any(score => is_refused(score, statistic)) }
+  claim if succeeds {
+    @is_of(divided, stretch.fates) and @start == old @end and @end == old @end
+  }
+
+  claim if succeeds {
+    stretch.is_added(tally, @end) and are_in_range(divided, statistic, @end)
+  }
+
+  @log_ps.grow_to(@scores.size, 0.0)
+  rows.write_log_ps(@scores, statistic, edit @log_ps[..@scores.size])
+  prove every i in @start..@end { not is_refused(divided[i], statistic) } by {
+    prove if is_refused(divided[i], statistic) { @positions.has(i - @start) }
+  }
+
+  add_batch(edit tally, @positions, @log_ps, first + @start, stretch, proof_only(@end))
+  @positions.clear()
+  @scores.clear()
+  @start = @end
 }
 
 inline fn levels_of(log_ps: Row) -> Levels {

@@ -205,17 +205,17 @@ pub fn of_new_log_ps(
 
 // Surveys the divided scores without keeping them or their log probabilities, and only works out
 // those of the tests that the sieve holds back. Fails if a score is out of range.
-pub fn of_scores(given: [F64], statistic: Statistic, divisor: Divisor, keep_up_to: LogP) -> Survey
+pub fn of_scores(scores: [F64], statistic: Statistic, divisor: Divisor, keep_up_to: LogP) -> Survey
     fails Refused {
-  spec scores = rows.all_divided(given, statistic, divisor)
-  spec exact = log_ps_of(scores, statistic)
-  claim fails == scores.any(score => is_refused(score, statistic))
+  spec divided = rows.all_divided(scores, statistic, divisor)
+  spec exact = log_ps_of(divided, statistic)
+  claim fails == divided.any(score => is_refused(score, statistic))
   claim if succeeds { result.stands_for(exact) }
-  claim if succeeds and estimates.are_close(scores, statistic) { identical(result.log_ps, exact) }
+  claim if succeeds and estimates.are_close(divided, statistic) { identical(result.log_ps, exact) }
 
   estimator = Estimator.new(statistic)
-  spec source = Source.of_scores(scores, statistic, estimator.is_close_on(scores, statistic))
-  var pass = Pass.new(given.size, keep_up_to)
+  spec source = Source.of_scores(divided, statistic, estimator.is_close_on(divided, statistic))
+  var pass = Pass.new(scores.size, keep_up_to)
   part_size = pass.part_size
   while pass.next_stage(estimates.doubt) is some(stage) {
     invariant pass.part_size == part_size and identical(pass.keep_up_to, keep_up_to)
@@ -226,12 +226,12 @@ pub fn of_scores(given: [F64], statistic: Statistic, divisor: Divisor, keep_up_t
     parallel.each_index(tallies.size, k => {
       invariant are_midway(tallies, k, stage, part_size, source)
 
-      (first, end) = stage.stretch(k * part_size, given.size)
-      prove identical(rows.all_divided(given[first..end], statistic, divisor), scores[first..end])
+      (first, end) = stage.stretch(k * part_size, scores.size)
+      prove identical(rows.all_divided(scores[first..end], statistic, divisor), divided[first..end])
       tally = tallies[k].take() else panic("no part was refused")
       tallies[k] = some(
         stretch.sift_scores(
-          given[first..end],
+          scores[first..end],
           statistic,
           divisor,
           estimator,

@@ -125,21 +125,17 @@ spec fn are_written(log_ps: [F64], scores: [F64], statistic: Statistic, end: Int
   }
 }
 
-// These are the scores from `start` up to `end` that are held back, and how far past `start` each
-// is.
-spec fn is_batch(
-  positions: [Int],
-  held: [F64],
-  scores: [F64],
-  fates: [Fate],
-  start: Int,
-  end: Int,
-) -> Bool {
-  0 <= start <= end <= scores.size
+spec fn are_in_range(scores: [F64], statistic: Statistic, end: Int) -> Bool {
+  end <= scores.size and every i in 0..end { not is_refused(scores[i], statistic) }
+}
+
+// The batch has just those of the scores from its start up to its end that are held back.
+spec fn Batch.is_of(self, scores: [F64], fates: [Fate]) -> Bool {
+  @start <= @end <= scores.size
     and fates.size == scores.size
-    and lists_held(positions, fates[start..], end - start)
-    and held.size == positions.size
-    and every k, at in positions { identical(held[k], scores[start + at]) }
+    and lists_held(@positions, fates[@start..], @end - @start)
+    and @scores.size == @positions.size
+    and every k, at in @positions { identical(@scores[k], scores[@start + at]) }
 }
 
 proof fn held_lists_join(
@@ -161,12 +157,23 @@ proof fn held_lists_join(
   claim lists_held(both, fates[start..], end - start)
 }
 
-proof fn refused_is_held(score: F64, statistic: Statistic, estimator: Estimator, mesh: Mesh) {
-  require estimator.is_for(statistic)
-  claim if is_refused(score, statistic) { mesh.fate(estimator.level(score)) is :held }
+// A score that's out of range is held back, so working out the batches finds it.
+spec fn holds_refused(fates: [Fate], scores: [F64], statistic: Statistic) -> Bool {
+  fates.size == scores.size and every i, score in scores {
+    if is_refused(score, statistic) { fates[i] is :held }
+  }
+}
 
-  if is_refused(score, statistic) {
-    estimates.refused_has_no_estimate(estimator, score, statistic)
+proof fn refused_are_held(scores: [F64], statistic: Statistic, estimator: Estimator, mesh: Mesh) {
+  require estimator.is_for(statistic)
+  claim holds_refused(mesh.fates(estimated_levels(scores, estimator)), scores, statistic)
+
+  prove every score in scores {
+    if is_refused(score, statistic) { mesh.fate(estimator.level(score)) is :held }
+  } by {
+    if is_refused(score, statistic) {
+      estimates.refused_has_no_estimate(estimator, score, statistic)
+    }
   }
 }
 
@@ -185,5 +192,26 @@ proof fn exact_levels_are_close(stretch: Stretch, mesh: Mesh) {
   require identical(stretch.levels, exact_levels(stretch.log_ps))
   claim every at, level in stretch.levels {
     level.is_nan() == stretch.log_ps[at].is_nan() and stretch.is_close_at(at, mesh)
+  }
+}
+
+proof fn estimated_levels_are_close(
+  stretch: Stretch,
+  scores: [F64],
+  statistic: Statistic,
+  estimator: Estimator,
+  mesh: Mesh,
+) {
+  require estimator.is_for(statistic), mesh.doubt == estimates.doubt
+  require are_in_range(scores, statistic, scores.size)
+  require identical(stretch.log_ps, log_ps_of(scores, statistic))
+  require identical(stretch.levels, estimated_levels(scores, estimator))
+  claim every at, level in stretch.levels { level.is_nan() == stretch.log_ps[at].is_nan() } by {
+    estimates.level_tells_missing(estimator, scores[at])
+    rows.only_missing_gives_missing(scores[at], statistic)
+  }
+
+  claim if estimator.is_close_on(scores, statistic) {
+    every at in 0..scores.size { stretch.is_close_at(at, mesh) }
   }
 }
