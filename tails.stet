@@ -9,7 +9,7 @@ pub module
 // No list can hang a caller.
 must terminate
 
-part log_p, corrections, discoveries, adjusting, qq_plot, control, cap, verdicts
+part log_p, corrections, discoveries, adjusting, qq_plot, control, cap, verdicts, stricter
 part proofs/adjusting, proofs/cap, proofs/control, proofs/verdicts
 
 import parallel

@@ -116,290 +116,3 @@ spec fn are_distinct(tests: [Discovery]) -> Bool {
 }
 
 spec fn count_below(log_ps: [F64], log_p: F64) -> Int { log_ps.count(other => other < log_p) }
-
-// A stricter threshold never adds a discovery, by any of the three calls.
-// - Each takes it that `ln` keeps the two thresholds in order, and that the penalties fall.
-// - `summarize` also needs its estimates to be within their bound.
-pub proof fn stricter_discovers_no_more(
-  log_ps: [F64],
-  correction: Correction,
-  strict: Threshold,
-  loose: Threshold,
-) {
-  require strict.ln() <= loose.ln(), penalties_fall(correction, count_tests(log_ps))
-  claim if discover(log_ps, correction, strict) returns few
-      and discover(log_ps, correction, loose) returns many {
-    every found in few.discoveries { has_test(many.discoveries, found.index) }
-  }
-
-  if discover(log_ps, correction, strict) returns few
-      and discover(log_ps, correction, loose) returns many {
-    stricter_finds_no_more(few.discoveries, many.discoveries, log_ps, correction, strict, loose)
-  }
-}
-
-pub proof fn stricter_analyzes_no_more(
-  scores: [F64],
-  statistic: Statistic,
-  correction: Correction,
-  strict: Threshold,
-  loose: Threshold,
-) {
-  require strict.ln() <= loose.ln(), penalties_fall(correction, count_tests(scores))
-  claim if analyze(scores, statistic, correction, strict) returns few
-      and analyze(scores, statistic, correction, loose) returns many {
-    every found in few.discoveries { has_test(many.discoveries, found.index) }
-  }
-
-  if analyze(scores, statistic, correction, strict) returns few
-      and analyze(scores, statistic, correction, loose) returns many {
-    stricter_finds_no_more(few.discoveries, many.discoveries, few.log_ps, correction, strict, loose)
-  }
-}
-
-pub proof fn stricter_summarizes_no_more(
-  scores: [F64],
-  statistic: Statistic,
-  correction: Correction,
-  strict: Threshold,
-  loose: Threshold,
-) {
-  require strict.ln() <= loose.ln(), penalties_fall(correction, count_tests(scores))
-  require estimates.are_close(scores, statistic)
-  claim if summarize(scores, statistic, correction, strict) returns few
-      and summarize(scores, statistic, correction, loose) returns many {
-    every found in few.discoveries { has_test(many.discoveries, found.index) }
-  }
-
-  if summarize(scores, statistic, correction, strict) returns few
-      and summarize(scores, statistic, correction, loose) returns many {
-    log_ps = log_ps_of(scores, statistic)
-    same_tests_as_scores(log_ps, scores, statistic)
-    stricter_finds_no_more(few.discoveries, many.discoveries, log_ps, correction, strict, loose)
-  }
-}
-
-// The same goes with control, since the factor doesn't depend on the threshold.
-pub proof fn stricter_analyzes_no_more_with_control(
-  scores: [F64],
-  statistic: Statistic,
-  correction: Correction,
-  strict: Threshold,
-  loose: Threshold,
-  control: Control,
-) {
-  require strict.ln() <= loose.ln(), penalties_fall(correction, count_tests(scores))
-  claim if analyze_with_control(scores, statistic, correction, strict, control) returns few
-      and analyze_with_control(scores, statistic, correction, loose, control) returns many {
-    every found in few.analysis.discoveries { has_test(many.analysis.discoveries, found.index) }
-  }
-
-  if analyze_with_control(scores, statistic, correction, strict, control) returns few
-      and analyze_with_control(scores, statistic, correction, loose, control) returns many {
-    prove identical(few.analysis.log_ps, many.analysis.log_ps)
-    stricter_finds_no_more(
-      few.analysis.discoveries, many.analysis.discoveries, few.analysis.log_ps, correction, strict,
-      loose,
-    )
-  }
-}
-
-pub proof fn stricter_summarizes_no_more_with_control(
-  scores: [F64],
-  statistic: Statistic,
-  correction: Correction,
-  strict: Threshold,
-  loose: Threshold,
-  control: Control,
-  corrected: [F64],
-) {
-  require strict.ln() <= loose.ln(), penalties_fall(correction, count_tests(scores))
-  require estimates.are_close(corrected, statistic)
-  claim if summarize_with_control(scores, statistic, correction, strict, control) returns few
-      and summarize_with_control(scores, statistic, correction, loose, control) returns many
-      and corrected_scores(scores, statistic, few.applied_factor) returns returned
-      and identical(returned, corrected) {
-    every found in few.summary.discoveries { has_test(many.summary.discoveries, found.index) }
-  }
-
-  if summarize_with_control(scores, statistic, correction, strict, control) returns few
-      and summarize_with_control(scores, statistic, correction, loose, control) returns many
-      and corrected_scores(scores, statistic, few.applied_factor) returns returned
-      and identical(returned, corrected) {
-    prove identical(few.applied_factor, many.applied_factor)
-    log_ps = log_ps_of(corrected, statistic)
-    same_tests_as_scores(log_ps, corrected, statistic)
-    stricter_finds_no_more(
-      few.summary.discoveries, many.summary.discoveries, log_ps, correction, strict, loose,
-    )
-  }
-}
-
-// The same goes under a cap, on the same conditions.
-pub proof fn stricter_discovers_no_more_with_cap(
-  log_ps: [F64],
-  correction: Correction,
-  strict: Threshold,
-  loose: Threshold,
-  cap: Cap,
-) {
-  require strict.ln() <= loose.ln(), penalties_fall(correction, count_tests(log_ps))
-  claim if discover_with_cap(log_ps, correction, strict, cap) returns few
-      and discover_with_cap(log_ps, correction, loose, cap) returns many {
-    every found in few.answer.discoveries { has_test(many.answer.discoveries, found.index) }
-  }
-
-  if discover_with_cap(log_ps, correction, strict, cap) returns few
-      and discover_with_cap(log_ps, correction, loose, cap) returns many
-      and discover(log_ps, correction, strict) returns all_few
-      and discover(log_ps, correction, loose) returns all_many {
-    stricter_discovers_no_more(log_ps, correction, strict, loose)
-    stricter_keeps_no_more(
-      few.answer.discoveries, all_few.discoveries, many.answer.discoveries, all_many.discoveries,
-      cap, log_ps,
-    )
-  }
-}
-
-pub proof fn stricter_analyzes_no_more_with_cap(
-  scores: [F64],
-  statistic: Statistic,
-  correction: Correction,
-  strict: Threshold,
-  loose: Threshold,
-  cap: Cap,
-) {
-  require strict.ln() <= loose.ln(), penalties_fall(correction, count_tests(scores))
-  claim if analyze_with_cap(scores, statistic, correction, strict, cap) returns few
-      and analyze_with_cap(scores, statistic, correction, loose, cap) returns many {
-    every found in few.answer.discoveries { has_test(many.answer.discoveries, found.index) }
-  }
-
-  if analyze_with_cap(scores, statistic, correction, strict, cap) returns few
-      and analyze_with_cap(scores, statistic, correction, loose, cap) returns many
-      and analyze(scores, statistic, correction, strict) returns all_few
-      and analyze(scores, statistic, correction, loose) returns all_many {
-    stricter_analyzes_no_more(scores, statistic, correction, strict, loose)
-    stricter_keeps_no_more(
-      few.answer.discoveries,
-      all_few.discoveries,
-      many.answer.discoveries,
-      all_many.discoveries,
-      cap,
-      log_ps_of(scores, statistic),
-    )
-  }
-}
-
-pub proof fn stricter_summarizes_no_more_with_cap(
-  scores: [F64],
-  statistic: Statistic,
-  correction: Correction,
-  strict: Threshold,
-  loose: Threshold,
-  cap: Cap,
-) {
-  require strict.ln() <= loose.ln(), penalties_fall(correction, count_tests(scores))
-  require estimates.are_close(scores, statistic)
-  claim if summarize_with_cap(scores, statistic, correction, strict, cap) returns few
-      and summarize_with_cap(scores, statistic, correction, loose, cap) returns many {
-    every found in few.answer.discoveries { has_test(many.answer.discoveries, found.index) }
-  }
-
-  if summarize_with_cap(scores, statistic, correction, strict, cap) returns few
-      and summarize_with_cap(scores, statistic, correction, loose, cap) returns many
-      and summarize(scores, statistic, correction, strict) returns all_few
-      and summarize(scores, statistic, correction, loose) returns all_many {
-    stricter_summarizes_no_more(scores, statistic, correction, strict, loose)
-    stricter_keeps_no_more(
-      few.answer.discoveries,
-      all_few.discoveries,
-      many.answer.discoveries,
-      all_many.discoveries,
-      cap,
-      log_ps_of(scores, statistic),
-    )
-  }
-}
-
-pub proof fn stricter_analyzes_no_more_with_control_and_cap(
-  scores: [F64],
-  statistic: Statistic,
-  correction: Correction,
-  strict: Threshold,
-  loose: Threshold,
-  control: Control,
-  cap: Cap,
-) {
-  require strict.ln() <= loose.ln(), penalties_fall(correction, count_tests(scores))
-  claim if analyze_with_control_and_cap(
-    scores, statistic, correction, strict, control, cap,
-  ) returns few
-      and analyze_with_control_and_cap(
-        scores, statistic, correction, loose, control, cap,
-      ) returns many {
-    every found in few.answer.analysis.discoveries {
-      has_test(many.answer.analysis.discoveries, found.index)
-    }
-  }
-
-  if analyze_with_control_and_cap(scores, statistic, correction, strict, control, cap) returns few
-      and analyze_with_control_and_cap(
-        scores, statistic, correction, loose, control, cap,
-      ) returns many
-      and analyze_with_control(scores, statistic, correction, strict, control) returns all_few
-      and analyze_with_control(scores, statistic, correction, loose, control) returns all_many {
-    stricter_analyzes_no_more_with_control(scores, statistic, correction, strict, loose, control)
-    stricter_keeps_no_more(
-      few.answer.analysis.discoveries, all_few.analysis.discoveries,
-      many.answer.analysis.discoveries, all_many.analysis.discoveries, cap, all_few.analysis.log_ps,
-    )
-  }
-}
-
-pub proof fn stricter_summarizes_no_more_with_control_and_cap(
-  scores: [F64],
-  statistic: Statistic,
-  correction: Correction,
-  strict: Threshold,
-  loose: Threshold,
-  control: Control,
-  cap: Cap,
-  corrected: [F64],
-) {
-  require strict.ln() <= loose.ln(), penalties_fall(correction, count_tests(scores))
-  require estimates.are_close(corrected, statistic)
-  claim if summarize_with_control_and_cap(
-    scores, statistic, correction, strict, control, cap,
-  ) returns few
-      and summarize_with_control_and_cap(
-        scores, statistic, correction, loose, control, cap,
-      ) returns many
-      and corrected_scores(scores, statistic, few.answer.applied_factor) returns returned
-      and identical(returned, corrected) {
-    every found in few.answer.summary.discoveries {
-      has_test(many.answer.summary.discoveries, found.index)
-    }
-  }
-
-  if summarize_with_control_and_cap(scores, statistic, correction, strict, control, cap) returns few
-      and summarize_with_control_and_cap(
-        scores, statistic, correction, loose, control, cap,
-      ) returns many
-      and corrected_scores(scores, statistic, few.answer.applied_factor) returns returned
-      and identical(returned, corrected)
-      and summarize_with_control(scores, statistic, correction, strict, control) returns all_few
-      and summarize_with_control(scores, statistic, correction, loose, control) returns all_many {
-    stricter_summarizes_no_more_with_control(
-      scores, statistic, correction, strict, loose, control, corrected,
-    )
-    stricter_keeps_no_more(
-      few.answer.summary.discoveries,
-      all_few.summary.discoveries,
-      many.answer.summary.discoveries,
-      all_many.summary.discoveries,
-      cap,
-      log_ps_of(corrected, statistic),
-    )
-  }
-}

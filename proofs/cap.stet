@@ -13,22 +13,24 @@ proof fn capped_is_ranking(
   claim is_ranking(kept, log_ps)
 }
 
-proof fn stricter_keeps_no_more(
-  few_kept: [Discovery],
-  few: [Discovery],
-  many_kept: [Discovery],
-  many: [Discovery],
-  cap: Int,
-  log_ps: [F64],
-) {
-  require is_capped(few_kept, few.size - few_kept.size, few, cap), is_ranking(few, log_ps)
-  require is_capped(many_kept, many.size - many_kept.size, many, cap), is_ranking(many, log_ps)
-  require every found in few { has_test(many, found.index) }
-  claim every found in few_kept { has_test(many_kept, found.index) }
-
-  if many.size > cap {
-    prove every found in few_kept { found.log_p < many[cap].log_p } by {
-      has_room_for_stronger(few_kept, many[..cap + 1], found, log_ps)
+// If the stricter of two rankings adds no discovery, it adds none once both are capped. This is
+// about any such lists, so that its callers needn't name their calls' answers.
+proof fn stricter_keeps_no_more(cap: Int) {
+  claim every few: [Discovery], many: [Discovery], log_ps: [F64] {
+    every few_kept: [Discovery], many_kept: [Discovery] {
+      if is_ranking(few, log_ps)
+          and is_ranking(many, log_ps)
+          and adds_none(few, many)
+          and is_capped(few_kept, few.size - few_kept.size, few, cap)
+          and is_capped(many_kept, many.size - many_kept.size, many, cap) {
+        adds_none(few_kept, many_kept)
+      }
+    }
+  } by {
+    if many.size > cap {
+      prove every found in few_kept { found.log_p < many[cap].log_p } by {
+        has_room_for_stronger(few_kept, many[..cap + 1], found, log_ps)
+      }
     }
   }
 }

@@ -374,23 +374,43 @@ proof fn same_tests_as_scores(values: [F64], scores: [F64], statistic: Statistic
 }
 
 proof fn allowing_keeps_order(strict: Threshold, loose: Threshold) {
-  require strict.ln() <= loose.ln()
-  claim textbook_limit(strict) <= textbook_limit(loose)
+  claim if strict.ln() <= loose.ln() { textbook_limit(strict) <= textbook_limit(loose) }
 }
 
-proof fn stricter_finds_no_more(
-  few: [Discovery],
-  many: [Discovery],
-  log_ps: [F64],
+// This is about any two lists, so that its callers needn't name their calls' answers.
+proof fn stricter_finds_no_more(correction: Correction, strict: Threshold, loose: Threshold) {
+  claim every few: [Discovery], many: [Discovery], log_ps: [F64] {
+    if ln_keeps_order(strict, loose, correction, log_ps)
+        and are_discoveries(few, log_ps, correction, textbook_limit(strict))
+        and are_discoveries(many, log_ps, correction, textbook_limit(loose)) {
+      adds_none(few, many)
+    }
+  } by {
+    allowing_keeps_order(strict, loose)
+  }
+}
+
+proof fn stricter_summary_finds_no_more(
+  scores: [F64],
+  statistic: Statistic,
   correction: Correction,
   strict: Threshold,
   loose: Threshold,
 ) {
-  require strict.ln() <= loose.ln(), penalties_fall(correction, count_tests(log_ps))
-  require are_discoveries(few, log_ps, correction, textbook_limit(strict)),
-    are_discoveries(many, log_ps, correction, textbook_limit(loose))
+  spec are_in_range = not scores.any(score => is_out_of_range(score, statistic))
 
-  claim every found in few { has_test(many, found.index) }
+  require ln_keeps_order(strict, loose, correction, scores), estimates.are_close(scores, statistic)
 
-  allowing_keeps_order(strict, loose)
+  claim every few: Summary, many: Summary {
+    if are_in_range
+        and is_summary(few, scores, statistic, correction, strict)
+        and is_summary(many, scores, statistic, correction, loose) {
+      adds_none(few.discoveries, many.discoveries)
+    }
+  }
+
+  stricter_finds_no_more(correction, strict, loose)
+  if are_in_range {
+    same_tests_as_scores(log_ps_of(scores, statistic), scores, statistic)
+  }
 }
