@@ -29,7 +29,8 @@ fn first_out_of_range(scores: [F64], statistic: Statistic) -> ScoreOutOfRange {
 }
 
 // How many scores a thread takes at a time. The pieces of a long list are long, since two threads
-// that start on the same new page of 2 MB both have to wait for it to be cleared.
+// that start on the same new page of 2 MB both have to wait for it to be cleared. A piece has
+// nothing to set up, so it may be shorter than `histogram.part_size` allows.
 fn piece_size(size: Size) -> Size { max(16_384, size.ceil_div(16)) }
 
 // Returns ln(p) for each score, where p is the chance of a score at least that extreme. A missing

@@ -101,7 +101,8 @@ fn Grid.window(self, counts: [Int], rank: Int) -> Window {
   Window { low, high: infinite_key, from, to: counts[..first_missing].sum() }
 }
 
-// How many scores a thread takes at a time.
+// How many scores a thread takes at a time. The least is more than `piece_size` in log_p.stet
+// allows, since each part has over 4,000 counts of its own to clear and then add up.
 pub fn part_size(size: Size) -> Size { max(65_536, size.ceil_div(16)) }
 
 fn Grid.count(self, scores: [F64]) -> List<Int> {

@@ -260,8 +260,9 @@ inline fn count_slots(edit counts: [Int; slot_count], row: [Slot; lanes]) {
 // Two rows seldom hold back more than this.
 const listed_at_once = 4
 
-// Ends a block whose whole rows have been sifted. Puts in `held` the positions in it of the tests
-// that were held back, and of any after its last whole row, in order. Returns how many there are.
+// Ends a block whose whole pairs of rows have been sifted. Puts in `held` the positions in it of
+// the tests that were held back, and of any after its last whole pair, in order. Returns how many
+// there are.
 pub inline fn Sieve.end_block(edit self, size: Size) -> Size {
   require size <= block_size
   proved require @rows == rows_in(size) and @start + size <= @fates.size

@@ -325,15 +325,12 @@ proof fn discovery_is_kept(ranked: [Discovery], study: Study, limit: F64, log_p:
   }
 }
 
-// `last` is the last test whose adjusted value meets the threshold, or -1, and `count` takes its
-// ties.
+// `last` is the last test whose adjusted value meets the threshold, and `count` takes its ties.
 proof fn verdicts_are_right(ranked: [Discovery], study: Study, limit: F64, last: Int, count: Int) {
-  require study.is_ranked(ranked, limit), -1 <= last < ranked.size, 0 <= count <= ranked.size
-  require last == -1 or ranked[last].adjusted_log_p <= limit
+  require study.is_ranked(ranked, limit), 0 <= last < ranked.size, 0 <= count <= ranked.size
+  require ranked[last].adjusted_log_p <= limit
   require every at in last + 1..ranked.size { not (ranked[at].adjusted_log_p <= limit) }
-  require every at, test in ranked {
-    (at < count) == (last >= 0 and test.log_p <= ranked[last].log_p)
-  }
+  require every at, test in ranked { (at < count) == (test.log_p <= ranked[last].log_p) }
 
   spec (log_ps, correction, found) = (study.log_ps, study.penalties.correction, ranked[..count])
   claim are_discoveries(found, log_ps, correction, limit)
@@ -341,7 +338,7 @@ proof fn verdicts_are_right(ranked: [Discovery], study: Study, limit: F64, last:
 
   ranked_are_listed(ranked, log_ps, study.cutoff)
   prove every index, log_p in log_ps {
-    if last >= 0 and log_p <= ranked[last].log_p { has_test(found, index) }
+    if log_p <= ranked[last].log_p { has_test(found, index) }
   }
 
   prove every test in found {
@@ -352,9 +349,7 @@ proof fn verdicts_are_right(ranked: [Discovery], study: Study, limit: F64, last:
 
   if penalties_fall(correction, count_tests(log_ps)) {
     prove every log_p in log_ps {
-      if is_textbook_discovery(log_p, log_ps, correction, limit) {
-        last >= 0 and log_p <= ranked[last].log_p
-      }
+      if is_textbook_discovery(log_p, log_ps, correction, limit) { log_p <= ranked[last].log_p }
     } by {
       discovery_is_kept(ranked, study, limit, log_p)
     }
