@@ -1,4 +1,4 @@
-// Correcting a study for its inflation.
+// Correcting the scores for a given factor.
 import random
 import tails { Factor, ScoreOutOfRange, Side, Statistic, corrected_scores, missing }
 import ./reference { statistics, stated_error }
