@@ -188,9 +188,9 @@ inline fn sift_rows(
 type Batch {
   start: Size = 0,
   end: Size = 0,
-  positions: List<Size> = [],
-  scores: List<F64> = [],
   log_ps: List<F64> = [],
+  scores: List<F64> = [],
+  positions: List<Size> = [],
 }
 
 // A block holds back few scores, so they wait until there are this many to fill the vectors with.
