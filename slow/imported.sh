@@ -4,9 +4,9 @@
 set -eu
 . tests/importer.sh
 
-readme_block tails stet > src/main.stet
+readme_block "$first_steps" stet > src/main.stet
 stet release
-test "$(out/main)" = "$(readme_block tails text)"
+test "$(out/main)" = "$(readme_block "$first_steps" text)"
 
 # What a release proves depends on which calls the program makes, so this tries each by itself.
 for call in \
