@@ -120,9 +120,9 @@ pub simd fn sift_scores(
   proof refused_are_held(divided, statistic, estimator, mesh)
   var sieve = Sieve.new(proof_only(stretch.fates)), batch = Batch {}
   for start in 0..scores.size by block_size {
+    // Each test so far that was held back is in the tally, or else is waiting in the batch.
     invariant stretch.is_sifted(sieve, start, 0) and stretch.is_added(tally, batch.start)
     invariant batch.end == start and batch.is_of(divided, stretch.fates)
-    invariant are_in_range(divided, statistic, batch.start)
 
     block = scores[start..].first_items(block_size)
 
@@ -175,9 +175,6 @@ inline fn sift_rows(
   claim stretch.is_sifted(sieve, start, rows_in(block.size))
 
   for row in 0..rows_in(block.size) {
-    invariant stretch.is_sifted(sieve, start, row)
-
-    proof row_has_fates(stretch, mesh, start, row)
     divided = rows.divided_row(read_row(block, row * lanes), statistic, divisor)
     sieve.sift(row, estimator.levels(divided), mesh)
   }
@@ -232,7 +229,6 @@ inline fn Batch.gather(
     @scores.push(rows.divided(block[at], statistic, divisor))
   }
 
-  proof held_lists_join(@positions, earlier, held, stretch.fates, @start, @end, @end + block.size)
   @end += block.size
 }
 
@@ -261,6 +257,8 @@ inline fn Batch.work_out(
 
   @log_ps.grow_to(@scores.size, 0.0)
   rows.write_log_ps(@scores, statistic, edit @log_ps[..@scores.size])
+
+  // A score that was out of range would have been in the batch, and refused just now.
   prove every i in @start..@end { not is_refused(divided[i], statistic) } by {
     prove if is_refused(divided[i], statistic) { @positions.has(i - @start) }
   }

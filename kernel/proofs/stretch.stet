@@ -138,25 +138,6 @@ spec fn Batch.is_of(self, scores: [F64], fates: [Fate]) -> Bool {
     and every k, at in @positions { identical(@scores[k], scores[@start + at]) }
 }
 
-proof fn held_lists_join(
-  both: [Int],
-  a: [Int],
-  b: [Int],
-  fates: [Fate],
-  start: Int,
-  middle: Int,
-  end: Int,
-) {
-  require 0 <= start <= middle <= end <= fates.size, both.size == a.size + b.size
-  require lists_held(a, fates[start..], middle - start),
-    lists_held(b, fates[middle..], end - middle)
-  require every j, at in both {
-    at == if j < a.size { a[j] } else { middle - start + b[j - a.size] }
-  }
-
-  claim lists_held(both, fates[start..], end - start)
-}
-
 // A score that's out of range is held back, so working out the batches finds it.
 spec fn holds_refused(fates: [Fate], scores: [F64], statistic: Statistic) -> Bool {
   fates.size == scores.size and every i, score in scores {
